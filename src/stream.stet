@@ -1,0 +1,77 @@
+// A stream is what one row of a diagram means: some events in order, and perhaps an end.
+
+// A column of the diagram, counted from 0.
+pub type Instant = Int where it >= 0
+
+pub data Event { at: Instant, mark: Char }
+
+pub table Ending | symbol: Char {
+  completed      | '|'
+  failed         | '#'
+}
+
+pub data End { at: Instant, how: Ending }
+
+// Events that share a moment happen in the list's order, and an end comes after all of them.
+pub type Stream { pub readonly events: List<Event> = [], pub readonly end: End? = none }
+  claim is_in_order(@events)
+  claim has_nothing_after(@events, @end)
+
+pub spec fn is_in_order(events: [Event]) -> Bool {
+  every i in 0..events.size {
+    every j in i..events.size { events[i].at <= events[j].at }
+  }
+}
+
+pub spec fn has_nothing_after(events: [Event], end: End?) -> Bool {
+  if end is some(last) {
+    every event in events { event.at <= last.at }
+  } else {
+    true
+  }
+}
+
+pub fn Stream.new() -> Stream { Stream {} }
+
+// The moment of the last thing that happens, or 0 if nothing does.
+pub fn Stream.last_moment(self) -> Instant {
+  claim every event in @events { event.at <= result }
+  claim if @end is some(end) { result == end.at }
+
+  @end?.at else @events.last()?.at else 0
+}
+
+pub type AlreadyEnded {}
+
+// Adds the event or the end that a symbol stands for.
+pub fn Stream.add(edit self, at: Instant, symbol: Char) {
+  require at >= @last_moment()
+  claim fails == (old @end is not none)
+  claim if fails { self == old self }
+
+  if @end is not none { fail AlreadyEnded {} }
+  if Ending.all.first_where(how => how.symbol == symbol) is some(how) {
+    @end = End { at, how }
+  } else {
+    @events.push(Event { at, mark: symbol })
+  }
+}
+
+// All that happens at one moment, as the symbols that are drawn there from top to bottom.
+pub data Stack { at: Instant, symbols: List<Char> }
+
+// The moments at which something happens, earliest first.
+pub fn Stream.stacks(self) -> List<Stack> {
+  var stacks = List<Stack>()
+  for event in @events { pile_on(edit stacks, event.at, event.mark) }
+  if @end is some(end) { pile_on(edit stacks, end.at, end.how.symbol) }
+  stacks
+}
+
+fn pile_on(edit stacks: List<Stack>, at: Instant, symbol: Char) {
+  if stacks.last()?.at == at {
+    stacks[stacks.size - 1].symbols.push(symbol)
+  } else {
+    stacks.push(Stack { at, symbols: [symbol] })
+  }
+}

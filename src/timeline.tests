@@ -1,0 +1,55 @@
+import ./helpers { marbles }
+import ./stream { End, Event }
+
+test "each character is one moment" {
+  row = marbles("-a--é7|--")
+  expect row.events
+    == [Event { at: 1, mark: 'a' }, Event { at: 4, mark: 'é' }, Event { at: 5, mark: '7' }]
+  expect row.end == End { at: 6, how: :completed }
+}
+
+test "a stack is read from top to bottom, and doesn't move what follows it" {
+  row = marbles("-cd\n a#\n b")
+  expect row.events.map(event => (event.at, "{event.mark}"))
+    == [(1, "c"), (1, "a"), (1, "b"), (2, "d")]
+  expect row.end == End { at: 2, how: :failed }
+}
+
+fn refusal(drawing: Str) -> Text {
+  _ = marbles(drawing) catch e { return "{e.line}: {e.message}" }
+  "accepted"
+}
+
+expect refusal("-|-a") == "1: at moment 3, 'a' comes after the stream has ended"
+expect refusal("-#\n a") == "2: at moment 1, 'a' comes after the stream has ended"
+expect refusal("-a-b\n |") == "1: at moment 3, 'b' comes after the stream has ended"
+expect refusal("-|#") == "1: at moment 2, '#' comes after the stream has ended"
+expect refusal("-a-\n  b") == "2: at moment 2, 'b' is stacked under nothing"
+expect refusal("-a\n    b") == "2: at moment 4, 'b' is stacked under nothing"
+expect refusal("ab\nc\n d") == "3: at moment 1, 'd' is stacked under nothing"
+expect refusal("-a -") == "1: at moment 2, the dashed line has a gap"
+expect refusal("-a\n-b").starts_with("2: at moment 0, a line of stacked events has spaces")
+expect refusal("-(ab)").starts_with("1: at moment 1, brackets would take up moments")
+expect refusal("-*").starts_with("1: at moment 1, '*' isn't a mark")
+expect refusal("-\t").starts_with("1: at moment 1, U+0009 isn't a mark")
+expect refusal("-買").starts_with("1: at moment 1, U+8CB7 isn't a mark")
+expect refusal("e\u{301}").starts_with("1: at moment 1, U+0301 isn't a mark")
+
+expect draw(marbles("-a"), 4) == ["-a--"]
+expect draw(marbles("-a|---"), 6) == ["-a|"]
+expect draw(marbles("a-b\nc |\nd"), 6) == ["a-b", "c |", "d"]
+expect draw(marbles("-a--b|"), 4) == ["-a--..."]
+expect draw(marbles("-a--|"), 4) == ["-a--..."]
+
+type Gap = Int where 0 <= it <= 2
+
+test "a stream that's drawn reads back the same" (steps: [(Gap, Bool)], end: (Gap, Ending)?) {
+  var original = Stream()
+  for (gap, is_a) in steps {
+    original.add(original.last_moment() + gap, if is_a { 'a' } else { 'b' })
+  }
+
+  if end is some((gap, how)) { original.add(original.last_moment() + gap, how.symbol) }
+
+  expect marbles(draw(original, original.last_moment() + 1).join("\n")) == original
+}

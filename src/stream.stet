@@ -33,6 +33,12 @@ pub spec fn has_nothing_after(events: [Event], end: End?) -> Bool {
 
 pub fn Stream.new() -> Stream { Stream {} }
 
+pub fn Stream.of(take events: List<Event>, end: End?) -> Stream {
+  proved require is_in_order(events) and has_nothing_after(events, end)
+
+  Stream { events, end }
+}
+
 // The moment of the last thing that happens, or 0 if nothing does.
 pub fn Stream.last_moment(self) -> Instant {
   claim every event in @events { event.at <= result }

@@ -1,0 +1,53 @@
+// The operations that a diagram can name between its rows.
+import ./problem { Problem }
+import ./rules { Wait }
+import ./stream { Stream }
+
+// A row's position in its diagram, counted from the top.
+pub type RowIndex = Size
+
+pub type Operation = | delay(source: RowIndex, wait: Wait)
+
+table Verb | usage: Str {
+  delay    | "delay ROW by N"
+}
+
+// Reads the words after a ">". `above` has the rows that they may name.
+pub fn parse(words: [Str], above: Map<Text, RowIndex>, line: Int) -> Operation {
+  match words {
+    ["delay", source, "by", wait] => :delay(find_row(source, above, line), parse_wait(wait, line))
+    else => fail Problem { line, message: usage(words.first() else "") }
+  }
+}
+
+fn usage(word: Str) -> Text {
+  if Verb.from_name(word) is some(verb) { return "expected '> {verb.usage}'" }
+  "expected an operation, which is one of: {Verb.all.map(verb => verb.name).join(", ")}"
+}
+
+fn find_row(name: Str, above: Map<Text, RowIndex>, line: Int) -> RowIndex {
+  above.get(name) else fail Problem { line, message: "no row above is named '{name}'" }
+}
+
+fn parse_wait(word: Str, line: Int) -> Wait {
+  word.parse_digits(10) else fail Problem {
+    line,
+    message: "'{word}' isn't a number of moments from 0 to {Int.max_value()}",
+  }
+}
+
+// `above` has the stream of each row above the operation, from the top.
+pub fn Operation.apply(self, above: [Stream], line: Int) -> Stream {
+  match self {
+    :delay(source, wait) => {
+      check_wait(above[source], wait, line)
+      rules.delay(above[source], wait)
+    }
+  }
+}
+
+fn check_wait(source: Stream, wait: Wait, line: Int) {
+  if wait > Int.max_value() - source.last_moment() {
+    fail Problem { line, message: "the wait would go past moment {Int.max_value()}" }
+  }
+}

@@ -1,0 +1,30 @@
+import ./helpers { marbles }
+
+// Runs an operation on rows that are named a, b and c, from the top.
+fn run(text: Str, drawings: [Str]) -> Stream {
+  names: Map<Text, RowIndex> = Map.of_pairs([("a", 0), ("b", 1), ("c", 2)])
+  parse(text.words().list(), names, 7).apply(drawings.map(drawing => marbles(drawing)), 7)
+}
+
+fn refusal(text: Str, drawings: [Str] = []) -> Text {
+  _ = run(text, drawings) catch e { return e.message }
+  "accepted"
+}
+
+expect run("delay b by 2", ["x", "y|"]) == marbles("--y|")
+
+expect refusal("delay a 2") == "expected '> delay ROW by N'"
+expect refusal("delay z by 2") == "no row above is named 'z'"
+expect refusal(each("", "pause a")).starts_with("expected an operation, which is one of: delay")
+
+test "a wait is a whole number that isn't negative" {
+  wait = each("-1", "+1", "1.5", "2s", "9223372036854775808")
+  expect refusal("delay a by {wait}")
+    == "'{wait}' isn't a number of moments from 0 to 9223372036854775807"
+}
+
+test "a wait may reach the last moment that can be counted, and no further" {
+  text = "delay a by 9223372036854775806"
+  expect refusal(text, ["-x"]) == "accepted"
+  expect refusal(text, [each("--x", "--|")]) == "the wait would go past moment 9223372036854775807"
+}

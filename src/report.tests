@@ -1,0 +1,60 @@
+fn report_on(text: Str) -> Text {
+  source = diagram.parse(text)
+  draw(source, check.compute(source)).trim_end()
+}
+
+test "the computed row goes beneath the expected one, with a pointer at each difference" {
+  expect report_on("""
+    réponses_tardives  -a-b|
+                        c
+    > delay réponses_tardives by 2
+    shown              ---c--b|
+                          a
+    """)
+    == """
+      (moment)           0    5
+      réponses_tardives  -a-b|
+                          c
+
+      > delay réponses_tardives by 2
+      shown              ---c--b|
+                            a
+      (computed)         ---a-b|
+                            c
+      (differs)             ^ ^^^
+        moment 3: expected c then a, computed a then c
+        moment 5: expected nothing, computed b
+        moment 6: expected b, computed |
+        moment 7: expected |, computed nothing
+      """
+}
+
+test "the picture grows to show an event that's past the drawing" {
+  expect report_on("a  -x\n> delay a by 3\nb  --") == """
+    (moment)    0
+    a           -x---
+
+    > delay a by 3
+    b           -----
+    (computed)  ----x
+    (differs)       ^
+      moment 4: expected nothing, computed x
+    """
+}
+
+test "what's far past the drawing is listed, and not drawn" {
+  expect report_on("a  x|\n> delay a by 9223372036854775806\nb  |") == """
+    (moment)    0    5    10   15   20   25   30   35   40
+    a           x|
+
+    > delay a by 9223372036854775806
+    b           |
+    (computed)  ------------------------------------------...
+    (differs)   ^                                         ^
+      moment 0: expected |, computed nothing
+      moment 9223372036854775806: expected nothing, computed x
+      moment 9223372036854775807: expected nothing, computed |
+    """
+}
+
+expect ruler(10_021)[9995..] == "9995 10000     10010     10020"

@@ -1,21 +1,28 @@
 // The operations that a diagram can name between its rows.
 import ./problem { Problem }
-import ./rules { Wait }
+import ./rules { Side, Wait }
 import ./stream { Stream }
 
 // A row's position in its diagram, counted from the top.
 pub type RowIndex = Size
 
-pub type Operation = | delay(source: RowIndex, wait: Wait)
+pub type Operation =
+  | delay(source: RowIndex, wait: Wait)
+  | cancel(source: RowIndex, trigger: RowIndex)
 
 table Verb | usage: Str {
   delay    | "delay ROW by N"
+  cancel   | "cancel ROW on ROW"
 }
 
 // Reads the words after a ">". `above` has the rows that they may name.
 pub fn parse(words: [Str], above: Map<Text, RowIndex>, line: Int) -> Operation {
   match words {
     ["delay", source, "by", wait] => :delay(find_row(source, above, line), parse_wait(wait, line))
+    ["cancel", source, "on", trigger] => {
+      rows = find_rows([source, trigger], above, line)
+      :cancel(rows[0], rows[1])
+    }
     else => fail Problem { line, message: usage(words.first() else "") }
   }
 }
@@ -27,6 +34,21 @@ fn usage(word: Str) -> Text {
 
 fn find_row(name: Str, above: Map<Text, RowIndex>, line: Int) -> RowIndex {
   above.get(name) else fail Problem { line, message: "no row above is named '{name}'" }
+}
+
+// A row is neither above nor below itself, so its events would have no order if it came twice.
+fn find_rows(names: [Str], above: Map<Text, RowIndex>, line: Int) -> List<RowIndex> {
+  var rows = Set<RowIndex>()
+  for name in names {
+    row = find_row(name, above, line)
+    if rows.has(row) {
+      fail Problem { line, message: "the operation names '{name}' twice" }
+    }
+
+    rows.add(row)
+  }
+
+  rows.keys()
 }
 
 fn parse_wait(word: Str, line: Int) -> Wait {
@@ -43,7 +65,12 @@ pub fn Operation.apply(self, above: [Stream], line: Int) -> Stream {
       check_wait(above[source], wait, line)
       rules.delay(above[source], wait)
     }
+    :cancel(source, trigger) => rules.cancel(above[source], above[trigger], side(source, trigger))
   }
+}
+
+fn side(row: RowIndex, other: RowIndex) -> Side {
+  if row < other { :above } else { :below }
 }
 
 fn check_wait(source: Stream, wait: Wait, line: Int) {

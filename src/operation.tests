@@ -28,3 +28,10 @@ test "a wait may reach the last moment that can be counted, and no further" {
   expect refusal(text, ["-x"]) == "accepted"
   expect refusal(text, [each("--x", "--|")]) == "the wait would go past moment 9223372036854775807"
 }
+
+test "the rows' positions decide a tie with a cancellation" {
+  expect run("cancel a on b", ["-r", "-x"]) == marbles("-r\n |")
+  expect run("cancel b on a", ["-x", "-r"]) == marbles("-|")
+}
+
+expect refusal("cancel a on a") == "the operation names 'a' twice"

@@ -47,6 +47,13 @@ pub fn Stream.last_moment(self) -> Instant {
   @end?.at else @events.last()?.at else 0
 }
 
+// The stream's end, if that's a failure.
+pub fn Stream.failure(self) -> End? {
+  claim result == if @end is some(end) and end.how is :failed { @end } else { none }
+
+  if @end?.how == :failed { @end } else { none }
+}
+
 pub type AlreadyEnded {}
 
 // Adds the event or the end that a symbol stands for.

@@ -9,10 +9,12 @@ pub type RowIndex = Size
 pub type Operation =
   | delay(source: RowIndex, wait: Wait)
   | cancel(source: RowIndex, trigger: RowIndex)
+  | merge(sources: List<RowIndex>)  // from the top
 
 table Verb | usage: Str {
   delay    | "delay ROW by N"
   cancel   | "cancel ROW on ROW"
+  merge    | "merge ROW ROW ..."
 }
 
 // Reads the words after a ">". `above` has the rows that they may name.
@@ -23,6 +25,7 @@ pub fn parse(words: [Str], above: Map<Text, RowIndex>, line: Int) -> Operation {
       rows = find_rows([source, trigger], above, line)
       :cancel(rows[0], rows[1])
     }
+    ["merge", _, _, ..] => :merge(find_rows(words[1..], above, line).sorted())
     else => fail Problem { line, message: usage(words.first() else "") }
   }
 }
@@ -66,6 +69,11 @@ pub fn Operation.apply(self, above: [Stream], line: Int) -> Stream {
       rules.delay(above[source], wait)
     }
     :cancel(source, trigger) => rules.cancel(above[source], above[trigger], side(source, trigger))
+    :merge(sources) => {
+      var merged = above[sources[0]]
+      for source in sources[1..] { merged = rules.merge(merged, above[source]) }
+      merged
+    }
   }
 }
 

@@ -35,3 +35,12 @@ test "the rows' positions decide a tie with a cancellation" {
 }
 
 expect refusal("cancel a on a") == "the operation names 'a' twice"
+
+test "a merge follows the order of the rows, and not of its names" {
+  names = each("a b c", "c b a", "b c a")
+  expect run("merge {names}", ["x|", "y--|", "z-|"]) == marbles("x--|\ny\nz")
+  expect run("merge {names}", ["-x", "-#", "-z"]) == marbles("-x\n #")
+}
+
+expect refusal("merge a") == "expected '> merge ROW ROW ...'"
+expect refusal("merge a b a") == "the operation names 'a' twice"

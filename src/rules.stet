@@ -1,5 +1,5 @@
 // What each operation emits.
-import ./stream { End, Event, Instant, Stream }
+import ./stream { End, Event, Instant, Stream, is_in_order }
 
 // A number of moments.
 pub type Wait = Int where it >= 0
@@ -70,4 +70,100 @@ spec fn is_cut(output: Stream, source: Stream, stop: End, side: Side) -> Bool {
   ends_first = source.end is some(own) and precedes(own.at, stop.at, side)
   output.events == source.events.filter(event => precedes(event.at, stop.at, side))
     and output.end == if ends_first { source.end } else { stop }
+}
+
+// Emits the events of both rows, until either fails or both have completed.
+pub fn merge(upper: Stream, lower: Stream) -> Stream {
+  claim is_joint_end(result.end, upper, lower)
+
+  // Each moment has the upper row's events and then the lower row's, unless a failure came first.
+  claim every at: Int {
+    events_at(result.events, at)
+      == events_at(until_failure(upper, lower, :above), at)
+        + events_at(until_failure(lower, upper, :below), at)
+  }
+
+  events = interleave(before_failure(upper, lower, :above), before_failure(lower, upper, :below))
+  Stream.of(events, joint_end(upper, lower))
+}
+
+fn interleave(upper: [Event], lower: [Event]) -> List<Event> {
+  proved require is_in_order(upper) and is_in_order(lower)
+  claim is_in_order(result)
+  claim every event in result { upper.has(event) or lower.has(event) }
+  claim every at: Int {
+    events_at(result, at) == events_at(upper, at) + events_at(lower, at)
+  }
+
+  var events = List<Event>(), i = 0, j = 0
+  while i < upper.size or j < lower.size {
+    invariant 0 <= i <= upper.size and 0 <= j <= lower.size
+    invariant is_in_order(events)
+    invariant every event in events { upper.has(event) or lower.has(event) }
+    invariant if i < upper.size {
+      every event in events { event.at <= upper[i].at }
+    }
+
+    invariant if j < lower.size {
+      every event in events { event.at <= lower[j].at }
+    }
+
+    invariant if i < upper.size {
+      every event in lower[..j] { event.at < upper[i].at }
+    }
+
+    invariant every at: Int {
+      events_at(events, at) == events_at(upper[..i], at) + events_at(lower[..j], at)
+    }
+
+    if j == lower.size or (i < upper.size and goes_first(upper[i].at, lower[j].at, :above)) {
+      prove events_at(lower[..j], upper[i].at).size == 0
+      events.push(upper[i])
+      i += 1
+    } else {
+      events.push(lower[j])
+      j += 1
+    }
+  }
+
+  events
+}
+
+// The source's events that come before any failure of the other row.
+fn before_failure(source: Stream, other: Stream, side: Side) -> List<Event> {
+  claim result == until_failure(source, other, side)
+
+  failure = other.failure() else return source.events
+  source.events.filter(event => goes_first(event.at, failure.at, side))
+}
+
+// Two rows that feed one result fail with the first failure, and complete once both have.
+fn joint_end(one: Stream, other: Stream) -> End? {
+  claim is_joint_end(result, one, other)
+
+  match (one.failure(), other.failure()) {
+    (some(a), some(b)) => End { at: min(a.at, b.at), how: :failed }
+    (some(failure), none) | (none, some(failure)) => failure
+    (none, none) => End { at: max(try one.end?.at, try other.end?.at), how: :completed }
+  }
+}
+
+spec fn events_at(events: [Event], at: Int) -> [Event] { events.filter(event => event.at == at) }
+
+spec fn until_failure(source: Stream, other: Stream, side: Side) -> [Event] {
+  if other.end is some(End { at, how: :failed }) {
+    source.events.filter(event => precedes(event.at, at, side))
+  } else {
+    source.events
+  }
+}
+
+spec fn is_joint_end(end: End?, one: Stream, other: Stream) -> Bool {
+  match (one.end, other.end) {
+    (some(a), some(b)) if a.how == b.how => end
+      == if (a.at < b.at) == (a.how is :failed) { a } else { b }
+    (some(End { how: :failed, .. }), _) => end == one.end
+    (_, some(End { how: :failed, .. })) => end == other.end
+    else => end is none
+  }
 }

@@ -19,3 +19,17 @@ test "in the column of a cancellation, the upper row goes first" {
   expect cancel(marbles("--#"), marbles("--x"), :above) == marbles("--#")
   expect cancel(marbles("--#"), marbles("--x"), :below) == marbles("--|")
 }
+
+expect merge(marbles("a-c|"), marbles("-b---d|")) == marbles("abc--d|")
+expect merge(marbles("a|"), marbles("--b")) == marbles("a-b")
+expect merge(marbles("a--c|"), marbles("-b#")) == marbles("ab#")
+expect merge(marbles("---#"), marbles("-#")) == marbles("-#")
+
+test "merged stacks keep the upper row's events first, and take no extra time" {
+  expect merge(marbles("zd\ny"), marbles("b-e\na")) == marbles("zde\ny\nb\na")
+}
+
+test "a failure stops the events below it in its column, and not those above" {
+  expect merge(marbles("-#"), marbles("-a")) == marbles("-#")
+  expect merge(marbles("-a"), marbles("-#")) == marbles("-a\n #")
+}

@@ -8,11 +8,13 @@ pub type RowIndex = Size
 
 pub type Operation =
   | delay(source: RowIndex, wait: Wait)
+  | timeout(source: RowIndex, wait: Wait)
   | cancel(source: RowIndex, trigger: RowIndex)
   | merge(sources: List<RowIndex>)  // from the top
 
 table Verb | usage: Str {
   delay    | "delay ROW by N"
+  timeout  | "timeout ROW after N"
   cancel   | "cancel ROW on ROW"
   merge    | "merge ROW ROW ..."
 }
@@ -21,6 +23,8 @@ table Verb | usage: Str {
 pub fn parse(words: [Str], above: Map<Text, RowIndex>, line: Int) -> Operation {
   match words {
     ["delay", source, "by", wait] => :delay(find_row(source, above, line), parse_wait(wait, line))
+    ["timeout", source, "after", wait] =>
+      :timeout(find_row(source, above, line), parse_wait(wait, line))
     ["cancel", source, "on", trigger] => {
       rows = find_rows([source, trigger], above, line)
       :cancel(rows[0], rows[1])
@@ -67,6 +71,10 @@ pub fn Operation.apply(self, above: [Stream], line: Int) -> Stream {
     :delay(source, wait) => {
       check_wait(above[source], wait, line)
       rules.delay(above[source], wait)
+    }
+    :timeout(source, wait) => {
+      check_wait(above[source], wait, line)
+      rules.timeout(above[source], wait)
     }
     :cancel(source, trigger) => rules.cancel(above[source], above[trigger], side(source, trigger))
     :merge(sources) => {

@@ -12,6 +12,7 @@ fn refusal(text: Str, drawings: [Str] = []) -> Text {
 }
 
 expect run("delay b by 2", ["x", "y|"]) == marbles("--y|")
+expect run("timeout b after 2", ["x|", "---y"]) == marbles("--#")
 
 expect refusal("delay a 2") == "expected '> delay ROW by N'"
 expect refusal("delay z by 2") == "no row above is named 'z'"
@@ -24,7 +25,7 @@ test "a wait is a whole number that isn't negative" {
 }
 
 test "a wait may reach the last moment that can be counted, and no further" {
-  text = "delay a by 9223372036854775806"
+  text = each("delay a by", "timeout a after") + " 9223372036854775806"
   expect refusal(text, ["-x"]) == "accepted"
   expect refusal(text, [each("--x", "--|")]) == "the wait would go past moment 9223372036854775807"
 }

@@ -72,6 +72,33 @@ spec fn is_cut(output: Stream, source: Stream, stop: End, side: Side) -> Bool {
     and output.end == if ends_first { source.end } else { stop }
 }
 
+// Fails once `wait` moments pass with no event or end, counted from moment 0 and from each event.
+// The timer is below the source, so an event that's exactly on the deadline is in time.
+pub fn timeout(source: Stream, wait: Wait) -> Stream {
+  claim is_cut(result, source, End { at: deadline(source, wait), how: :failed }, :above)
+
+  cut(source, End { at: deadline(source, wait), how: :failed }, :above)
+}
+
+// The end of the first silence that lasts for `wait` moments.
+fn deadline(source: Stream, wait: Wait) -> Instant {
+  claim starts_silence(source.events, result - wait, wait)
+  claim every earlier in 0..result - wait { not starts_silence(source.events, earlier, wait) }
+
+  var started: Instant = 0
+  for event in source.events {
+    if not goes_first(event.at, started + wait, :above) { break }
+    started = event.at
+  }
+
+  started + wait
+}
+
+spec fn starts_silence(events: [Event], start: Int, wait: Int) -> Bool {
+  (start == 0 or any event in events { event.at == start })
+    and every event in events { not (start < event.at <= start + wait) }
+}
+
 // Emits the events of both rows, until either fails or both have completed.
 pub fn merge(upper: Stream, lower: Stream) -> Stream {
   claim is_joint_end(result.end, upper, lower)

@@ -33,3 +33,15 @@ test "a failure stops the events below it in its column, and not those above" {
   expect merge(marbles("-#"), marbles("-a")) == marbles("-#")
   expect merge(marbles("-a"), marbles("-#")) == marbles("-a\n #")
 }
+
+expect timeout(marbles("-----a|"), 3) == marbles("---#")
+expect timeout(marbles("--a--b-----c|"), 3) == marbles("--a--b--#")
+expect timeout(marbles("--a-|"), 3) == marbles("--a-|")
+expect timeout(marbles("-#"), 3) == marbles("-#")
+expect timeout(marbles("-a"), 3) == marbles("-a--#")
+expect timeout(marbles("ab"), 0) == marbles("a\n#")
+
+test "what comes exactly on the deadline is in time" {
+  expect timeout(marbles("---a--|"), 3) == marbles("---a--|")
+  expect timeout(marbles("----a"), 3) == marbles("---#")
+}

@@ -8,12 +8,14 @@ pub type RowIndex = Size
 
 pub type Operation =
   | delay(source: RowIndex, wait: Wait)
+  | debounce(source: RowIndex, wait: Wait)
   | timeout(source: RowIndex, wait: Wait)
   | cancel(source: RowIndex, trigger: RowIndex)
   | merge(sources: List<RowIndex>)  // from the top
 
 table Verb | usage: Str {
   delay    | "delay ROW by N"
+  debounce | "debounce ROW for N"
   timeout  | "timeout ROW after N"
   cancel   | "cancel ROW on ROW"
   merge    | "merge ROW ROW ..."
@@ -23,6 +25,8 @@ table Verb | usage: Str {
 pub fn parse(words: [Str], above: Map<Text, RowIndex>, line: Int) -> Operation {
   match words {
     ["delay", source, "by", wait] => :delay(find_row(source, above, line), parse_wait(wait, line))
+    ["debounce", source, "for", wait] =>
+      :debounce(find_row(source, above, line), parse_wait(wait, line))
     ["timeout", source, "after", wait] =>
       :timeout(find_row(source, above, line), parse_wait(wait, line))
     ["cancel", source, "on", trigger] => {
@@ -71,6 +75,10 @@ pub fn Operation.apply(self, above: [Stream], line: Int) -> Stream {
     :delay(source, wait) => {
       check_wait(above[source], wait, line)
       rules.delay(above[source], wait)
+    }
+    :debounce(source, wait) => {
+      check_wait(above[source], wait, line)
+      rules.debounce(above[source], wait)
     }
     :timeout(source, wait) => {
       check_wait(above[source], wait, line)

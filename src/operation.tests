@@ -12,6 +12,7 @@ fn refusal(text: Str, drawings: [Str] = []) -> Text {
 }
 
 expect run("delay b by 2", ["x", "y|"]) == marbles("--y|")
+expect run("debounce b for 2", ["x|", "yz"]) == marbles("---z")
 expect run("timeout b after 2", ["x|", "---y"]) == marbles("--#")
 
 expect refusal("delay a 2") == "expected '> delay ROW by N'"
@@ -25,7 +26,7 @@ test "a wait is a whole number that isn't negative" {
 }
 
 test "a wait may reach the last moment that can be counted, and no further" {
-  text = each("delay a by", "timeout a after") + " 9223372036854775806"
+  text = each("delay a by", "debounce a for", "timeout a after") + " 9223372036854775806"
   expect refusal(text, ["-x"]) == "accepted"
   expect refusal(text, [each("--x", "--|")]) == "the wait would go past moment 9223372036854775807"
 }

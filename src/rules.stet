@@ -1,5 +1,5 @@
 // What each operation emits.
-import ./stream { End, Event, Instant, Stream, is_in_order }
+import ./stream { End, Event, Instant, Stream, has_nothing_after, is_in_order }
 
 // A number of moments.
 pub type Wait = Int where it >= 0
@@ -37,6 +37,65 @@ pub fn delay(source: Stream, wait: Wait) -> Stream {
     source.events.map(event => Event { ..event, at: event.at + wait }),
     source.end.map(end => End { ..end, at: end.at + wait }),
   )
+}
+
+// Emits an event once `wait` moments have passed with no other. If the source ends before that, a
+// completion releases the waiting event at once, and a failure drops it. The timer is below the
+// source, so what comes exactly as it runs out still interrupts it.
+pub fn debounce(source: Stream, wait: Wait) -> Stream {
+  claim result.end == source.end
+  claim is_debounced(result.events, source, source.events.size, wait)
+
+  // A double click never gets through twice, unless the end released the second one early.
+  claim every i in 1..result.events.size {
+    result.events[i].at - result.events[i - 1].at > wait or result.events[i].at == source.end?.at
+  }
+
+  var events = List<Event>()
+  for i, event in source.events {
+    invariant is_debounced(events, source, i, wait)
+    invariant is_in_order(events) and has_nothing_after(events, source.end)
+    invariant if i < source.events.size {
+      every sent in events { sent.at < source.events[i].at }
+    }
+
+    invariant every k in 1..events.size {
+      events[k].at - events[k - 1].at > wait or events[k].at == source.end?.at
+    }
+
+    due = event.at + wait
+    if source.events.get(i + 1) is some(next) and goes_first(next.at, due, :above) { continue }
+
+    if source.end is some(end) and goes_first(end.at, due, :above) {
+      if end.how is :completed { events.push(Event { ..event, at: end.at }) }
+    } else {
+      events.push(Event { ..event, at: due })
+    }
+  }
+
+  Stream.of(events, source.end)
+}
+
+// Whether `output` is what becomes of the source's first `count` events.
+spec fn is_debounced(output: [Event], source: Stream, count: Int, wait: Int) -> Bool {
+  kept = range_list(0, count).filter(i => is_left_in_quiet(source, i, wait))
+  output.size == kept.size and every k in 0..kept.size {
+    original = source.events[kept[k]]
+    output[k].mark == original.mark
+      and output[k].at
+        == if source.end is some(end) {
+          min(original.at + wait, end.at)
+        } else {
+          original.at + wait
+        }
+  }
+}
+
+spec fn is_left_in_quiet(source: Stream, i: Int, wait: Int) -> Bool {
+  event = source.events.get(i) else return false
+  is_followed = source.events.get(i + 1) is some(next) and next.at - event.at <= wait
+  is_dropped = source.end is some(End { at, how: :failed }) and at - event.at <= wait
+  not is_followed and not is_dropped
 }
 
 // Passes on the source until the trigger's first event, and completes there. If the trigger fails

@@ -45,3 +45,18 @@ test "what comes exactly on the deadline is in time" {
   expect timeout(marbles("---a--|"), 3) == marbles("---a--|")
   expect timeout(marbles("----a"), 3) == marbles("---#")
 }
+
+expect debounce(marbles("-a-b------c----|"), 3) == marbles("------b------c-|")
+expect debounce(marbles("-a"), 3) == marbles("----a")
+expect debounce(marbles("ac\nb"), 0) == marbles("bc")
+
+test "an event just as the quiet runs out starts it again" {
+  expect debounce(marbles("a--b"), 3) == marbles("------b")
+  expect debounce(marbles("a---b"), 3) == marbles("---a---b")
+}
+
+test "a completion releases the waiting event, and a failure drops it" {
+  expect debounce(marbles("a-|"), 3) == marbles("--a\n  |")
+  expect debounce(marbles("a--#"), 3) == marbles("---#")
+  expect debounce(marbles("a---#"), 3) == marbles("---a#")
+}

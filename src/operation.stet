@@ -11,6 +11,7 @@ pub type Operation =
   | debounce(source: RowIndex, wait: Wait)
   | timeout(source: RowIndex, wait: Wait)
   | cancel(source: RowIndex, trigger: RowIndex)
+  | latest(requests: RowIndex, replies: RowIndex)
   | merge(sources: List<RowIndex>)  // from the top
 
 table Verb | usage: Str {
@@ -18,6 +19,7 @@ table Verb | usage: Str {
   debounce | "debounce ROW for N"
   timeout  | "timeout ROW after N"
   cancel   | "cancel ROW on ROW"
+  latest   | "latest REQUESTS with REPLIES"
   merge    | "merge ROW ROW ..."
 }
 
@@ -32,6 +34,10 @@ pub fn parse(words: [Str], above: Map<Text, RowIndex>, line: Int) -> Operation {
     ["cancel", source, "on", trigger] => {
       rows = find_rows([source, trigger], above, line)
       :cancel(rows[0], rows[1])
+    }
+    ["latest", requests, "with", replies] => {
+      rows = find_rows([requests, replies], above, line)
+      :latest(rows[0], rows[1])
     }
     ["merge", _, _, ..] => :merge(find_rows(words[1..], above, line).sorted())
     else => fail Problem { line, message: usage(words.first() else "") }
@@ -85,6 +91,14 @@ pub fn Operation.apply(self, above: [Stream], line: Int) -> Stream {
       rules.timeout(above[source], wait)
     }
     :cancel(source, trigger) => rules.cancel(above[source], above[trigger], side(source, trigger))
+    :latest(requests, replies) => {
+      rules.latest(above[requests], above[replies], side(replies, requests)) catch e {
+        fail Problem {
+          line,
+          message: "two requests are marked '{e.mark}', so a reply could answer either",
+        }
+      }
+    }
     :merge(sources) => {
       var merged = above[sources[0]]
       for source in sources[1..] { merged = rules.merge(merged, above[source]) }

@@ -46,3 +46,11 @@ test "a merge follows the order of the rows, and not of its names" {
 
 expect refusal("merge a") == "expected '> merge ROW ROW ...'"
 expect refusal("merge a b a") == "the operation names 'a' twice"
+
+test "the rows' positions decide a tie between a reply and the next request" {
+  expect run("latest a with b", ["x-y", "--x"]) == marbles("---")
+  expect run("latest b with a", ["--x", "x-y"]) == marbles("--x")
+}
+
+expect refusal("latest a with b", ["x-x", "---x"])
+  == "two requests are marked 'x', so a reply could answer either"

@@ -158,6 +158,74 @@ spec fn starts_silence(events: [Event], start: Int, wait: Int) -> Bool {
     and every event in events { not (start < event.at <= start + wait) }
 }
 
+pub data RepeatedRequest { mark: Char }
+
+// Keeps only the replies to the latest request, since each request cancels the one before it. A
+// reply has the mark of its request, so no two requests may share one. `side` is where the replies
+// are drawn.
+pub fn latest(requests: Stream, replies: Stream, side: Side) -> Stream {
+  claim succeeds == has_distinct_marks(requests.events)
+  claim if succeeds { is_joint_end(result.end, requests, replies) }
+  claim if succeeds {
+    result.events == until_failure(replies, requests, side)
+      .filter(reply => is_wanted(reply, requests.events, side))
+  }
+
+  // No reply to a request appears after a later request has been sent.
+  claim if succeeds {
+    every reply in result.events {
+      every i, request in requests.events {
+        every j in i + 1..requests.events.size {
+          if reply.mark == request.mark { precedes(reply.at, requests.events[j].at, side) }
+        }
+      }
+    }
+  }
+
+  check_distinct_marks(requests.events)
+  events = before_failure(replies, requests, side)
+    .filter(reply => answers_latest(reply, requests.events, side))
+  Stream.of(events, joint_end(requests, replies))
+}
+
+fn check_distinct_marks(requests: [Event]) {
+  claim succeeds == has_distinct_marks(requests)
+
+  var seen = Set<Char>()
+  for i, request in requests {
+    invariant has_distinct_marks(requests[..i])
+    invariant every mark: Char {
+      seen.has(mark) == any k in 0..i { requests[k].mark == mark }
+    }
+
+    if seen.has(request.mark) { fail RepeatedRequest { mark: request.mark } }
+    seen.add(request.mark)
+  }
+}
+
+fn answers_latest(reply: Event, requests: [Event], side: Side) -> Bool {
+  proved require is_in_order(requests)
+  claim result == is_wanted(reply, requests, side)
+
+  sent = requests.partition_point(request => not goes_first(reply.at, request.at, side))
+  sent > 0 and requests[sent - 1].mark == reply.mark
+}
+
+spec fn has_distinct_marks(events: [Event]) -> Bool {
+  every j in 0..events.size {
+    every i in 0..j { events[i].mark != events[j].mark }
+  }
+}
+
+// Whether a reply comes after its own request and before the next one.
+spec fn is_wanted(reply: Event, requests: [Event], side: Side) -> Bool {
+  any i in 0..requests.size {
+    requests[i].mark == reply.mark
+      and not precedes(reply.at, requests[i].at, side)
+      and (i + 1 == requests.size or precedes(reply.at, requests[i + 1].at, side))
+  }
+}
+
 // Emits the events of both rows, until either fails or both have completed.
 pub fn merge(upper: Stream, lower: Stream) -> Stream {
   claim is_joint_end(result.end, upper, lower)

@@ -60,3 +60,20 @@ test "a completion releases the waiting event, and a failure drops it" {
   expect debounce(marbles("a--#"), 3) == marbles("---#")
   expect debounce(marbles("a---#"), 3) == marbles("---a#")
 }
+
+test "a canceled request's reply is dropped, whether it comes before the next reply or after" {
+  expect latest(marbles("a-b|"), marbles(each("---ab--|", "----ba-|")), each(Side.all))
+    == marbles("----b--|")
+}
+
+expect latest(marbles("a---b"), marbles("-aa---b"), :below) == marbles("-aa---b")
+expect latest(marbles("--a"), marbles("a--z"), :below) == marbles("----")
+expect latest(marbles("a-#"), marbles("-a-a|"), :below) == marbles("-a#")
+expect latest(marbles("a"), marbles("-a#"), :below) == marbles("-a#")
+expect latest(marbles("a\nb"), marbles("-ab"), :below) == marbles("--b")
+expect latest(marbles("a-b-a"), marbles("-----a"), :below) fails RepeatedRequest { mark: 'a' }
+
+test "in the column of a new request, the upper row goes first" {
+  expect latest(marbles("a-b"), marbles("--a\n  b"), :below) == marbles("--b")
+  expect latest(marbles("a-b"), marbles("--a\n  b"), :above) == marbles("--a")
+}

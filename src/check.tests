@@ -1,4 +1,5 @@
 import ./helpers { marbles }
+import ./model { Action, Columns, Short }
 
 test "a wrong expectation doesn't reach the next operation" {
   source = diagram.parse("""
@@ -27,3 +28,133 @@ expect differing("-a\n a", "-a") == [1]
 
 expect differences(marbles("a\n|"), marbles("-b"))
   == [Difference { at: 0, expected: ['a', '|'] }, Difference { at: 1, computed: ['b'] }]
+
+// Every row that has up to two symbols in its first three moments.
+fn small_rows(moments: Int) -> List<Columns> {
+  blank: Columns = List.filled(moments, "")
+  var rows: List<Columns> = [blank]
+  for first_at in 0..3 {
+    for first in ["a", "b", "|", "#"] {
+      var row = copy blank
+      row[first_at].add(first)
+      rows.push(row)
+      if first is "|" | "#" { continue }
+
+      for second_at in first_at..3 {
+        for second in [if first == "a" { "b" } else { "a" }, "|", "#"] {
+          var longer = copy row
+          longer[second_at].add(second)
+          rows.push(longer)
+        }
+      }
+    }
+  }
+
+  rows
+}
+
+// Draws the inputs and the model's result for each action, and has the program check that diagram.
+fn expect_agreement(inputs: [Columns], actions: [Action]) {
+  var rows = copy inputs, text = ""
+  for position, row in inputs { text.add(model.write_row(position, row)) }
+  for action in actions {
+    row = model.run(action, rows)
+    text.add(model.write_action(action) + model.write_row(rows.size, row))
+    if action is :latest(requests, _) and repeats_a_mark(rows[requests]) {
+      expect compute(diagram.parse(text)) fails _
+      return
+    }
+
+    rows.push(row)
+  }
+
+  source = diagram.parse(text)
+  expect compute(source) == source.rows.map(row => row.drawn)
+}
+
+fn repeats_a_mark(row: Columns) -> Bool {
+  symbols = row.join("").char_list()
+  Set.of(symbols).size < symbols.size
+}
+
+test "every operation agrees with the model on every pair of small rows" {
+  rows = small_rows(6)
+  for upper in rows {
+    for wait in 0..=3 {
+      expect_agreement([upper], [:delay(0, wait), :debounce(0, wait), :timeout(0, wait)])
+    }
+
+    for lower in rows {
+      expect_agreement(
+        [upper, lower],
+        [:merge([1, 0]), :cancel(0, 1), :cancel(1, 0), :latest(0, 1), :latest(1, 0)],
+      )
+    }
+  }
+}
+
+type Mark = a | b | c | d | e
+type Last = open | completes(Short) | errs(Short)
+data Sketch { events: List<(Short, Mark)>, last: Last } where events.size <= 6
+type Plan = List<(Action, u8, u8)> where it.size <= 5
+
+// This has room for seven gaps in a sketch and five waits in a plan, of three moments each.
+const sketch_moments = 40
+
+fn columns_of(sketch: Sketch) -> Columns {
+  var row: Columns = List.filled(sketch_moments, ""), at = 0
+  for (gap, mark) in sketch.events {
+    at += gap
+    row[at].add(mark.name)
+  }
+
+  match sketch.last {
+    :open => {}
+    :completes(gap) => row[at + gap].add("|")
+    :errs(gap) => row[at + gap].add("#")
+  }
+
+  row
+}
+
+test "chains of operations agree with the model" (sketches: [Sketch; 3], plan: Plan) {
+  var actions = List<Action>()
+  for (kind, pick, offset) in plan {
+    // The generated action gives the kind and the wait, and these are two different rows above it.
+    rows = sketches.size + actions.size
+    one = Int(pick) % rows
+    other = (one + 1 + Int(offset) % (rows - 1)) % rows
+    actions.push(match kind {
+      :delay(_, wait) => :delay(one, wait)
+      :debounce(_, wait) => :debounce(one, wait)
+      :timeout(_, wait) => :timeout(one, wait)
+      :cancel(_, _) => :cancel(one, other)
+      :latest(_, _) => :latest(one, other)
+      :merge(_) => :merge(Set.of([one, other, rows - 1]).keys())
+    })
+  }
+
+  expect_agreement(sketches.map(sketch => columns_of(sketch)), actions)
+}
+
+test "the differences are exactly the columns that aren't drawn alike" (
+  one: Sketch,
+  other: Sketch,
+) {
+  expected = columns_of(one)
+  computed = columns_of(other)
+  rows = diagram.parse(model.write_row(0, expected) + model.write_row(1, computed)).rows
+
+  var unlike = List<Difference>()
+  for at in 0..sketch_moments {
+    if expected[at] != computed[at] {
+      unlike.push(Difference {
+        at,
+        expected: expected[at].char_list(),
+        computed: computed[at].char_list(),
+      })
+    }
+  }
+
+  expect differences(rows[0].drawn, rows[1].drawn) == unlike
+}

@@ -56,7 +56,8 @@ fn check_text(name: Str, text: Str) -> Verdict {
   computed = check.compute(source)
   wrong = check.count_wrong_rows(source, computed)
   verdict: Verdict = if wrong == 0 { :matches } else { :differs }
-  tally = "{steps - wrong} of {steps.with_noun("operation", "operations")} as expected"
+  tally =
+    "{(steps - wrong).with_commas()} of {steps.with_noun("operation", "operations")} as expected"
 
   Console.print(report.draw(source, computed))
   Console.print("{name}: {if verdict is :matches { "ok" } else { "FAILED" }}, {tally}")

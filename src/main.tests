@@ -66,3 +66,14 @@ test "every file is checked, and the worst one decides the exit code" with scena
     expect result.stdout.contains("wrong: FAILED") and result.stdout.contains("right: ok")
   })
 }
+
+const examples = embed "../examples/"
+
+test "the examples pass, apart from the one that shows a mistake" with scenarios {
+  with_tool(() => {
+    for (name, bytes) in examples {
+      expect run_command("-", input: bytes).exit_code
+        == if name == "double-click.txt" { 1 } else { 0 }
+    }
+  })
+}

@@ -58,3 +58,19 @@ test "what's far past the drawing is listed, and not drawn" {
 }
 
 expect ruler(10_021)[9995..] == "9995 10000     10010     10020"
+
+const sound_diagram = "a  -x-y|\n    z\nb  --x-#\n> latest a with b\nc  -\n> delay c by 2\nd  -"
+
+test "a damaged diagram is drawn or is refused with one of its lines" (edits: [(u8, Char?)]) {
+  var cells = sound_diagram.char_list()
+  for (place, inserted) in edits.first_items(4) {
+    at = Int(place) % cells.size
+    if inserted is some(c) { cells.insert(at, c) } else { _ = cells.remove(at) }
+  }
+
+  text = Text.from_chars(cells)
+  _ = report_on(text) catch e {
+    expect 1 <= e.line <= text.lines().size
+    return
+  }
+}

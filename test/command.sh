@@ -1,0 +1,46 @@
+#!/bin/sh
+# Runs the built program, $PROGRAM, on real files and pipes, and on a very large diagram.
+set -eu
+
+expect_exit() {
+  expected=$1
+  shift
+  code=0
+  "$@" > out 2> err || code=$?
+  [ "$code" = "$expected" ] || { echo "$*: exited with $code, not $expected: $(cat err)"; exit 1; }
+}
+
+expect_last_line() {
+  [ "$(tail -n 1 out)" = "$1" ] || { echo "expected '$1', but got: $(tail -n 1 out)"; exit 1; }
+}
+
+printf 'reply  ----r|\n> timeout reply after 3\npage   ---#\n' > right
+expect_exit 0 "$PROGRAM" right
+expect_exit 1 sh -c 'sed "s/after 3/after 4/" right | "$PROGRAM" -'
+expect_last_line 'standard input: FAILED, 0 of 1 operation as expected'
+expect_exit 2 "$PROGRAM" missing
+expect_exit 2 "$PROGRAM" .
+
+# Rows of a million moments, where all but the first expected row differ in most columns.
+repeat() { awk -v text="$1" -v n="$2" 'BEGIN { while (n-- > 0) printf "%s", text; print "" }'; }
+{
+  echo "a  $(repeat a-b- 250000)"
+  echo "b  $(repeat -a-b 250000)"
+  echo 'c  a'
+  printf '> merge a b\nm  %s\n' "$(repeat aabb 250000)"
+  printf '> debounce a for 1\nd  -\n> delay m by 7\ne  -\n> timeout m after 1\nt  -\n'
+  printf '> latest c with m\nl  -\n> cancel m on t\nx  -\n'
+} > wide
+expect_exit 1 "$PROGRAM" wide
+expect_last_line 'wide: FAILED, 1 of 6 operations as expected'
+
+# A chain of 100,000 operations, and a stack of 100,000 events.
+awk 'BEGIN {
+  print "r0       -a|"
+  for (n = 1; n <= 100000; n++) printf "> delay r%d by 0\nr%-7d -a|\n", n - 1, n
+}' > long
+expect_exit 0 "$PROGRAM" long
+expect_last_line 'long: ok, 100,000 of 100,000 operations as expected'
+
+{ echo 'a  x'; repeat '   y\n' 100000; printf '> debounce a for 1\nb  -y\n'; } > tall
+expect_exit 0 "$PROGRAM" tall

@@ -26,6 +26,7 @@ pub fn draw(source: Diagram, computed: [Stream]) -> Text {
       picture.add_stream(computed_label, computed[index])
       picture.add_differences(check.differences(row.drawn, computed[index]))
     } else {
+      if index > 0 and source.rows[index - 1].step is not none { picture.text.add("\n") }
       picture.add_stream(row.name, row.drawn)
     }
   }

@@ -57,6 +57,10 @@ test "what's far past the drawing is listed, and not drawn" {
     """
 }
 
+test "an input is set apart from the result above it" {
+  expect report_on("a  x\n> delay a by 0\nb  x\nc  y").ends_with("(computed)  x\n\nc           y")
+}
+
 expect ruler(10_021)[9995..] == "9995 10000     10010     10020"
 
 const sound_diagram = "a  -x-y|\n    z\nb  --x-#\n> latest a with b\nc  -\n> delay c by 2\nd  -"

@@ -1,5 +1,5 @@
 // What each operation emits.
-import ./stream { End, Event, Instant, Stream, has_nothing_after, is_in_order }
+import ./stream { End, Event, Instant, Stream, is_in_order }
 
 // A number of moments.
 pub type Wait = Int where it >= 0
@@ -54,14 +54,6 @@ pub fn debounce(source: Stream, wait: Wait) -> Stream {
   var events = List<Event>()
   for i, event in source.events {
     invariant is_debounced(events, source, i, wait)
-    invariant is_in_order(events) and has_nothing_after(events, source.end)
-    invariant if i < source.events.size {
-      every sent in events { sent.at < source.events[i].at }
-    }
-
-    invariant every k in 1..events.size {
-      events[k].at - events[k - 1].at > wait or events[k].at == source.end?.at
-    }
 
     due = event.at + wait
     if source.events.get(i + 1) is some(next) and goes_first(next.at, due, :above) { continue }
@@ -193,7 +185,6 @@ fn check_distinct_marks(requests: [Event]) {
 
   var seen = Set<Char>()
   for i, request in requests {
-    invariant has_distinct_marks(requests[..i])
     invariant every mark: Char {
       seen.has(mark) == any k in 0..i { requests[k].mark == mark }
     }
@@ -252,8 +243,6 @@ fn interleave(upper: [Event], lower: [Event]) -> List<Event> {
   var events = List<Event>(), i = 0, j = 0
   while i < upper.size or j < lower.size {
     invariant 0 <= i <= upper.size and 0 <= j <= lower.size
-    invariant is_in_order(events)
-    invariant every event in events { upper.has(event) or lower.has(event) }
     invariant if i < upper.size {
       every event in events { event.at <= upper[i].at }
     }

@@ -19,3 +19,18 @@
 6. A diagram passes only if every expected row is exactly the computed one, and every moment at
    which they differ is pointed out.
 7. A diagram that can't be read for sure is refused with its line, and never guessed at.
+
+## Other rules
+- A file with no operation is refused, so that an empty file can't pass as checked.
+- A row's name is letters, digits, `_` and `-`, begins with a letter or a digit, and is used once.
+- Names and marks are one column wide for each character, and a row has no tabs. Digits are 0 to 9.
+- A stacked symbol is directly under another symbol. The whole diagram may be indented.
+- An operation can't name a row twice. Its N may be 0.
+- `latest` drops a reply whose mark belongs to no request that has been sent by then.
+- A `#` in a row of replies belongs to no one request, so it always ends the result of `latest`.
+- Rows are compared by what happens in them, so trailing dashes don't matter. The order within a
+  stack does.
+- The picture goes at most 40 moments past the longest drawn row, and then shows `...`. Every
+  difference is still listed. Comments aren't printed.
+- With several files, each is checked even if an earlier one is refused, and the highest exit code
+  is the command's. Refusals go to standard error, as `FILE:LINE: reason` where there's a line.

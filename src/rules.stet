@@ -1,5 +1,5 @@
 // What each operation emits.
-import ./stream { End, Event, Instant, Stream, is_in_order }
+import ./stream { End, Event, Instant, Stream, events_at, is_in_order }
 
 // A number of moments.
 pub type Wait = Int where it >= 0
@@ -290,8 +290,6 @@ fn joint_end(one: Stream, other: Stream) -> End? {
     (none, none) => End { at: max(try one.end?.at, try other.end?.at), how: :completed }
   }
 }
-
-spec fn events_at(events: [Event], at: Int) -> [Event] { events.filter(event => event.at == at) }
 
 spec fn until_failure(source: Stream, other: Stream, side: Side) -> [Event] {
   if other.end is some(End { at, how: :failed }) {

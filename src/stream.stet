@@ -3,7 +3,10 @@
 // A column of the diagram, counted from 0.
 pub type Instant = Int where it >= 0
 
-pub data Event { at: Instant, mark: Char }
+// An event can't look like an end, so two streams that are drawn alike are equal.
+pub type Mark = Char where it != '|' and it != '#'
+
+pub data Event { at: Instant, mark: Mark }
 
 pub table Ending | symbol: Char {
   completed      | '|'
@@ -31,6 +34,22 @@ pub spec fn has_nothing_after(events: [Event], end: End?) -> Bool {
   }
 }
 
+pub spec fn events_at(events: [Event], at: Int) -> [Event] {
+  events.filter(event => event.at == at)
+}
+
+// What a stream's column holds, from top to bottom.
+pub spec fn Stream.symbols_at(self, at: Int) -> [Char] {
+  marks_at(@events, at) + match @end {
+    some(end) if end.at == at => if end.how is :completed { ['|'] } else { ['#'] }
+    else => []
+  }
+}
+
+spec fn marks_at(events: [Event], at: Int) -> [Char] {
+  events_at(events, at).map(event => event.mark)
+}
+
 pub fn Stream.new() -> Stream { Stream {} }
 
 pub fn Stream.of(take events: List<Event>, end: End?) -> Stream {
@@ -43,6 +62,9 @@ pub fn Stream.of(take events: List<Event>, end: End?) -> Stream {
 pub fn Stream.last_moment(self) -> Instant {
   claim every event in @events { event.at <= result }
   claim if @end is some(end) { result == end.at }
+  claim if @end is none {
+    result == 0 or any event in @events { event.at == result }
+  }
 
   @end?.at else @events.last()?.at else 0
 }
@@ -61,6 +83,21 @@ pub fn Stream.add(edit self, at: Instant, symbol: Char) {
   require at >= @last_moment()
   claim fails == (old @end is not none)
   claim if fails { self == old self }
+  claim if succeeds {
+    match symbol {
+      '|' => @events == old @events and @end == End { at, how: :completed }
+      '#' => @events == old @events and @end == End { at, how: :failed }
+      else => @events == old @events + [Event { at, mark: symbol }] and @end is none
+    }
+  }
+
+  // The symbol goes at the bottom of its own column, and no other column changes.
+  claim if succeeds {
+    every moment: Int {
+      @symbols_at(moment)
+        == (old self).symbols_at(moment) + if moment == at { [symbol] } else { [] }
+    }
+  }
 
   if @end is not none { fail AlreadyEnded {} }
   if Ending.all.first_where(how => how.symbol == symbol) is some(how) {

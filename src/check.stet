@@ -32,16 +32,74 @@ pub data Difference { at: Instant, expected: List<Char> = [], computed: List<Cha
 
 // The moments at which two streams differ, earliest first. The order within a stack counts.
 pub fn differences(expected: Stream, computed: Stream) -> List<Difference> {
+  claim every at: Int {
+    (any difference in result { difference.at == at })
+      == (expected.symbols_at(at) != computed.symbols_at(at))
+  }
+
+  claim every difference in result {
+    difference.expected == expected.symbols_at(difference.at)
+      and difference.computed == computed.symbols_at(difference.at)
+  }
+
+  claim every j in 0..result.size {
+    every i in 0..j { result[i].at < result[j].at }
+  }
+
+  // Nothing is listed just when the streams are equal.
+  claim result.is_empty() == (expected == computed)
+
+  moments = side_by_side(expected, computed).values()
+  found =
+    moments.filter(moment => moment.expected != moment.computed).sorted_by(moment => moment.at)
+  prove if every at: Int { expected.symbols_at(at) == computed.symbols_at(at) } {
+    expected == computed
+  } by {
+    stream.equal_if_drawn_alike(expected, computed)
+  }
+
+  found
+}
+
+// What each stream has, at every moment at which either has something.
+fn side_by_side(expected: Stream, computed: Stream) -> Map<Instant, Difference> {
+  claim every at, moment in result {
+    moment.at == at
+      and moment.expected == expected.symbols_at(at)
+      and moment.computed == computed.symbols_at(at)
+  }
+
+  claim every at: Instant {
+    result.has(at) or (expected.symbols_at(at).size == 0 and computed.symbols_at(at).size == 0)
+  }
+
   var moments = Map<Instant, Difference>()
-  for stack in expected.stacks() {
+  expected_stacks = expected.stacks()
+  for i, stack in expected_stacks {
+    invariant every at, moment in moments {
+      moment.at == at and moment.expected == expected.symbols_at(at) and moment.computed.size == 0
+    }
+
+    invariant every k in 0..i { moments.has(expected_stacks[k].at) }
+
     moments[stack.at] = Difference { at: stack.at, expected: stack.symbols }
   }
 
-  for stack in computed.stacks() {
+  computed_stacks = computed.stacks()
+  for i, stack in computed_stacks {
+    invariant every at, moment in moments {
+      moment.at == at
+        and moment.expected == expected.symbols_at(at)
+        and (moment.computed.size == 0 or moment.computed == computed.symbols_at(at))
+    }
+
+    invariant every at: Instant { moments.has(at) or expected.symbols_at(at).size == 0 }
+    invariant every k in 0..i {
+      moments.get(computed_stacks[k].at) is some(moment) and moment.computed.size > 0
+    }
+
     moments.get_or_insert(stack.at, Difference { at: stack.at }).computed = stack.symbols
   }
 
-  moments.values()
-    .filter(moment => moment.expected != moment.computed)
-    .sorted_by(moment => moment.at)
+  moments
 }

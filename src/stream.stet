@@ -1,4 +1,5 @@
 // A stream is what one row of a diagram means: some events in order, and perhaps an end.
+part proofs/stream
 
 // A column of the diagram, counted from 0.
 pub type Instant = Int where it >= 0
@@ -112,10 +113,42 @@ pub data Stack { at: Instant, symbols: List<Char> }
 
 // The moments at which something happens, earliest first.
 pub fn Stream.stacks(self) -> List<Stack> {
+  claim is_rising(result)
+  claim every stack in result {
+    stack.symbols == @symbols_at(stack.at) and stack.symbols.size > 0
+  }
+
+  claim every at: Int {
+    if @symbols_at(at).size > 0 {
+      any stack in result { stack.at == at }
+    }
+  }
+
   var stacks = List<Stack>()
-  for event in @events { pile_on(edit stacks, event.at, event.mark) }
+  for i, event in @events {
+    invariant is_rising(stacks)
+    invariant every stack in stacks { i > 0 and stack.at <= @events[i - 1].at }
+    invariant every stack in stacks {
+      stack.symbols == marks_at(@events[..i], stack.at) and stack.symbols.size > 0
+    }
+
+    invariant every at: Int {
+      if marks_at(@events[..i], at).size > 0 {
+        any stack in stacks { stack.at == at }
+      }
+    }
+
+    pile_on(edit stacks, event.at, event.mark)
+  }
+
   if @end is some(end) { pile_on(edit stacks, end.at, end.how.symbol) }
   stacks
+}
+
+pub spec fn is_rising(stacks: [Stack]) -> Bool {
+  every j in 0..stacks.size {
+    every i in 0..j { stacks[i].at < stacks[j].at }
+  }
 }
 
 fn pile_on(edit stacks: List<Stack>, at: Instant, symbol: Char) {

@@ -1,16 +1,39 @@
 // Reads a diagram: named rows that line up, with an operation above each row that's a result.
-import ./operation { Operation, RowIndex }
+import ./operation { Operation, RowIndex, is_numbered }
 import ./problem { Problem }
 import ./stream { Stream }
 import ./timeline { Strip }
 
 // `width` is the number of moments in the longest row.
-pub data Diagram { rows: List<Row>, width: Size }
+pub type Diagram { pub readonly rows: List<Row>, pub readonly width: Size }
+  claim has_distinct_names(@rows)
+  claim has_steps_as_written(@rows)
 
 // A row with a step is what that step is expected to emit, and any other row is an input.
 pub data Row { name: Text, step: Step?, drawn: Stream }
 
-pub data Step { line: Int, text: Text, operation: Operation }
+pub data Step { line: Int, words: List<Text>, operation: Operation }
+
+spec fn names_of(rows: [Row]) -> [Text] { rows.map(row => row.name) }
+
+spec fn has_distinct_names(rows: [Row]) -> Bool {
+  every j in 0..rows.size {
+    every i in 0..j { rows[i].name != rows[j].name }
+  }
+}
+
+// Each operation is the one that its words ask for, on the rows above it that have those names.
+spec fn has_steps_as_written(rows: [Row]) -> Bool {
+  every i, row in rows { is_as_written(row.step, rows[..i]) }
+}
+
+spec fn is_as_written(step: Step?, above: [Row]) -> Bool {
+  if step is some(Step { words, operation, .. }) {
+    operation.is_written_as(words, names_of(above))
+  } else {
+    true
+  }
+}
 
 // The columns of the file in which every row's name and dashed line begin.
 data Margins { name: Size, timeline: Size }
@@ -26,6 +49,12 @@ type Reader {
   open_row: OpenRow? = none,
   waiting_step: Step? = none,
 }
+  claim is_numbered(@positions) and @positions.keys() == names_of(@rows)
+  claim has_steps_as_written(@rows)
+  claim is_as_written(@waiting_step, @rows)
+  claim if @open_row is some(row) {
+    @waiting_step is none and not @positions.has(row.name) and is_as_written(row.step, @rows)
+  }
 
 pub fn parse(text: Str) -> Diagram {
   var reader = Reader {}
@@ -56,12 +85,9 @@ fn Reader.read_line(edit self, content: Str, line: Int) {
 
 fn Reader.read_step(edit self, text: Str, line: Int) {
   @finish_section()
-  words = text.words().list()
-  @waiting_step = Step {
-    line,
-    text: words.join(" "),
-    operation: operation.parse(words, @positions, line),
-  }
+  words = text.words().map(word => copy word)
+  asked = operation.parse(words, @positions, line)
+  @waiting_step = Step { line, words, operation: asked }
 }
 
 fn Reader.read_row(edit self, cells: [Char], indent: Size, line: Int) {
@@ -101,8 +127,9 @@ fn Reader.finish_section(edit self) {
 
 fn Reader.close_row(edit self) {
   row = @open_row.take() else return
+  drawn = timeline.read(row.strips)
   @positions[row.name] = @rows.size
-  @rows.push(Row { name: row.name, step: row.step, drawn: timeline.read(row.strips) })
+  @rows.push(Row { name: row.name, step: row.step, drawn })
 }
 
 fn check_aligned(part: Str, column: Size, first_rows_column: Size, line: Int) {

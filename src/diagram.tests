@@ -10,7 +10,12 @@ test "an operation belongs to the row below it" {
     sent    ---a-b|--
     """)
 
-  step = Step { line: 5, text: "delay clicks by 2", operation: :delay(source: 0, wait: 2) }
+  step = Step {
+    line: 5,
+    words: ["delay", "clicks", "by", "2"],
+    operation: :delay(source: 0, wait: 2),
+  }
+
   expect diagram.rows == [
     Row { name: "clicks", step: none, drawn: marbles("-a-b|\n c") },
     Row { name: "sent", step, drawn: marbles("---a-b|") },

@@ -23,8 +23,43 @@ table Verb | usage: Str {
   merge    | "merge ROW ROW ..."
 }
 
+// Whether these words ask for this operation. `names` has the rows above it, from the top.
+pub spec fn Operation.is_written_as(self, words: [Text], names: [Text]) -> Bool {
+  match (self, words) {
+    (:delay(source, wait), ["delay", name, "by", number])
+      | (:debounce(source, wait), ["debounce", name, "for", number])
+      | (:timeout(source, wait), ["timeout", name, "after", number]) =>
+        names.get(source) == name and number.parse_digits(10) == wait
+    (:cancel(first, second), ["cancel", first_name, "on", second_name])
+      | (:latest(first, second), ["latest", first_name, "with", second_name]) =>
+        names.get(first) == first_name and names.get(second) == second_name and first != second
+    (:merge(sources), ["merge", _, _, ..]) => is_from_the_top(sources)
+      and (every source in sources {
+        any name in words[1..] { names.get(source) == name }
+      })
+      and (every name in words[1..] {
+        any source in sources { names.get(source) == name }
+      })
+    else => false
+  }
+}
+
+pub spec fn is_from_the_top(rows: [RowIndex]) -> Bool {
+  every j in 0..rows.size {
+    every i in 0..j { rows[i] < rows[j] }
+  }
+}
+
+// Whether each name leads to its own position in the Map.
+pub spec fn is_numbered(rows: Map<Text, RowIndex>) -> Bool {
+  every i, entry in rows.entry_list() { entry.value == i }
+}
+
 // Reads the words after a ">". `above` has the rows that they may name.
-pub fn parse(words: [Str], above: Map<Text, RowIndex>, line: Int) -> Operation {
+pub fn parse(words: [Text], above: Map<Text, RowIndex>, line: Int) -> Operation {
+  proved require is_numbered(above)
+  claim if succeeds { result.is_written_as(words, above.keys()) }
+
   match words {
     ["delay", source, "by", wait] => :delay(find_row(source, above, line), parse_wait(wait, line))
     ["debounce", source, "for", wait] =>
@@ -50,13 +85,30 @@ fn usage(word: Str) -> Text {
 }
 
 fn find_row(name: Str, above: Map<Text, RowIndex>, line: Int) -> RowIndex {
+  proved require is_numbered(above)
+  claim succeeds == above.has(name)
+  claim if succeeds { above.keys().get(result) == name }
+
   above.get(name) else fail Problem { line, message: "no row above is named '{name}'" }
 }
 
 // A row is neither above nor below itself, so its events would have no order if it came twice.
-fn find_rows(names: [Str], above: Map<Text, RowIndex>, line: Int) -> List<RowIndex> {
+fn find_rows(names: [Text], above: Map<Text, RowIndex>, line: Int) -> List<RowIndex> {
+  proved require is_numbered(above)
+  claim if succeeds {
+    result.size == names.size and every i, row in result { above.keys().get(row) == names[i] }
+  }
+
+  claim if succeeds {
+    every j in 0..result.size {
+      every i in 0..j { result[i] != result[j] }
+    }
+  }
+
   var rows = Set<RowIndex>()
-  for name in names {
+  for i, name in names {
+    invariant rows.size == i and every k, row in rows.keys() { above.keys().get(row) == names[k] }
+
     row = find_row(name, above, line)
     if rows.has(row) {
       fail Problem { line, message: "the operation names '{name}' twice" }

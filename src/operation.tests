@@ -3,7 +3,8 @@ import ./helpers { marbles }
 // Runs an operation on rows that are named a, b and c, from the top.
 fn run(text: Str, drawings: [Str]) -> Stream {
   names: Map<Text, RowIndex> = Map.of_pairs([("a", 0), ("b", 1), ("c", 2)])
-  parse(text.words().list(), names, 7).apply(drawings.map(drawing => marbles(drawing)), 7)
+  parse(text.words().map(word => copy word), names, 7)
+    .apply(drawings.map(drawing => marbles(drawing)), 7)
 }
 
 fn refusal(text: Str, drawings: [Str] = []) -> Text {

@@ -21,7 +21,7 @@ pub fn draw(source: Diagram, computed: [Stream]) -> Text {
   picture.add_lines(ruler_label, [ruler(picture.moments)])
   for index, row in source.rows {
     if row.step is some(step) {
-      picture.text.add("\n> {step.text}\n")
+      picture.text.add("\n> {step.words.join(" ")}\n")
       picture.add_stream(row.name, row.drawn)
       picture.add_stream(computed_label, computed[index])
       picture.add_differences(check.differences(row.drawn, computed[index]))

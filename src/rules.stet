@@ -23,15 +23,7 @@ spec fn precedes(at: Int, other: Int, side: Side) -> Bool {
 
 // Moves everything later, including the end.
 pub fn delay(source: Stream, wait: Wait) -> Stream {
-  claim result.events.size == source.events.size
-  claim every i, event in source.events {
-    result.events[i].mark == event.mark and result.events[i].at == event.at + wait
-  }
-
-  claim match source.end {
-    some(end) => result.end is some(moved) and moved.at == end.at + wait and moved.how == end.how
-    none => result.end is none
-  }
+  claim is_delay(result, source, wait)
 
   Stream.of(
     source.events.map(event => Event { ..event, at: event.at + wait }),
@@ -39,12 +31,22 @@ pub fn delay(source: Stream, wait: Wait) -> Stream {
   )
 }
 
+pub spec fn is_delay(output: Stream, source: Stream, wait: Int) -> Bool {
+  has_moved_events = output.events.size == source.events.size and every i, event in source.events {
+    output.events[i].mark == event.mark and output.events[i].at == event.at + wait
+  }
+
+  has_moved_events and match source.end {
+    some(end) => output.end is some(moved) and moved.at == end.at + wait and moved.how == end.how
+    none => output.end is none
+  }
+}
+
 // Emits an event once `wait` moments have passed with no other. If the source ends before that, a
 // completion releases the waiting event at once, and a failure drops it. The timer is below the
 // source, so what comes exactly as it runs out still interrupts it.
 pub fn debounce(source: Stream, wait: Wait) -> Stream {
-  claim result.end == source.end
-  claim is_debounced(result.events, source, source.events.size, wait)
+  claim is_debounce(result, source, wait)
 
   // A double click never gets through twice, unless the end released the second one early.
   claim every i in 1..result.events.size {
@@ -66,6 +68,10 @@ pub fn debounce(source: Stream, wait: Wait) -> Stream {
   }
 
   Stream.of(events, source.end)
+}
+
+pub spec fn is_debounce(output: Stream, source: Stream, wait: Int) -> Bool {
+  output.end == source.end and is_debounced(output.events, source, source.events.size, wait)
 }
 
 // Whether `output` is what becomes of the source's first `count` events.
@@ -98,15 +104,19 @@ pub fn cancel(source: Stream, trigger: Stream, side: Side) -> Stream {
     every signal in trigger.events { precedes(event.at, signal.at, side) }
   }
 
-  claim match (trigger.events.first(), trigger.failure()) {
-    (some(signal), _) => is_cut(result, source, End { at: signal.at, how: :completed }, side)
-    (none, some(failure)) => is_cut(result, source, failure, side)
-    (none, none) => result == source
-  }
+  claim is_cancel(result, source, trigger, side)
 
   stop = trigger.events.first().map(signal => End { at: signal.at, how: :completed })
     else trigger.failure()
   cut(source, stop else return source, side)
+}
+
+pub spec fn is_cancel(output: Stream, source: Stream, trigger: Stream, side: Side) -> Bool {
+  match (trigger.events.first(), trigger.end) {
+    (some(signal), _) => is_cut(output, source, End { at: signal.at, how: :completed }, side)
+    (none, some(end)) if end.how is :failed => is_cut(output, source, end, side)
+    else => output == source
+  }
 }
 
 // Ends a stream at `stop`, unless it has ended by then.
@@ -126,15 +136,20 @@ spec fn is_cut(output: Stream, source: Stream, stop: End, side: Side) -> Bool {
 // Fails once `wait` moments pass with no event or end, counted from moment 0 and from each event.
 // The timer is below the source, so an event that's exactly on the deadline is in time.
 pub fn timeout(source: Stream, wait: Wait) -> Stream {
-  claim is_cut(result, source, End { at: deadline(source, wait), how: :failed }, :above)
+  claim is_timeout(result, source, wait)
 
   cut(source, End { at: deadline(source, wait), how: :failed }, :above)
 }
 
+pub spec fn is_timeout(output: Stream, source: Stream, wait: Int) -> Bool {
+  any at: Instant {
+    is_deadline(at, source, wait) and is_cut(output, source, End { at, how: :failed }, :above)
+  }
+}
+
 // The end of the first silence that lasts for `wait` moments.
 fn deadline(source: Stream, wait: Wait) -> Instant {
-  claim starts_silence(source.events, result - wait, wait)
-  claim every earlier in 0..result - wait { not starts_silence(source.events, earlier, wait) }
+  claim is_deadline(result, source, wait)
 
   var started: Instant = 0
   for event in source.events {
@@ -143,6 +158,11 @@ fn deadline(source: Stream, wait: Wait) -> Instant {
   }
 
   started + wait
+}
+
+spec fn is_deadline(at: Int, source: Stream, wait: Int) -> Bool {
+  starts_silence(source.events, at - wait, wait)
+    and every earlier in 0..at - wait { not starts_silence(source.events, earlier, wait) }
 }
 
 spec fn starts_silence(events: [Event], start: Int, wait: Int) -> Bool {
@@ -157,11 +177,7 @@ pub data RepeatedRequest { mark: Char }
 // are drawn.
 pub fn latest(requests: Stream, replies: Stream, side: Side) -> Stream {
   claim succeeds == has_distinct_marks(requests.events)
-  claim if succeeds { is_joint_end(result.end, requests, replies) }
-  claim if succeeds {
-    result.events == until_failure(replies, requests, side)
-      .filter(reply => is_wanted(reply, requests.events, side))
-  }
+  claim if succeeds { is_latest(result, requests, replies, side) }
 
   // No reply to a request appears after a later request has been sent.
   claim if succeeds {
@@ -178,6 +194,13 @@ pub fn latest(requests: Stream, replies: Stream, side: Side) -> Stream {
   events = before_failure(replies, requests, side)
     .filter(reply => answers_latest(reply, requests.events, side))
   Stream.of(events, joint_end(requests, replies))
+}
+
+pub spec fn is_latest(output: Stream, requests: Stream, replies: Stream, side: Side) -> Bool {
+  has_distinct_marks(requests.events)
+    and is_joint_end(output.end, requests, replies)
+    and output.events == until_failure(replies, requests, side)
+      .filter(reply => is_wanted(reply, requests.events, side))
 }
 
 fn check_distinct_marks(requests: [Event]) {

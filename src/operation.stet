@@ -151,11 +151,7 @@ pub fn Operation.apply(self, above: [Stream], line: Int) -> Stream {
         }
       }
     }
-    :merge(sources) => {
-      var merged = above[sources[0]]
-      for source in sources[1..] { merged = rules.merge(merged, above[source]) }
-      merged
-    }
+    :merge(sources) => rules.merge_all(sources.map(source => above[source]))
   }
 }
 

@@ -1,4 +1,6 @@
 // What each operation emits.
+part proofs/rules
+
 import ./stream { End, Event, Instant, Stream, events_at, is_in_order }
 
 // A number of moments.
@@ -240,8 +242,58 @@ spec fn is_wanted(reply: Event, requests: [Event], side: Side) -> Bool {
   }
 }
 
+// Emits the events of all the rows, until one fails or all have completed. They're given from the
+// top.
+pub fn merge_all(rows: [Stream]) -> Stream {
+  require rows.size > 0
+  claim is_merge(result, rows)
+
+  var merged = rows[0]
+  for i in 1..rows.size {
+    invariant is_merge(merged, rows[..i])
+
+    next = merge(merged, rows[i])
+    proof one_more_row(rows[..i + 1], merged, next)
+    merged = next
+  }
+
+  merged
+}
+
+// Each moment has the events of every row in turn, from the top, unless a failure came first.
+pub spec fn is_merge(output: Stream, rows: [Stream]) -> Bool {
+  is_end_of_all(output.end, rows)
+    and every at: Int { events_at(output.events, at) == merged_at(rows, at) }
+}
+
+spec fn merged_at(rows: [Stream], at: Int) -> [Event] {
+  range_list(0, rows.size)
+    .flat_map(i => if follows_failure(rows, i, at) { [] } else { events_at(rows[i].events, at) })
+}
+
+// Whether any row has failed to the left of row `i` at this moment, or above it in that column.
+spec fn follows_failure(rows: [Stream], i: Int, at: Int) -> Bool {
+  any k, row in rows {
+    row.end is some(end) and end.how is :failed and (end.at < at or (end.at == at and k < i))
+  }
+}
+
+// The first failure, or else the last completion if all the rows complete.
+spec fn is_end_of_all(joint: End?, rows: [Stream]) -> Bool {
+  match joint {
+    some(End { at, how: :failed }) => (any row in rows { row.end == joint }) and every row in rows {
+      if row.end is some(end) and end.how is :failed { at <= end.at }
+    }
+    some(End { at, how: :completed }) => (any row in rows { row.end == joint })
+      and every row in rows {
+        row.end is some(end) and end.how is :completed and end.at <= at
+      }
+    none => (any row in rows { row.end is none }) and every row in rows { row.end?.how != :failed }
+  }
+}
+
 // Emits the events of both rows, until either fails or both have completed.
-pub fn merge(upper: Stream, lower: Stream) -> Stream {
+fn merge(upper: Stream, lower: Stream) -> Stream {
   claim is_joint_end(result.end, upper, lower)
 
   // Each moment has the upper row's events and then the lower row's, unless a failure came first.

@@ -1,0 +1,78 @@
+// Why merging two rows at a time gives the merge of them all.
+part of rules
+
+proof fn one_more_row(rows: [Stream], upper: Stream, output: Stream) {
+  require rows.size > 1
+
+  spec last = rows.size - 1
+
+  require is_merge(upper, rows[..last])
+  require is_joint_end(output.end, upper, rows[last])
+  require every at: Int {
+    events_at(output.events, at)
+      == events_at(until_failure(upper, rows[last], :above), at)
+        + events_at(until_failure(rows[last], upper, :below), at)
+  }
+
+  claim is_merge(output, rows)
+
+  prove is_end_of_all(output.end, rows)
+  prove every at: Int { events_at(output.events, at) == merged_at(rows, at) } by {
+    one_more_at(rows, at)
+    until_failure_at(upper, rows[last], :above, at)
+    until_failure_at(rows[last], upper, :below, at)
+    prove follows_failure(rows, last, at)
+      == (has_failed_before(rows[last], at)
+        or (upper.end is some(end) and end.how is :failed and end.at <= at))
+    prove if has_failed_before(rows[last], at) { events_at(rows[last].events, at).size == 0 }
+  }
+}
+
+spec fn has_failed_before(row: Stream, at: Int) -> Bool {
+  row.end is some(end) and end.how is :failed and end.at < at
+}
+
+proof fn until_failure_at(source: Stream, other: Stream, side: Side, at: Int) {
+  claim events_at(until_failure(source, other, side), at)
+    == if other.end is some(end) and end.how is :failed and not precedes(at, end.at, side) {
+      []
+    } else {
+      events_at(source.events, at)
+    }
+
+  if other.end is some(end) { cut_at(source.events, end.at, side, at) }
+}
+
+proof fn cut_at(events: [Event], stop: Int, side: Side, at: Int) {
+  claim events_at(events.filter(event => precedes(event.at, stop, side)), at)
+    == if precedes(at, stop, side) { events_at(events, at) } else { [] }
+}
+
+proof fn one_more_at(rows: [Stream], at: Int) {
+  require rows.size > 0
+
+  spec last = rows.size - 1
+  claim merged_at(rows, at)
+    == (if has_failed_before(rows[last], at) { [] } else { merged_at(rows[..last], at) })
+      + if follows_failure(rows, last, at) { [] } else { events_at(rows[last].events, at) }
+
+  prove range_list(0, rows.size) == range_list(0, last) + [last]
+  if has_failed_before(rows[last], at) {
+    prove every i in 0..rows.size { follows_failure(rows, i, at) }
+  } else {
+    prove every i in 0..last {
+      follows_failure(rows, i, at) == follows_failure(rows[..last], i, at)
+    }
+
+    flat_map_same(
+      range_list(0, last),
+      i => if follows_failure(rows, i, at) { [] } else { events_at(rows[i].events, at) },
+      range_list(0, last),
+      i => if follows_failure(rows[..last], i, at) {
+        []
+      } else {
+        events_at(rows[..last][i].events, at)
+      },
+    )
+  }
+}

@@ -1,18 +1,43 @@
 // Computes a diagram's rows, and compares them with the ones that were drawn.
-import ./diagram { Diagram }
+import ./diagram { Diagram, Row }
 import ./stream { Instant, Stream }
 
 // Returns what each row really emits. An operation reads the computed rows above it and not the
 // expected ones, so an event that's drawn by mistake can't get into a later result.
 pub fn compute(source: Diagram) -> List<Stream> {
+  claim if succeeds { is_computed(result, source.rows) }
+  claim if fails { is_refused(source.rows) }
+
   var computed = List<Stream>()
-  for row in source.rows {
+  for i, row in source.rows {
+    invariant is_computed(computed, source.rows[..i])
+
     computed.push(
       if row.step is some(step) { step.operation.apply(computed, step.line) } else { row.drawn }
     )
   }
 
   computed
+}
+
+// Each input is as it was drawn, and each result is what its operation emits from the rows above.
+pub spec fn is_computed(computed: [Stream], rows: [Row]) -> Bool {
+  computed.size == rows.size and every i, row in rows {
+    match row.step {
+      some(step) => step.operation.emits(computed[i], computed[..i])
+        and not step.operation.is_refused(computed[..i])
+      none => computed[i] == row.drawn
+    }
+  }
+}
+
+// Whether some operation has to refuse what's computed above it.
+pub spec fn is_refused(rows: [Row]) -> Bool {
+  any above: List<Stream> {
+    rows.get(above.size)?.step is some(step)
+      and is_computed(above, rows[..above.size])
+      and step.operation.is_refused(above)
+  }
 }
 
 // The number of rows that aren't drawn as they were computed.

@@ -8,6 +8,9 @@ import ./timeline { Strip }
 pub type Diagram { pub readonly rows: List<Row>, pub readonly width: Size }
   claim has_distinct_names(@rows)
   claim has_steps_as_written(@rows)
+  claim every i, row in @rows {
+    if row.step is some(step) { step.operation.fits_below(i) }
+  }
 
 // A row with a step is what that step is expected to emit, and any other row is an input.
 pub data Row { name: Text, step: Step?, drawn: Stream }

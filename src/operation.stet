@@ -127,8 +127,61 @@ fn parse_wait(word: Str, line: Int) -> Wait {
   }
 }
 
+// Whether `output` is what this operation emits, where `above` has the rows from the top.
+pub spec fn Operation.emits(self, output: Stream, above: [Stream]) -> Bool {
+  @fits_below(above.size) and match self {
+    :delay(source, wait) => rules.is_delay(output, above[source], wait)
+    :debounce(source, wait) => rules.is_debounce(output, above[source], wait)
+    :timeout(source, wait) => rules.is_timeout(output, above[source], wait)
+    :cancel(source, trigger) => rules.is_cancel(
+      output,
+      above[source],
+      above[trigger],
+      if trigger < source { :below } else { :above },
+    )
+    :latest(requests, replies) => rules.is_latest(
+      output,
+      above[requests],
+      above[replies],
+      if requests < replies { :below } else { :above },
+    )
+    :merge(sources) => rules.is_merge(output, sources.map(source => above[source]))
+  }
+}
+
+// Whether there's no sure result, as a wait would go past the last moment or a request is repeated.
+pub spec fn Operation.is_refused(self, above: [Stream]) -> Bool {
+  match self {
+    :delay(source, wait) | :debounce(source, wait) | :timeout(source, wait) =>
+      above.get(source) is some(row) and row.last_moment() + wait > Int.max_value()
+    :latest(requests, _) =>
+      above.get(requests) is some(row) and not rules.has_distinct_marks(row.events)
+    :cancel(_, _) | :merge(_) => false
+  }
+}
+
+spec fn Operation.inputs(self) -> [RowIndex] {
+  match self {
+    :delay(source, _) | :debounce(source, _) | :timeout(source, _) => [source]
+    :cancel(first, second) | :latest(first, second) => [first, second]
+    :merge(sources) => sources
+  }
+}
+
+// Whether it names different rows among the first `count`, and a merge has them from the top.
+pub spec fn Operation.fits_below(self, count: Int) -> Bool {
+  (every row in @inputs() { row < count }) and match self {
+    :delay(_, _) | :debounce(_, _) | :timeout(_, _) => true
+    :cancel(first, second) | :latest(first, second) => first != second
+    :merge(sources) => sources.size > 0 and is_from_the_top(sources)
+  }
+}
+
 // `above` has the stream of each row above the operation, from the top.
 pub fn Operation.apply(self, above: [Stream], line: Int) -> Stream {
+  proved require @fits_below(above.size)
+  claim if @is_refused(above) { fails } else { succeeds and @emits(result, above) }
+
   match self {
     :delay(source, wait) => {
       check_wait(above[source], wait, line)

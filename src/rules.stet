@@ -227,7 +227,7 @@ fn answers_latest(reply: Event, requests: [Event], side: Side) -> Bool {
   sent > 0 and requests[sent - 1].mark == reply.mark
 }
 
-spec fn has_distinct_marks(events: [Event]) -> Bool {
+pub spec fn has_distinct_marks(events: [Event]) -> Bool {
   every j in 0..events.size {
     every i in 0..j { events[i].mark != events[j].mark }
   }

@@ -160,7 +160,7 @@ pub spec fn Operation.is_refused(self, above: [Stream]) -> Bool {
   }
 }
 
-spec fn Operation.inputs(self) -> [RowIndex] {
+pub spec fn Operation.inputs(self) -> [RowIndex] {
   match self {
     :delay(source, _) | :debounce(source, _) | :timeout(source, _) => [source]
     :cancel(first, second) | :latest(first, second) => [first, second]

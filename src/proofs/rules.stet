@@ -76,3 +76,11 @@ proof fn one_more_at(rows: [Stream], at: Int) {
     )
   }
 }
+
+pub proof fn merge_makes_nothing_up(output: Stream, rows: [Stream], event: Event) {
+  require is_merge(output, rows) and output.events.has(event)
+  claim any row in rows { row.events.has(event) }
+
+  prove events_at(output.events, event.at).has(event)
+  prove merged_at(rows, event.at).has(event)
+}

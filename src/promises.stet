@@ -1,0 +1,87 @@
+// What must never happen in a diagram. These are worded apart from the operations' rules, and
+// proved of any rows that follow them, as the result of `check.compute` does.
+import ./check { is_computed }
+import ./diagram { Diagram }
+import ./operation { Operation }
+import ./rules
+import ./stream { Event, Stream }
+
+// A diagram is read from left to right, and within a column from top to bottom.
+spec fn is_read_before(event: Event, row: Int, other: Event, other_row: Int) -> Bool {
+  event.at < other.at or (event.at == other.at and row < other_row)
+}
+
+// The result of a `cancel` has nothing that's read after an event of its trigger.
+pub proof fn nothing_follows_a_cancel(source: Diagram, computed: [Stream], row: Size) {
+  require is_computed(computed, source.rows) and row < source.rows.size
+  claim if source.rows[row].step?.operation is some(:cancel(replies, trigger)) {
+    every reply in computed[row].events {
+      every signal in computed[trigger].events { is_read_before(reply, replies, signal, trigger) }
+    }
+  }
+}
+
+// The result of a `latest` has no reply that's read after a later request than its own.
+pub proof fn no_reply_follows_a_newer_request(source: Diagram, computed: [Stream], row: Size) {
+  require is_computed(computed, source.rows) and row < source.rows.size
+  claim if source.rows[row].step?.operation is some(:latest(requests, replies)) {
+    every reply in computed[row].events {
+      every i, request in computed[requests].events {
+        every newer in computed[requests].events[i + 1..] {
+          if reply.mark == request.mark { is_read_before(reply, replies, newer, requests) }
+        }
+      }
+    }
+  }
+}
+
+// Each event of a result comes from a row that its operation names, and is no earlier than it was
+// there. So a reply that was dropped can only come back by way of another row that still has it.
+pub proof fn no_event_is_made_up(source: Diagram, computed: [Stream], row: Size) {
+  require is_computed(computed, source.rows) and row < source.rows.size
+  claim if source.rows[row].step is some(step) {
+    every event in computed[row].events {
+      any input in step.operation.inputs() { comes_from(event, computed[input]) }
+    }
+  }
+
+  if source.rows[row].step is some(step) {
+    passes_events_on(step.operation, computed[row], computed[..row])
+  }
+}
+
+spec fn comes_from(event: Event, row: Stream) -> Bool {
+  any original in row.events { original.mark == event.mark and original.at <= event.at }
+}
+
+proof fn passes_events_on(asked: Operation, output: Stream, above: [Stream]) {
+  require asked.emits(output, above)
+  claim every event in output.events {
+    any input in asked.inputs() { comes_from(event, above[input]) }
+  }
+
+  match asked {
+    :delay(source, _) => {
+      prove every event in output.events { comes_from(event, above[source]) }
+    }
+    :debounce(source, _) => {
+      prove every event in output.events { comes_from(event, above[source]) }
+    }
+    :timeout(source, _) => {
+      prove every event in output.events { comes_from(event, above[source]) }
+    }
+    :cancel(source, _) => {
+      prove every event in output.events { comes_from(event, above[source]) }
+    }
+    :latest(_, source) => {
+      prove every event in output.events { comes_from(event, above[source]) }
+    }
+    :merge(sources) => {
+      prove every event in output.events {
+        any input in sources { comes_from(event, above[input]) }
+      } by {
+        rules.merge_makes_nothing_up(output, sources.map(source => above[source]), event)
+      }
+    }
+  }
+}

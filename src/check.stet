@@ -1,5 +1,9 @@
 // Computes a diagram's rows, and compares them with the ones that were drawn.
+part proofs/check
+
 import ./diagram { Diagram, Row }
+import ./operation { Operation }
+import ./rules
 import ./stream { Instant, Stream }
 
 // Returns what each row really emits. An operation reads the computed rows above it and not the
@@ -39,6 +43,9 @@ pub spec fn is_refused(rows: [Row]) -> Bool {
       and step.operation.is_refused(above)
   }
 }
+
+// Whether the rows follow the rules just as they're drawn.
+pub spec fn is_drawn_right(rows: [Row]) -> Bool { is_computed(rows.map(row => row.drawn), rows) }
 
 // The number of rows that aren't drawn as they were computed.
 pub fn count_wrong_rows(source: Diagram, computed: [Stream]) -> Size {

@@ -2,7 +2,7 @@ import cli
 import io
 import printf
 import ./check
-import ./diagram
+import ./diagram { Diagram }
 import ./problem { Problem }
 import ./report
 
@@ -43,17 +43,29 @@ fn check_file(file: cli.FileOrDash) -> Verdict {
 
   bytes = io.reader_or_stdin(file.path()).read_all() catch e { return refuse(e.unquoted()) }
   text = bytes.utf8() else return refuse("{name}: it isn't UTF-8 text")
-  check_text(name, text) catch Problem { line, message } { refuse("{name}:{line}: {message}") }
+  check_diagram(name, diagram.parse(text)) catch Problem { line, message } {
+    refuse("{name}:{line}: {message}")
+  }
 }
 
-fn check_text(name: Str, text: Str) -> Verdict {
-  source = diagram.parse(text)
+// The verdict that a diagram deserves.
+spec fn verdict_on(source: Diagram) -> Verdict {
+  if every row in source.rows { row.step is none } { return :unchecked }
+  if check.is_drawn_right(source.rows) { return :matches }
+  if check.is_refused(source.rows) { :unchecked } else { :differs }
+}
+
+fn check_diagram(name: Str, source: Diagram) -> Verdict {
+  claim verdict_on(source) == if succeeds { result } else { :unchecked }
+
+  proof check.refused_is_not_right(source.rows)
   steps = source.rows.count(row => row.step is not none)
   if steps == 0 {
     return refuse("{name}: there's no operation to check, such as '> delay ROW by 2'")
   }
 
   computed = check.compute(source)
+  proof check.computed_rows_decide(computed, source.rows)
   wrong = check.count_wrong_rows(source, computed)
   verdict: Verdict = if wrong == 0 { :matches } else { :differs }
   tally =

@@ -84,3 +84,12 @@ pub proof fn merge_makes_nothing_up(output: Stream, rows: [Stream], event: Event
   prove events_at(output.events, event.at).has(event)
   prove merged_at(rows, event.at).has(event)
 }
+
+pub proof fn merge_is_unique(one: Stream, other: Stream, rows: [Stream]) {
+  require is_merge(one, rows) and is_merge(other, rows)
+  claim one == other
+
+  prove one.end == other.end
+
+  stream.same_events(one.events, other.events)
+}

@@ -24,7 +24,7 @@ proof fn same_column(one: Stream, other: Stream, at: Int) {
   prove one.symbols_at(at).last() == other.symbols_at(at).last()
 }
 
-proof fn same_events(one: [Event], other: [Event]) {
+pub proof fn same_events(one: [Event], other: [Event]) {
   require is_in_order(one) and is_in_order(other)
   require every at: Int { marks_at(one, at) == marks_at(other, at) }
   claim one == other

@@ -1,0 +1,58 @@
+// Why the rules leave no choice about a diagram's rows.
+part of check
+
+// `above` may stop short of the last row.
+pub proof fn rows_are_unique(above: [Stream], computed: [Stream], rows: [Row]) {
+  require above.size <= rows.size
+  require is_computed(above, rows[..above.size]) and is_computed(computed, rows)
+  claim above == computed[..above.size]
+  decreases above.size
+
+  if above.size > 0 {
+    last = above.size - 1
+    rows_are_unique(above[..last], computed, rows)
+    if rows[last].step is some(step) {
+      result_is_unique(step.operation, above[last], computed[last], above[..last])
+    }
+  }
+}
+
+proof fn result_is_unique(asked: Operation, one: Stream, other: Stream, above: [Stream]) {
+  require asked.emits(one, above) and asked.emits(other, above)
+  claim one == other
+
+  match asked {
+    :delay(_, _) => { prove one == other }
+    :debounce(_, _) => { prove one == other }
+    :timeout(_, _) => { prove one == other }
+    :cancel(_, _) => { prove one == other }
+    :latest(_, _) => { prove one == other }
+    :merge(sources) => rules.merge_is_unique(one, other, sources.map(source => above[source]))
+  }
+}
+
+// A diagram that can be computed is never refused, and is drawn right just if it's drawn as
+// computed.
+pub proof fn computed_rows_decide(computed: [Stream], rows: [Row]) {
+  require is_computed(computed, rows)
+  claim not is_refused(rows)
+  claim is_drawn_right(rows) == every i, row in rows { row.drawn == computed[i] }
+
+  prove every above: List<Stream> {
+    if above.size < rows.size and is_computed(above, rows[..above.size]) {
+      above == computed[..above.size]
+    }
+  } by {
+    rows_are_unique(above, computed, rows)
+  }
+
+  drawn = rows.map(row => row.drawn)
+  if is_drawn_right(rows) { rows_are_unique(drawn, computed, rows) }
+  prove if every i, row in rows { row.drawn == computed[i] } { drawn == computed }
+}
+
+pub proof fn refused_is_not_right(rows: [Row]) {
+  claim not (is_refused(rows) and is_drawn_right(rows))
+
+  if is_drawn_right(rows) { computed_rows_decide(rows.map(row => row.drawn), rows) }
+}

@@ -24,9 +24,30 @@ table Verdict | exit_code: u8 {
 }
 
 fn main() -> u8 {
+  claim before check_files(files) {
+    any cli.read<Options>(_, _, _, _, _) returned options { identical(files, options.files) }
+  }
+
+  claim cli.read<Options> failed _ or any check_files(_) returned exit_code { result == exit_code }
+
   options = cli.read<Options>("marbles") catch e { return cli.report(e) }
+  check_files(options.files)
+}
+
+fn check_files(files: Files) -> u8 {
+  // Each file is checked once, in order.
+  claim before check_file(file) {
+    files.get(check_file.calls.size) is some(next) and identical(file, next)
+  }
+
+  claim check_file.calls.size == files.size
+  claim result == worst_code_so_far()
+
   var exit_code = Verdict.matches.exit_code
-  for index, file in options.files {
+  for index, file in files {
+    invariant check_file.calls.size == index
+    invariant exit_code == worst_code_so_far()
+
     if index > 0 { Console.print("") }
     exit_code = max(exit_code, check_file(file).exit_code)
   }
@@ -34,7 +55,23 @@ fn main() -> u8 {
   exit_code
 }
 
+spec fn worst_code_so_far() -> Int {
+  if check_file returned :unchecked { 2 } else if check_file returned :differs { 1 } else { 0 }
+}
+
 fn check_file(file: cli.FileOrDash) -> Verdict {
+  claim before io.reader_or_stdin(path) { identical(path, file.path()) }
+  claim io.reader_or_stdin failed _ or io.Reader.read_all called
+  claim result is :unchecked or io.Reader.read_all returned _
+  claim every io.Reader.read_all(_, _) returned bytes {
+    result
+      == if bytes.utf8() is some(text) and diagram.parse(text) returns source {
+        verdict_on(source)
+      } else {
+        :unchecked
+      }
+  }
+
   name = if file.path() is none {
     "standard input"
   } else {

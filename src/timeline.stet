@@ -3,6 +3,8 @@
 //
 //     -a--b---c
 //         d   |
+part proofs/timeline
+
 import unicode
 import ./problem { Problem }
 import ./stream { Ending, Instant, Stream }
@@ -10,34 +12,89 @@ import ./stream { Ending, Instant, Stream }
 // A line of a file, from the column of moment 0 onward.
 pub data Strip { line: Int, cells: List<Char> }
 
-data Placed { line: Int, at: Instant, symbol: Char }
+data Placed { depth: Size, at: Instant, symbol: Char }
 
 // The first strip is the dashed line, and the others are stacked under it.
 pub fn read(strips: [Strip]) -> Stream {
+  // Each moment has just the symbols in its column, from top to bottom, however many there are.
+  claim if succeeds {
+    every at: Int { result.symbols_at(at) == column(strips, at) }
+  }
+
+  var placed = place_symbols(strips)
+
+  // The sort is stable, which keeps each column in order from top to bottom.
+  spec unsorted = placed
+  placed.sort_by(item => item.at)
+  prove is_stacked_downward(placed)
+  prove every at: Int { placed_at(placed, at) == placed_at(unsorted, at) } by {
+    same_stack(placed, unsorted, at)
+  }
+
+  var built = Stream()
+  for i, item in placed {
+    invariant every at: Int { built.symbols_at(at) == placed_at(placed[..i], at) }
+
+    built.add(item.at, item.symbol) catch _ {
+      fail problem_at(
+        strips[item.depth].line,
+        item.at,
+        "'{item.symbol}' comes after the stream has ended",
+      )
+    }
+  }
+
+  built
+}
+
+spec fn column(strips: [Strip], at: Int) -> [Char] {
+  last = strips.last() else return []
+  column(strips[..strips.size - 1], at) + symbol_in(last.cells, at)
+}
+
+spec fn symbol_in(cells: [Char], at: Int) -> [Char] {
+  if cells.get(at) is some(cell) and cell is not '-' | ' ' { [cell] } else { [] }
+}
+
+spec fn placed_at(placed: [Placed], at: Int) -> [Char] {
+  placed.filter(item => item.at == at).map(item => item.symbol)
+}
+
+// Lists the symbols line by line.
+fn place_symbols(strips: [Strip]) -> List<Placed> {
+  claim if succeeds { is_stacked_downward(result) }
+  claim if succeeds {
+    every at: Int { placed_at(result, at) == column(strips, at) }
+  }
+
   var placed = List<Placed>()
   for depth, strip in strips {
+    invariant is_stacked_downward(placed) and every item in placed { item.depth < depth }
+    invariant every moment: Int { placed_at(placed, moment) == column(strips[..depth], moment) }
+
     blank = if depth == 0 { '-' } else { ' ' }
     for at, symbol in strip.cells {
+      invariant is_stacked_downward(placed)
+      invariant every item in placed {
+        item.depth < depth or (item.depth == depth and item.at < at)
+      }
+
+      invariant every moment: Int {
+        placed_at(placed, moment)
+          == column(strips[..depth], moment) + symbol_in(strip.cells[..at], moment)
+      }
+
       if symbol == blank { continue }
       if not is_symbol(symbol) { fail problem_at(strip.line, at, why_not_a_symbol(symbol)) }
       if depth > 0 and not has_symbol_at(strips[depth - 1], at) {
         fail problem_at(strip.line, at, "'{symbol}' is stacked under nothing")
       }
 
-      placed.push(Placed { line: strip.line, at, symbol })
+      placed.push(Placed { depth, at, symbol })
     }
   }
 
-  // The sort is stable, which keeps each column in order from top to bottom.
-  placed.sort_by(item => item.at)
-  var result = Stream()
-  for item in placed {
-    result.add(item.at, item.symbol) catch _ {
-      fail problem_at(item.line, item.at, "'{item.symbol}' comes after the stream has ended")
-    }
-  }
-
-  result
+  placed
 }
 
 // A letter that's wider or narrower than a dash would push the columns after it out of line.

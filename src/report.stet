@@ -17,9 +17,24 @@ type Picture { label_width: Size, moments: Size, text: Text = "" }
 
 // `computed` has a stream for each of the diagram's rows.
 pub fn draw(source: Diagram, computed: [Stream]) -> Text {
+  require computed.size == source.rows.size
+
+  // Every difference gets its line, even past the picture's edge.
+  claim every i, row in source.rows {
+    if row.step is not none and check.differences(row.drawn, computed[i]) returns differences {
+      lists(result, differences)
+    }
+  }
+
   var picture = Picture.sized_for(source, computed)
   picture.add_lines(ruler_label, [ruler(picture.moments)])
   for index, row in source.rows {
+    invariant every i, done in source.rows[..index] {
+      if done.step is not none and check.differences(done.drawn, computed[i]) returns differences {
+        lists(picture.text, differences)
+      }
+    }
+
     if row.step is some(step) {
       picture.text.add("\n> {step.words.join(" ")}\n")
       picture.add_stream(row.name, row.drawn)
@@ -47,6 +62,8 @@ fn Picture.add_stream(edit self, label: Str, source: Stream) {
 }
 
 fn Picture.add_lines(edit self, label: Str, lines: [Text]) {
+  claim @text.starts_with(old @text)
+
   for index, line in lines {
     margin = unicode.pad_end(if index == 0 { label } else { "" }, @label_width)
     @text.add("{margin}  {line}\n")
@@ -54,6 +71,8 @@ fn Picture.add_lines(edit self, label: Str, lines: [Text]) {
 }
 
 fn Picture.add_differences(edit self, differences: [Difference]) {
+  claim @text.starts_with(old @text) and lists(@text, differences)
+
   if differences.is_empty() { return }
 
   var pointers = ""
@@ -64,9 +83,22 @@ fn Picture.add_differences(edit self, differences: [Difference]) {
   }
 
   @add_lines(differs_label, [pointers])
-  for Difference { at, expected, computed } in differences {
-    @text.add("  moment {at}: expected {describe(expected)}, computed {describe(computed)}\n")
+  for i, difference in differences {
+    invariant @text.starts_with(old @text) and lists(@text, differences[..i])
+
+    @text.add(line_for(difference))
   }
+}
+
+spec fn lists(text: [u8], differences: [Difference]) -> Bool {
+  every difference in differences {
+    if line_for(difference) returns line { text.contains(line) }
+  }
+}
+
+fn line_for(difference: Difference) -> Text {
+  Difference { at, expected, computed } = difference
+  "  moment {at}: expected {describe(expected)}, computed {describe(computed)}\n"
 }
 
 fn describe(symbols: [Char]) -> Text {

@@ -1,4 +1,6 @@
 // Reads a diagram: named rows that line up, with an operation above each row that's a result.
+part proofs/diagram
+
 import ./operation { Operation, RowIndex, is_numbered }
 import ./problem { Problem }
 import ./stream { Stream }
@@ -60,8 +62,15 @@ type Reader {
   }
 
 pub fn parse(text: Str) -> Diagram {
+  // No operation is skipped, which would let its row pass unchecked.
+  claim if succeeds {
+    every index, line in text.lines() { is_blank_or_kept(line, index + 1, steps_of(result.rows)) }
+  }
+
   var reader = Reader {}
   for index, line in text.lines() {
+    invariant every k in 0..index { is_blank_or_kept(text.lines()[k], k + 1, reader.steps()) }
+
     (content, _comment) = line.cut_text("//")
     if not content.is_blank() { reader.read_line(content.trim_end(), index + 1) }
   }
@@ -71,6 +80,10 @@ pub fn parse(text: Str) -> Diagram {
 }
 
 fn Reader.read_line(edit self, content: Str, line: Int) {
+  claim if succeeds {
+    (old self).steps().is_prefix_of(@steps()) and is_kept(content, line, @steps())
+  }
+
   if content.trim_start().strip_prefix(">") is some(rest) { return @read_step(rest, line) }
   if content.has('\t') {
     fail Problem { line, message: "a tab has no fixed width, so line the rows up with spaces" }
@@ -87,6 +100,13 @@ fn Reader.read_line(edit self, content: Str, line: Int) {
 }
 
 fn Reader.read_step(edit self, text: Str, line: Int) {
+  claim if succeeds {
+    @waiting_step is some(step)
+      and step.line == line
+      and step.words == text.word_list()
+      and @steps() == (old self).steps() + [step]
+  }
+
   @finish_section()
   words = text.words().map(word => copy word)
   asked = operation.parse(words, @positions, line)
@@ -94,6 +114,8 @@ fn Reader.read_step(edit self, text: Str, line: Int) {
 }
 
 fn Reader.read_row(edit self, cells: [Char], indent: Size, line: Int) {
+  claim if succeeds { @steps() == (old self).steps() }
+
   @close_row()
   name_end = indent + (cells[indent..].find(' ') else cells.size - indent)
   name = Text.from_chars(cells[indent..name_end])
@@ -121,6 +143,10 @@ fn Reader.read_row(edit self, cells: [Char], indent: Size, line: Int) {
 
 // Called before an operation and at the end of the file, where no row may still be owed.
 fn Reader.finish_section(edit self) {
+  claim if succeeds {
+    @steps() == (old self).steps() and @open_row is none and @waiting_step is none
+  }
+
   if @waiting_step is some(step) {
     fail Problem { line: step.line, message: "the operation needs its expected row below it" }
   }

@@ -1,6 +1,12 @@
 # Notes
 
 ## Open questions
+- **Should canceling a row of requests also cancel the request that's still out?** Here it doesn't:
+  after `cancel pay on back`, `latest` on that result still emits a reply that comes after Back
+  (examples/back-button.txt). A request counts as canceled when `cancel` is applied to its replies,
+  or when `latest` sees a newer one. If SPEC.md means Back to cancel it here too, this breaks rule 2.
+  But a canceled row ends with the same `|` as any other, so mending it takes either a new kind of
+  end, or a `latest` that drops every reply after its requests complete.
 - **Which order do simultaneous events follow?** SPEC.md asks for one order, and doesn't give it.
   Here a column is read from top to bottom, and an operation's timer sits on the operation's own
   line. So a reply in the very column of its cancellation is late if its row is below the one that

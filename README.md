@@ -60,6 +60,25 @@ any rows above it. If one of those is a result too, it reads what was computed f
 | `cancel ROW on TRIGGER` | The row, until the trigger's first event, where it completes. If the trigger fails first, so does the result. To cancel a request, cancel the row with its replies. |
 | `latest REQUESTS with REPLIES` | The replies to whichever request is the latest when they arrive. A reply has its request's mark, so each request needs a mark of its own. It ends as a merge does. |
 
+## Where the promise about late replies stops
+
+A late reply is kept out in two cases: `cancel` is applied to the row that has the reply, or `latest`
+has seen a newer request. **Canceling a row of requests doesn't cancel one that's already been sent.**
+It only ends that row, and `latest` still lets through the reply to its last request. So here `a` is
+shown at moment 6, after Back was pressed:
+
+    pay    -a-------
+    back   ----x----
+    reply  ------a--
+    > cancel pay on back
+    live   -a--|
+    > latest live with reply
+    leaky  ------a--
+
+To keep it out, put `cancel` after `latest`, as examples/back-button.txt goes on to do. The promise is
+also about one operation's result. A later operation that names the original row of replies sees all
+of them.
+
 ## The order within a moment
 
 **Read the column from top to bottom.** That's the only rule, and it means that:

@@ -15,6 +15,27 @@ test "a wrong expectation doesn't reach the next operation" {
   expect count_wrong_rows(source, computed) == 1
 }
 
+// The last row of a diagram in which Back is pressed between a request and its reply.
+fn shown_after_back(first: Str, second: Str) -> Stream {
+  inputs = """
+    pay    -a-------
+    back   ----x----
+    reply  ------a--
+    """
+
+  compute(diagram.parse("{inputs}\n> {first}\nlive   -\n> {second}\nshown  -"))[4]
+}
+
+// This is the limit of the promise about late replies, and an open question in NOTES.md.
+test "canceling a row of requests doesn't stop the reply to one that's already sent" {
+  expect shown_after_back("cancel pay on back", "latest live with reply") == marbles("------a")
+}
+
+test "canceling the replies stops a late one, before latest or after it" {
+  expect shown_after_back("latest pay with reply", "cancel live on back") == marbles("----|")
+  expect shown_after_back("cancel reply on back", "latest pay with live") == marbles("-")
+}
+
 fn differing(expected: Str, computed: Str) -> List<Int> {
   differences(marbles(expected), marbles(computed)).map(difference => difference.at)
 }

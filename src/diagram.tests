@@ -60,3 +60,105 @@ test "a stack that slipped to the left isn't taken for a row" {
   expect refusal("pay  a-b\n   c d")
     == "2: the name begins in column 4, but the first row's is in column 1"
 }
+
+// What a reader sees in a row: its operation's words, its name, and each symbol with its moment.
+data Seen { words: List<Text>, name: Text, symbols: List<(Int, Char)> = [] }
+
+// Reads a diagram by eye, with no checks. Moment 0 is where the first row's second word begins.
+fn by_eye(text: Str) -> List<Seen> {
+  var rows = List<Seen>(), words = List<Text>(), origin: Int? = none
+  for line in text.lines() {
+    content = line.cut_text("//").0
+    if content.is_blank() { continue }
+    if content.trim().strip_prefix(">") is some(rest) {
+      words = rest.words().map(word => copy word)
+      continue
+    }
+
+    cells = content.trim_end().char_list()
+    start = origin else second_word_at(cells)
+    origin = start
+    name = Text.from_chars(cells[..start])
+    if not name.is_blank() {
+      rows.push(Seen { words: replace(edit words, []), name: name.trim() })
+    }
+
+    edit row = rows[rows.size - 1]
+    for at, cell in cells[start..] {
+      if cell is not ' ' | '-' { row.symbols.push((at, cell)) }
+    }
+
+    row.symbols.sort_by(symbol => symbol.0)
+  }
+
+  rows
+}
+
+fn second_word_at(cells: [Char]) -> Int {
+  var words = 0
+  for at, cell in cells {
+    if cell != ' ' and (at == 0 or cells[at - 1] == ' ') { words += 1 }
+    if words == 2 { return at }
+  }
+
+  panic("a row has a name and a dashed line")
+}
+
+fn as_parsed(row: Row) -> Seen {
+  var symbols = row.drawn.events.map(event => (Int(event.at), Char(event.mark)))
+  if row.drawn.end is some(end) { symbols.push((end.at, end.how.symbol)) }
+  Seen { words: row.step?.words else [], name: row.name, symbols }
+}
+
+fn expect_no_guess(cells: [Char]) {
+  text = Text.from_chars(cells)
+  source = parse(text) catch e {
+    expect 1 <= e.line <= text.lines().size
+    return
+  }
+
+  expect source.rows.map(row => as_parsed(row)) == by_eye(text)
+}
+
+const sample = """
+  pay  -a-b| // twice
+        c d
+        e
+  é    --a-#
+
+  > latest pay with é
+  p_2  ---
+  > merge p_2 pay
+  m-1  -x
+        |
+  """
+
+const slips = " -x7|#>/\n\r\t\u{a0}\u{200b}"
+
+test "after any one slip, a diagram is refused or is read as it looks" {
+  cells = sample.char_list()
+  expect parse(sample).rows.map(row => as_parsed(row)) == by_eye(sample)
+
+  for at in 0..cells.size {
+    expect_no_guess(cells[..at] + cells[at + 1..])
+    for slip in slips.chars {
+      expect_no_guess(cells[..at] + [slip] + cells[at..])
+      expect_no_guess(cells[..at] + [slip] + cells[at + 1..])
+    }
+  }
+}
+
+test "after a few slips, a diagram is refused or is read as it looks" (edits: [(u8, u8?); 3]) {
+  var cells = sample.char_list()
+  choices = slips.char_list()
+  for (place, slip) in edits {
+    at = Int(place) % cells.size
+    if slip is some(pick) {
+      cells.insert(at, choices[Int(pick) % choices.size])
+    } else {
+      _ = cells.remove(at)
+    }
+
+    expect_no_guess(cells)
+  }
+}

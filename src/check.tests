@@ -1,5 +1,5 @@
 import ./helpers { marbles }
-import ./model { Action, Columns, Short }
+import ./model { Action, Columns, Sketch, columns_of, sketch_moments }
 
 test "a wrong expectation doesn't reach the next operation" {
   source = diagram.parse("""
@@ -114,29 +114,7 @@ test "every operation agrees with the model on every pair of small rows" {
   }
 }
 
-type Mark = a | b | c | d | e
-type Last = open | completes(Short) | errs(Short)
-data Sketch { events: List<(Short, Mark)>, last: Last } where events.size <= 6
 type Plan = List<(Action, u8, u8)> where it.size <= 5
-
-// This has room for seven gaps in a sketch and five waits in a plan, of three moments each.
-const sketch_moments = 40
-
-fn columns_of(sketch: Sketch) -> Columns {
-  var row: Columns = List.filled(sketch_moments, ""), at = 0
-  for (gap, mark) in sketch.events {
-    at += gap
-    row[at].add(mark.name)
-  }
-
-  match sketch.last {
-    :open => {}
-    :completes(gap) => row[at + gap].add("|")
-    :errs(gap) => row[at + gap].add("#")
-  }
-
-  row
-}
 
 test "chains of operations agree with the model" (sketches: [Sketch; 3], plan: Plan) {
   var actions = List<Action>()

@@ -41,6 +41,21 @@ test "a difference exits with 1" with scenarios {
   })
 }
 
+test "one wrong row fails the diagram, wherever it is, and is the only one counted" with scenarios {
+  wrong = each(1..=3)
+  var input = "r0  x\n"
+  for row in 1..=3 {
+    input.add("> delay r{row - 1} by 0\nr{row}  {if row == wrong { "y" } else { "x" }}\n")
+  }
+
+  with_tool(() => {
+    result = run_command("-", input: input)
+    expect result.exit_code == 1 and result.stdout.count("(differs)") == 1
+    expect result.stdout.contains("r{wrong}          y\n(computed)  x\n(differs)   ^\n")
+    expect result.stdout.ends_with("standard input: FAILED, 2 of 3 operations as expected\n")
+  })
+}
+
 fn refusal(message: Str) -> CommandResult { CommandResult { exit_code: 2, stderr: "{message}\n" } }
 
 test "what can't be checked exits with 2" with scenarios {
@@ -52,6 +67,12 @@ test "what can't be checked exits with 2" with scenarios {
       expect run_command("-", input: input)
         == refusal("standard input: there's no operation to check, such as '> delay ROW by 2'")
     }
+
+    // An operation that's refused has its own line, and no part of the diagram is drawn.
+    expect run_command("-", input: "a  xx\nb  -x\n\n> latest a with b\nc  -x")
+      == refusal("standard input:4: two requests are marked 'x', so a reply could answer either")
+    expect run_command("-", input: "a  -x\n> delay a by 9223372036854775807\nb  -")
+      == refusal("standard input:2: the wait would go past moment 9223372036854775807")
 
     expect run_command("").exit_code == 2
   })

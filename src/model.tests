@@ -112,3 +112,28 @@ pub fn write_row(position: Int, row: Columns) -> Text {
 
   text + "\n"
 }
+
+// A row that tests can generate. Each event and the end come a few moments after what's before
+// them.
+pub type Mark = a | b | c | d | e
+pub type Last = open | completes(Short) | errs(Short)
+pub data Sketch { events: List<(Short, Mark)>, last: Last } where events.size <= 6
+
+// This has room for seven gaps in a sketch and five waits in a plan, of three moments each.
+pub const sketch_moments = 40
+
+pub fn columns_of(sketch: Sketch) -> Columns {
+  var row: Columns = List.filled(sketch_moments, ""), at = 0
+  for (gap, mark) in sketch.events {
+    at += gap
+    row[at].add(mark.name)
+  }
+
+  match sketch.last {
+    :open => {}
+    :completes(gap) => row[at + gap].add("|")
+    :errs(gap) => row[at + gap].add("#")
+  }
+
+  row
+}

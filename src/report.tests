@@ -1,3 +1,5 @@
+import ./model { Columns, Short, Sketch, columns_of, sketch_moments }
+
 fn report_on(text: Str) -> Text {
   source = diagram.parse(text)
   draw(source, check.compute(source)).trim_end()
@@ -77,4 +79,54 @@ test "a damaged diagram is drawn or is refused with one of its lines" (edits: [(
     expect 1 <= e.line <= text.lines().size
     return
   }
+}
+
+// Reads the row that has this label out of a report, along with the lines that are stacked under
+// it.
+fn columns_in(report: Str, label: Str) -> Columns {
+  var columns: Columns = List.filled(sketch_moments, ""), is_inside = false
+  for line in report.lines() {
+    margin = line.first_bytes("(computed)  ".size)
+    if not margin.is_blank() { is_inside = margin.trim() == label }
+    if not is_inside { continue }
+
+    for at, cell in line[margin.size..].char_list() {
+      if cell is not '-' | ' ' { columns[at].push_char(cell) }
+    }
+  }
+
+  columns
+}
+
+fn in_words(column: Str) -> Text {
+  if column == "" { "nothing" } else { column.char_list().map(c => "{c}").join(" then ") }
+}
+
+test "a report shows each row as it is, and points at just the columns that differ" (
+  input: Sketch,
+  guess: Sketch,
+  wait: Short,
+) {
+  source = columns_of(input)
+  expected = columns_of(guess)
+  computed = model.run(:delay(0, wait), [source])
+  report = report_on(
+    model.write_row(0, source) + model.write_action(:delay(0, wait)) + model.write_row(1, expected)
+  )
+
+  expect columns_in(report, "r0") == source
+  expect columns_in(report, "r1") == expected
+  expect columns_in(report, "(computed)") == computed
+
+  var pointers: Columns = List.filled(sketch_moments, ""), listed = List<Text>()
+  for at in 0..sketch_moments {
+    if expected[at] == computed[at] { continue }
+    pointers[at] = "^"
+    listed.push(
+      "  moment {at}: expected {in_words(expected[at])}, computed {in_words(computed[at])}"
+    )
+  }
+
+  expect columns_in(report, "(differs)") == pointers
+  expect report.lines().filter(line => line.starts_with("  moment")).join("\n") == listed.join("\n")
 }

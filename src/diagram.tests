@@ -41,10 +41,13 @@ fn refusal(text: Str) -> Text {
 expect refusal("a  -x\nb   -x")
   == "2: the dashed line begins in column 5, but the first row's is in column 4"
 
+expect refusal(" a  -x\nb   -x")
+  == "2: the name begins in column 1, but the first row's is in column 2"
+
 expect refusal("a  -x\na  -y") == "2: another row is already named 'a'"
 expect refusal("a\t-x") == "1: a tab has no fixed width, so line the rows up with spaces"
 
-expect refusal(each("a", "--x-|", "--x  -", "a:  -x"))
+expect refusal(each("a", "--x-|", "--x  -", "a:  -x", "a.b  -x", "_a  -x"))
   .starts_with("1: expected a name and a dashed")
 
 expect refusal("a  -x\n> delay a by 1\n   --x") == "3: a row needs a name before its dashes"

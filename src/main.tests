@@ -43,7 +43,7 @@ test "a difference exits with 1" with scenarios {
 
 test "one wrong row fails the diagram, wherever it is, and is the only one counted" with scenarios {
   wrong = each(1..=3)
-  var input = "r0  x\n"
+  var input = "in  -\nr0  x\n"
   for row in 1..=3 {
     input.add("> delay r{row - 1} by 0\nr{row}  {if row == wrong { "y" } else { "x" }}\n")
   }
@@ -85,6 +85,21 @@ test "every file is checked, and the worst one decides the exit code" with scena
     result = run_command("broken wrong right")
     expect result.exit_code == 2
     expect result.stdout.contains("wrong: FAILED") and result.stdout.contains("right: ok")
+  })
+}
+
+test "the reports on several files are set apart by a blank line" with scenarios {
+  with_tool(() => {
+    expect run_command("wrong right").stdout
+      == run_command("wrong").stdout + "\n" + run_command("right").stdout
+  })
+}
+
+test "a file's name can't send control characters to the terminal" with scenarios {
+  files: [(Str, [u8])] = [("a\u{1b}c", right)]
+  scenarios.run(main, autostart: false, files: files, () => {
+    result = run_command("a\u{1b}c")
+    expect result.exit_code == 0 and not result.stdout.contains("\u{1b}")
   })
 }
 

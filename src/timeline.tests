@@ -34,6 +34,7 @@ expect refusal("-*").starts_with("1: at moment 1, '*' isn't a mark")
 expect refusal("-\t").starts_with("1: at moment 1, U+0009 isn't a mark")
 expect refusal("-買").starts_with("1: at moment 1, U+8CB7 isn't a mark")
 expect refusal("e\u{301}").starts_with("1: at moment 1, U+0301 isn't a mark")
+expect refusal("-\u{1161}").starts_with("1: at moment 1, U+1161 isn't a mark")  // it has no width
 
 expect draw(marbles("-a"), 4) == ["-a--"]
 expect draw(marbles("-a|---"), 6) == ["-a|"]

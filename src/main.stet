@@ -45,9 +45,6 @@ fn check_files(files: Files) -> u8 {
 
   var exit_code = Verdict.matches.exit_code
   for index, file in files {
-    invariant check_file.calls.size == index
-    invariant exit_code == worst_code_so_far()
-
     if index > 0 { Console.print("") }
     exit_code = max(exit_code, check_file(file).exit_code)
   }

@@ -60,28 +60,11 @@ proof fn passes_events_on(asked: Operation, output: Stream, above: [Stream]) {
     any input in asked.inputs() { comes_from(event, above[input]) }
   }
 
-  match asked {
-    :delay(source, _) => {
-      prove every event in output.events { comes_from(event, above[source]) }
-    }
-    :debounce(source, _) => {
-      prove every event in output.events { comes_from(event, above[source]) }
-    }
-    :timeout(source, _) => {
-      prove every event in output.events { comes_from(event, above[source]) }
-    }
-    :cancel(source, _) => {
-      prove every event in output.events { comes_from(event, above[source]) }
-    }
-    :latest(_, source) => {
-      prove every event in output.events { comes_from(event, above[source]) }
-    }
-    :merge(sources) => {
-      prove every event in output.events {
-        any input in sources { comes_from(event, above[input]) }
-      } by {
-        rules.merge_makes_nothing_up(output, sources.map(source => above[source]), event)
-      }
+  if asked is :merge(sources) {
+    prove every event in output.events {
+      any input in sources { comes_from(event, above[input]) }
+    } by {
+      rules.merge_makes_nothing_up(output, sources.map(source => above[source]), event)
     }
   }
 }

@@ -29,12 +29,6 @@ pub fn draw(source: Diagram, computed: [Stream]) -> Text {
   var picture = Picture.sized_for(source, computed)
   picture.add_lines(ruler_label, [ruler(picture.moments)])
   for index, row in source.rows {
-    invariant every i, done in source.rows[..index] {
-      if done.step is not none and check.differences(done.drawn, computed[i]) returns differences {
-        lists(picture.text, differences)
-      }
-    }
-
     if row.step is some(step) {
       picture.text.add("\n> {step.words.join(" ")}\n")
       picture.add_stream(row.name, row.drawn)

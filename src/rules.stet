@@ -250,6 +250,7 @@ pub fn merge_all(rows: [Stream]) -> Stream {
 
   var merged = rows[0]
   for i in 1..rows.size {
+    // What's merged so far stands in for all the rows above this one.
     invariant is_merge(merged, rows[..i])
 
     next = merge(merged, rows[i])

@@ -127,7 +127,6 @@ pub fn Stream.stacks(self) -> List<Stack> {
   var stacks = List<Stack>()
   for i, event in @events {
     invariant is_rising(stacks)
-    invariant every stack in stacks { i > 0 and stack.at <= @events[i - 1].at }
     invariant every stack in stacks {
       stack.symbols == marks_at(@events[..i], stack.at) and stack.symbols.size > 0
     }

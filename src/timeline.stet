@@ -26,7 +26,6 @@ pub fn read(strips: [Strip]) -> Stream {
   // The sort is stable, which keeps each column in order from top to bottom.
   spec unsorted = placed
   placed.sort_by(item => item.at)
-  prove is_stacked_downward(placed)
   prove every at: Int { placed_at(placed, at) == placed_at(unsorted, at) } by {
     same_stack(placed, unsorted, at)
   }

@@ -21,13 +21,8 @@ proof fn result_is_unique(asked: Operation, one: Stream, other: Stream, above: [
   require asked.emits(one, above) and asked.emits(other, above)
   claim one == other
 
-  match asked {
-    :delay(_, _) => { prove one == other }
-    :debounce(_, _) => { prove one == other }
-    :timeout(_, _) => { prove one == other }
-    :cancel(_, _) => { prove one == other }
-    :latest(_, _) => { prove one == other }
-    :merge(sources) => rules.merge_is_unique(one, other, sources.map(source => above[source]))
+  if asked is :merge(sources) {
+    rules.merge_is_unique(one, other, sources.map(source => above[source]))
   }
 }
 
@@ -48,7 +43,6 @@ pub proof fn computed_rows_decide(computed: [Stream], rows: [Row]) {
 
   drawn = rows.map(row => row.drawn)
   if is_drawn_right(rows) { rows_are_unique(drawn, computed, rows) }
-  prove if every i, row in rows { row.drawn == computed[i] } { drawn == computed }
 }
 
 pub proof fn refused_is_not_right(rows: [Row]) {

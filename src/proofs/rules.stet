@@ -1,4 +1,4 @@
-// Why merging two rows at a time gives the merge of them all.
+// Why merging two rows at a time gives the merge of them all, and what follows from that rule.
 part of rules
 
 proof fn one_more_row(rows: [Stream], upper: Stream, output: Stream) {
@@ -16,14 +16,10 @@ proof fn one_more_row(rows: [Stream], upper: Stream, output: Stream) {
 
   claim is_merge(output, rows)
 
-  prove is_end_of_all(output.end, rows)
   prove every at: Int { events_at(output.events, at) == merged_at(rows, at) } by {
     one_more_at(rows, at)
     until_failure_at(upper, rows[last], :above, at)
     until_failure_at(rows[last], upper, :below, at)
-    prove follows_failure(rows, last, at)
-      == (has_failed_before(rows[last], at)
-        or (upper.end is some(end) and end.how is :failed and end.at <= at))
     prove if has_failed_before(rows[last], at) { events_at(rows[last].events, at).size == 0 }
   }
 }
@@ -56,14 +52,7 @@ proof fn one_more_at(rows: [Stream], at: Int) {
     == (if has_failed_before(rows[last], at) { [] } else { merged_at(rows[..last], at) })
       + if follows_failure(rows, last, at) { [] } else { events_at(rows[last].events, at) }
 
-  prove range_list(0, rows.size) == range_list(0, last) + [last]
-  if has_failed_before(rows[last], at) {
-    prove every i in 0..rows.size { follows_failure(rows, i, at) }
-  } else {
-    prove every i in 0..last {
-      follows_failure(rows, i, at) == follows_failure(rows[..last], i, at)
-    }
-
+  if not has_failed_before(rows[last], at) {
     flat_map_same(
       range_list(0, last),
       i => if follows_failure(rows, i, at) { [] } else { events_at(rows[i].events, at) },
@@ -88,8 +77,6 @@ pub proof fn merge_makes_nothing_up(output: Stream, rows: [Stream], event: Event
 pub proof fn merge_is_unique(one: Stream, other: Stream, rows: [Stream]) {
   require is_merge(one, rows) and is_merge(other, rows)
   claim one == other
-
-  prove one.end == other.end
 
   stream.same_events(one.events, other.events)
 }

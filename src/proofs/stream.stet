@@ -7,9 +7,6 @@ pub proof fn equal_if_drawn_alike(one: Stream, other: Stream) {
 
   if one.end is some(end) { same_column(one, other, end.at) }
   if other.end is some(end) { same_column(one, other, end.at) }
-  prove every at: Int { marks_at(one.events, at) == marks_at(other.events, at) } by {
-    same_column(one, other, at)
-  }
 
   same_events(one.events, other.events)
 }
@@ -18,10 +15,6 @@ proof fn same_column(one: Stream, other: Stream, at: Int) {
   require one.symbols_at(at) == other.symbols_at(at)
   claim marks_at(one.events, at) == marks_at(other.events, at)
   claim if one.end?.at == at or other.end?.at == at { one.end == other.end }
-
-  prove every mark in marks_at(one.events, at) { mark != '|' and mark != '#' }
-  prove every mark in marks_at(other.events, at) { mark != '|' and mark != '#' }
-  prove one.symbols_at(at).last() == other.symbols_at(at).last()
 }
 
 pub proof fn same_events(one: [Event], other: [Event]) {

@@ -91,20 +91,48 @@ of them.
 
 ## What's proved, and what's tested
 
-Proved, for any streams that an operation is given (src/stream.stet and src/rules.stet):
+The proofs are about runs that finish. That the command doesn't crash, or run out of memory on a
+large diagram, is only tested.
 
-- A stream's events are in order of time, and it has none after its end.
-- `cancel` emits nothing that comes after its trigger's first event. `latest` emits no reply to a
-  request once a later request has been sent.
-- `delay`, `debounce`, `timeout`, `cancel`, `latest` and a merge of two rows emit just the events and
-  the end that the table gives, at those moments and in the order above. So a stack takes no extra
-  time in any of them.
+**Reading a diagram** (src/timeline.stet, src/diagram.stet and src/operation.stet). Proved, of one
+that's accepted:
+
+- Each moment of a row has just the symbols in its column, from top to bottom, so a stack takes no
+  extra time. A stream, drawn or computed, is in order of time and has no event after its end.
+- No operation's line is skipped. Each operation is the one that its words ask for, on the rows above
+  it that have those names.
+
+The rest of reading is only tested: which lines make up a row, where its moment 0 is, that the rows
+keep the file's order and each operation gets the row below it, and which texts are refused.
+
+**Computing its rows** (src/rules.stet, src/check.stet and src/promises.stet). Proved, of any diagram
+that has been read:
+
+- Each result has just the events and the end that the table gives, at those moments and in the order
+  above. That covers a merge of any number of rows, which of two rows is the upper, and that an
+  operation reads what was computed for a row and not what was drawn.
+- The result of `cancel` has no event that comes after one of its trigger's. The result of `latest`
+  has no reply that comes after a newer request. That's all that's promised about late replies (see
+  [where it stops](#where-the-promise-about-late-replies-stops)).
+- Each event in a result has the mark of one, no later than itself, in a row that the operation names.
 - Two events that `debounce` emits are more than N moments apart, unless the end released the second.
+- An operation is refused just if `latest` is given two requests with one mark, or if N moments after
+  the last thing in its row would be past moment 9,223,372,036,854,775,807.
 
-It's also proved that the count of wrong rows is 0 just when each drawn stream equals the computed one.
+**The verdict** (src/check.stet, src/report.stet and src/main.stet). Proved:
 
-Only tested: reading a diagram, giving each operation its rows and telling it which is the upper,
-merging three or more rows, finding the moments that differ, drawing, and the exit codes. The tests
-compare whole diagrams with a separate model that goes one moment at a time, on every pair of small
-rows and on random chains of operations. A script runs rows of a million moments, and a chain of
-100,000 operations. That a wait stays within a 64-bit count of moments is checked at run time.
+- The differences of an expected row are exactly the moments at which it isn't what was computed,
+  once each and in order. There are none just when the two rows are equal, and the report has a line
+  for each.
+- Once the command line is accepted, every file is checked. The exit code is 0 just when each can be
+  read as a diagram, has an operation, and has every expected row exactly as computed. It's 2 if any
+  can't be read, has no operation or has one that's refused, and otherwise 1.
+
+Only tested: the picture and its pointers, the wording of each line, the closing `ok` or `FAILED` with
+its count, and that the report is printed. Outside that proof, `--help` exits with 0, a wrong option
+with 2, and a report that can't be written with 101, or 141 if a pipe was closed.
+
+**The tests** compare whole diagrams with a separate model that goes one moment at a time, on every
+pair of small rows and on random chains of operations, and read printed reports back against it. They
+make small slips at every place in a diagram, which must then be refused or be read as it looks. A
+script runs rows of a million moments, a chain of 100,000 operations and a merge of 10,000 rows.

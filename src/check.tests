@@ -26,9 +26,8 @@ fn shown_after_back(first: Str, second: Str) -> Stream {
   compute(diagram.parse("{inputs}\n> {first}\nlive   -\n> {second}\nshown  -"))[4]
 }
 
-// This is the limit of the promise about late replies, and an open question in NOTES.md.
-test "canceling a row of requests doesn't stop the reply to one that's already sent" {
-  expect shown_after_back("cancel pay on back", "latest live with reply") == marbles("------a")
+test "canceling a row of requests stops the reply to one that's already sent" {
+  expect shown_after_back("cancel pay on back", "latest live with reply") == marbles("-")
 }
 
 test "canceling the replies stops a late one, before latest or after it" {

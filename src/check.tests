@@ -75,17 +75,16 @@ fn small_rows(moments: Int) -> List<Columns> {
 
 // Draws the inputs and the model's result for each action, and has the program check that diagram.
 fn expect_agreement(inputs: [Columns], actions: [Action]) {
-  var rows = copy inputs, text = ""
+  rows = model.run(inputs, actions)
+  var text = ""
   for position, row in inputs { text.add(model.write_row(position, row)) }
-  for action in actions {
-    row = model.run(action, rows)
-    text.add(model.write_action(action) + model.write_row(rows.size, row))
+  for index, action in actions {
+    position = inputs.size + index
+    text.add(model.write_action(action) + model.write_row(position, rows[position]))
     if action is :latest(requests, _) and repeats_a_mark(rows[requests]) {
       expect compute(diagram.parse(text)) fails _
       return
     }
-
-    rows.push(row)
   }
 
   source = diagram.parse(text)
@@ -109,6 +108,54 @@ test "every operation agrees with the model on every pair of small rows" {
         [upper, lower],
         [:merge([1, 0]), :cancel(0, 1), :cancel(1, 0), :latest(0, 1), :latest(1, 0)],
       )
+    }
+  }
+}
+
+test "a row of replies can cancel its own requests, and only its first is in time" {
+  rows = small_rows(6)
+  for upper in rows {
+    for lower in rows {
+      expect_agreement([upper, lower], [:cancel(0, 1), :latest(2, 1), :cancel(1, 0), :latest(4, 0)])
+    }
+  }
+}
+
+fn lone_event(at: Int, mark: Str) -> Columns {
+  List.filled_by(8, moment => if moment == at { copy mark } else { "" })
+}
+
+test "a request stays canceled on any way from cancel to latest, and no other is canceled" {
+  (pay, back, reply) = each((0, 1, 2), (0, 2, 1), (1, 0, 2), (1, 2, 0), (2, 0, 1), (2, 1, 0))
+
+  // Row 3 has another event, and row 4 is the canceled row.
+  ways: [List<Action>] = [
+    [],
+    [:delay(4, 1)],
+    [:debounce(4, 1)],
+    [:timeout(4, 3)],
+    [:merge([3, 4])],
+    [:cancel(4, 3)],
+    [:latest(4, 3)],
+    [:latest(3, 4)],
+    [:cancel(3, 4)],
+    [:merge([3, 4]), :debounce(5, 1)],
+  ]
+
+  for way in ways {
+    actions = [Action.cancel(pay, back)] + way + [Action.latest(4 + way.size, reply)]
+    for back_at in 0..4 {
+      for reply_at in 0..5 {
+        for other_at in 0..4 {
+          for (other_mark, reply_mark) in [("a", "a"), ("b", "a"), ("b", "b")] {
+            var inputs = List.filled(4, lone_event(other_at, other_mark))
+            inputs[pay] = lone_event(1, "a")
+            inputs[back] = lone_event(back_at, "x")
+            inputs[reply] = lone_event(reply_at, reply_mark)
+            expect_agreement(inputs, actions)
+          }
+        }
+      }
     }
   }
 }

@@ -15,22 +15,38 @@ pub type Action =
   | latest(Int, Int)
   | merge(List<Int>)
 
+// A symbol, and the trigger of each `cancel` that it has come through.
+data Cell { symbol: Char, triggers: Set<Int> = Set() }
+
+type Grid = List<List<Cell>>
+
 type Machine {
-  output: Columns,
+  output: Grid,
   now: Int = 0,
   has_ended: Bool = false,
-  held: Char? = none,  // the event that waits for quiet, or the latest request
+  held: Cell? = none,  // the event that waits for quiet, or the latest request
   timer_started: Int = 0,
   completed_rows: Int = 0,
+  fired: Set<Int> = Set(),  // the rows that have had an event so far
 }
 
-// All rows have the same number of moments, which has to leave room for the result.
-pub fn run(action: Action, rows: [Columns]) -> Columns {
-  var machine = Machine { output: List.filled(rows[0].size, "") }
+// Returns the inputs, and then each action's result. The inputs have the same number of moments,
+// which has to leave room for the results.
+pub fn run(inputs: [Columns], actions: [Action]) -> List<Columns> {
+  var rows = inputs.map(row => row.map(column => column.char_list().map(symbol => Cell { symbol })))
+  for action in actions { rows.push(run_one(action, rows)) }
+  rows.map(row => row.map(cells => Text.from_chars(cells.map(cell => cell.symbol))))
+}
+
+fn run_one(action: Action, rows: [Grid]) -> Grid {
+  var machine = Machine { output: List.filled(rows[0].size, []) }
   for now in 0..rows[0].size {
     machine.now = now
     for position, row in rows {
-      for symbol in row[now].chars { machine.receive(action, position, symbol) }
+      for cell in row[now] {
+        machine.receive(action, position, cell)
+        if cell.symbol is not '|' | '#' { machine.fired.add(position) }
+      }
     }
 
     machine.check_timer(action, rows)
@@ -39,53 +55,60 @@ pub fn run(action: Action, rows: [Columns]) -> Columns {
   machine.output
 }
 
-fn Machine.emit(edit self, symbol: Char) {
-  if not @has_ended { @output[@now].push_char(symbol) }
-  if symbol is '|' | '#' { @has_ended = true }
+fn Machine.emit(edit self, cell: Cell) {
+  if not @has_ended { @output[@now].push(cell) }
+  if cell.symbol is '|' | '#' { @has_ended = true }
 }
 
 fn Machine.complete_one_of(edit self, rows: Int) {
   @completed_rows += 1
-  if @completed_rows == rows { @emit('|') }
+  if @completed_rows == rows { @emit(Cell { symbol: '|' }) }
 }
 
-fn Machine.receive(edit self, action: Action, from: Int, symbol: Char) {
+fn Machine.receive(edit self, action: Action, from: Int, cell: Cell) {
+  symbol = cell.symbol
   match action {
     :debounce(source, _) if from == source => {
       if symbol == '|' and @held is some(event) { @emit(event) }
-      if symbol is '|' | '#' { @emit(symbol) } else { @held = symbol }
+      if symbol is '|' | '#' { @emit(cell) } else { @held = cell }
       @timer_started = @now
     }
     :timeout(source, _) if from == source => {
-      @emit(symbol)
+      @emit(cell)
       @timer_started = @now
     }
-    :cancel(source, _) if from == source => @emit(symbol)
+    :cancel(source, trigger) if from == source =>
+      @emit(Cell { symbol, triggers: cell.triggers.union(Set.of([trigger])) })
     :cancel(_, trigger) if from == trigger and symbol != '|' =>
-      @emit(if symbol == '#' { '#' } else { '|' })
+      @emit(Cell { symbol: if symbol == '#' { '#' } else { '|' } })
     :latest(requests, replies) if from == requests or from == replies => match symbol {
       '|' => @complete_one_of(2)
-      '#' => @emit('#')
-      else => if from == requests { @held = symbol } else if @held == symbol { @emit(symbol) }
+      '#' => @emit(cell)
+      else => if from == requests { @held = cell } else { @answer(cell) }
     }
     :merge(sources) if sources.has(from) => if symbol == '|' {
       @complete_one_of(sources.size)
     } else {
-      @emit(symbol)
+      @emit(cell)
     }
     else => {}
   }
 }
 
-fn Machine.check_timer(edit self, action: Action, rows: [Columns]) {
+fn Machine.answer(edit self, reply: Cell) {
+  request = @held else return
+  if request.symbol == reply.symbol and not request.triggers.has_any(@fired) {
+    @emit(Cell { ..reply, triggers: reply.triggers.union(request.triggers) })
+  }
+}
+
+fn Machine.check_timer(edit self, action: Action, rows: [Grid]) {
   match action {
-    :delay(source, wait) if @now >= wait => for symbol in rows[source][@now - wait].chars {
-      @emit(symbol)
-    }
+    :delay(source, wait) if @now >= wait => for cell in rows[source][@now - wait] { @emit(cell) }
     :debounce(_, wait) if @now == @timer_started + wait => if @held.take() is some(event) {
       @emit(event)
     }
-    :timeout(_, wait) if @now == @timer_started + wait => @emit('#')
+    :timeout(_, wait) if @now == @timer_started + wait => @emit(Cell { symbol: '#' })
     else => {}
   }
 }

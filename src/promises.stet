@@ -1,7 +1,7 @@
 // What must never happen in a diagram. These are worded apart from the operations' rules, and
 // proved of any rows that follow them, as the result of `check.compute` does.
 import ./check { is_computed }
-import ./diagram { Diagram }
+import ./diagram { Diagram, Row }
 import ./operation { Operation }
 import ./rules
 import ./stream { Event, Stream }
@@ -31,6 +31,52 @@ pub proof fn no_reply_follows_a_newer_request(source: Diagram, computed: [Stream
           if reply.mark == request.mark { is_read_before(reply, replies, newer, requests) }
         }
       }
+    }
+  }
+}
+
+// The result of a `latest` has no reply that's read after its request was canceled, whatever
+// operations the request went through in between.
+pub proof fn no_reply_follows_a_canceled_request(
+  source: Diagram,
+  computed: [Stream],
+  row: Size,
+  mark: Char,
+  trigger: Size,
+) {
+  require is_computed(computed, source.rows) and row < source.rows.size and trigger < row
+  claim if source.rows[row].step?.operation is some(:latest(requests, replies))
+      and came_through_cancel(source.rows, computed, requests, mark, trigger)
+      and computed[trigger].events.first() is some(signal) {
+    every reply in computed[row].events {
+      if reply.mark == mark { not is_read_before(signal, trigger, reply, replies) }
+    }
+  }
+}
+
+// Whether a row's events with this mark, if it has any, have all come through a `cancel` on
+// `trigger`. A reply that `latest` let through stands for its request.
+spec fn came_through_cancel(
+  rows: [Row],
+  computed: [Stream],
+  row: Int,
+  mark: Char,
+  trigger: Int,
+) -> Bool {
+  decreases row
+
+  own = computed.get(row) else return false
+  if every event in own.events { event.mark != mark } { return true }
+  step = rows.get(row)?.step else return false
+  if not step.operation.fits_below(row) { return false }
+  match step.operation {
+    :delay(input, _) | :debounce(input, _) | :timeout(input, _) =>
+      came_through_cancel(rows, computed, input, mark, trigger)
+    :cancel(input, on) => on == trigger or came_through_cancel(rows, computed, input, mark, trigger)
+    :latest(requests, replies) => came_through_cancel(rows, computed, requests, mark, trigger)
+      or came_through_cancel(rows, computed, replies, mark, trigger)
+    :merge(inputs) => every input in inputs {
+      came_through_cancel(rows, computed, input, mark, trigger)
     }
   }
 }

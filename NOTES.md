@@ -1,12 +1,10 @@
 # Notes
 
 ## Open questions
-- **Should canceling a row of requests also cancel the request that's still out?** Here it doesn't:
-  after `cancel pay on back`, `latest` on that result still emits a reply that comes after Back
-  (examples/back-button.txt). A request counts as canceled when `cancel` is applied to its replies,
-  or when `latest` sees a newer one. If SPEC.md means Back to cancel it here too, this breaks rule 2.
-  But a canceled row ends with the same `|` as any other, so mending it takes either a new kind of
-  end, or a `latest` that drops every reply after its requests complete.
+- **Does canceling a row of requests also cancel the request that's still out?** Here it does, since
+  SPEC.md says that a canceled request's late reply never appears (examples/back-button.txt). Real
+  code that only stops sending, such as RxJS's `takeUntil` before `switchMap`, would show that reply,
+  and `cancel` doesn't describe such code.
 - **Which order do simultaneous events follow?** SPEC.md asks for one order, and doesn't give it.
   Here a column is read from top to bottom, and an operation's timer sits on the operation's own
   line. So a reply in the very column of its cancellation is late if its row is below the one that
@@ -33,6 +31,8 @@
 - A stacked symbol is directly under another symbol. The whole diagram may be indented.
 - An operation can't name a row twice. Its N may be 0.
 - `latest` drops a reply whose mark belongs to no request that has been sent by then.
+- A reply that `latest` lets through is canceled when its request is, if a further `latest` takes it
+  as a request.
 - A `#` in a row of replies belongs to no one request, so it always ends the result of `latest`.
 - Rows are compared by what happens in them, so trailing dashes don't matter. The order within a
   stack does.

@@ -57,15 +57,13 @@ any rows above it. If one of those is a result too, it reads what was computed f
 | `merge ROW ROW ...` | The events of all the rows. It fails with the first that fails, and completes once all have. |
 | `debounce ROW for N` | An event N moments later, unless another comes by then. A completion releases the waiting event at once, and a failure drops it. |
 | `timeout ROW after N` | The row, until N moments pass with nothing in it, counted from moment 0 and from each event. Then it fails. |
-| `cancel ROW on TRIGGER` | The row, until the trigger's first event, where it completes. If the trigger fails first, so does the result. To cancel a request, cancel the row with its replies. |
-| `latest REQUESTS with REPLIES` | The replies to whichever request is the latest when they arrive. A reply has its request's mark, so each request needs a mark of its own. It ends as a merge does. |
+| `cancel ROW on TRIGGER` | The row, until the trigger's first event, where it completes. If the trigger fails first, so does the result. Given requests, it also cancels those that are already out. |
+| `latest REQUESTS with REPLIES` | The replies to whichever request is the latest when they arrive, unless it's been canceled by then. A reply has its request's mark, so each request needs a mark of its own. It ends as a merge does. |
 
-## Where the promise about late replies stops
+## Late replies
 
-A late reply is kept out in two cases: `cancel` is applied to the row that has the reply, or `latest`
-has seen a newer request. **Canceling a row of requests doesn't cancel one that's already been sent.**
-It only ends that row, and `latest` still lets through the reply to its last request. So here `a` is
-shown at moment 6, after Back was pressed:
+A late reply is kept out if `cancel` is applied to its row, if `latest` has seen a newer request, or
+if its request went through a `cancel` whose trigger has come. So here Back keeps `a` off the page:
 
     pay    -a-------
     back   ----x----
@@ -73,11 +71,14 @@ shown at moment 6, after Back was pressed:
     > cancel pay on back
     live   -a--|
     > latest live with reply
-    leaky  ------a--
+    page   ---------
 
-To keep it out, put `cancel` after `latest`, as examples/back-button.txt goes on to do. The promise is
-also about one operation's result. A later operation that names the original row of replies sees all
-of them.
+A request stays canceled through any operations between `cancel` and `latest`, and even if its row had
+ended before Back. A `delay` moves the request, but not the moment at which it's canceled. A request
+that's merged in from another row isn't canceled.
+
+**Only `latest` ties a reply to its request.** Any other operation that names the original row of
+replies sees all of them, as `merge live reply` would here.
 
 ## The order within a moment
 
@@ -112,8 +113,9 @@ that has been read:
   above. That covers a merge of any number of rows, which of two rows is the upper, and that an
   operation reads what was computed for a row and not what was drawn.
 - The result of `cancel` has no event that comes after one of its trigger's. The result of `latest`
-  has no reply that comes after a newer request. That's all that's promised about late replies (see
-  [where it stops](#where-the-promise-about-late-replies-stops)).
+  has no reply that comes after a newer request, or after the trigger of a `cancel` that its request
+  went through, whatever operations are in between. That's all that's promised about
+  [late replies](#late-replies).
 - Each event in a result has the mark of one, no later than itself, in a row that the operation names.
 - Two events that `debounce` emits are more than N moments apart, unless the end released the second.
 - An operation is refused just if `latest` is given two requests with one mark, or if N moments after
@@ -122,7 +124,7 @@ that has been read:
 **The verdict** (src/check.stet, src/report.stet and src/main.stet). Proved:
 
 - The differences of an expected row are exactly the moments at which it isn't what was computed,
-  once each and in order. There are none just when the two rows are equal, and the report has a line
+  once each and in order. There are none just when the two rows are drawn alike, and the report has a line
   for each.
 - Once the command line is accepted, every file is checked. The exit code is 0 just when each can be
   read as a diagram, has an operation, and has every expected row exactly as computed. It's 2 if any

@@ -3,13 +3,13 @@ pay    -a-------
 back   ----x----
 reply  ------a--
 
-// Canceling the requests only stops new ones. Request a is already out, so its reply still shows.
+// Request a is already out, but Back cancels it, so its reply never shows.
 > cancel pay on back
 live   -a--|
 > latest live with reply
-leaky  ------a--
+page   ---------
 
-// Canceling the replies is what keeps a late one off the page.
+// Canceling the replies keeps it off the page too, and ends the row there.
 > latest pay with reply
 paid   ------a--
 > cancel paid on back

@@ -4,7 +4,7 @@ part proofs/check
 import ./diagram { Diagram, Row }
 import ./operation { Operation }
 import ./rules
-import ./stream { Instant, Stream }
+import ./stream { Instant, Stream, are_drawn_alike }
 
 // Returns what each row really emits. An operation reads the computed rows above it and not the
 // expected ones, so an event that's drawn by mistake can't get into a later result.
@@ -44,17 +44,23 @@ pub spec fn is_refused(rows: [Row]) -> Bool {
   }
 }
 
-// Whether the rows follow the rules just as they're drawn.
-pub spec fn is_drawn_right(rows: [Row]) -> Bool { is_computed(rows.map(row => row.drawn), rows) }
+// Whether each row is drawn just as the rules compute it.
+pub spec fn is_drawn_right(rows: [Row]) -> Bool {
+  any computed: List<Stream> { is_computed(computed, rows) and is_drawn_as(computed, rows) }
+}
+
+pub spec fn is_drawn_as(computed: [Stream], rows: [Row]) -> Bool {
+  computed.size == rows.size and every i, row in rows { are_drawn_alike(row.drawn, computed[i]) }
+}
 
 // The number of rows that aren't drawn as they were computed.
 pub fn count_wrong_rows(source: Diagram, computed: [Stream]) -> Size {
   require computed.size == source.rows.size
-  claim (result == 0) == every i, row in source.rows { row.drawn == computed[i] }
+  claim (result == 0) == is_drawn_as(computed, source.rows)
 
   var count: Size = 0
   for i, row in source.rows {
-    if row.drawn != computed[i] { count += 1 }
+    if not row.drawn.looks_like(computed[i]) { count += 1 }
   }
 
   count
@@ -78,19 +84,10 @@ pub fn differences(expected: Stream, computed: Stream) -> List<Difference> {
     every i in 0..j { result[i].at < result[j].at }
   }
 
-  // Nothing is listed just when the streams are equal.
-  claim result.is_empty() == (expected == computed)
+  claim result.is_empty() == are_drawn_alike(expected, computed)
 
   moments = side_by_side(expected, computed).values()
-  found =
-    moments.filter(moment => moment.expected != moment.computed).sorted_by(moment => moment.at)
-  prove if every at: Int { expected.symbols_at(at) == computed.symbols_at(at) } {
-    expected == computed
-  } by {
-    stream.equal_if_drawn_alike(expected, computed)
-  }
-
-  found
+  moments.filter(moment => moment.expected != moment.computed).sorted_by(moment => moment.at)
 }
 
 // What each stream has, at every moment at which either has something.

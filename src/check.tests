@@ -1,4 +1,4 @@
-import ./helpers { marbles }
+import ./helpers { as_drawn, marbles }
 import ./model { Action, Columns, Sketch, columns_of, sketch_moments }
 
 test "a wrong expectation doesn't reach the next operation" {
@@ -28,6 +28,23 @@ fn shown_after_back(first: Str, second: Str) -> Stream {
 
 test "canceling a row of requests stops the reply to one that's already sent" {
   expect shown_after_back("cancel pay on back", "latest live with reply") == marbles("-")
+}
+
+test "Back cancels a request whose row has ended, and not a retry that's merged in" {
+  source = diagram.parse("""
+    pay    -a|
+    back   ----x
+    retry  -------b
+    reply  --a--a--b
+    > cancel pay on back
+    live   -a|
+    > merge live retry
+    sent   -a-----b
+    > latest sent with reply
+    shown  --a-----b
+    """)
+
+  expect count_wrong_rows(source, compute(source)) == 0
 }
 
 test "canceling the replies stops a late one, before latest or after it" {
@@ -88,7 +105,9 @@ fn expect_agreement(inputs: [Columns], actions: [Action]) {
   }
 
   source = diagram.parse(text)
-  expect compute(source) == source.rows.map(row => row.drawn)
+  computed = compute(source)
+  expect computed.map(row => as_drawn(row)) == source.rows.map(row => row.drawn)
+  expect count_wrong_rows(source, computed) == 0
 }
 
 fn repeats_a_mark(row: Columns) -> Bool {

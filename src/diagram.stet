@@ -10,6 +10,7 @@ import ./timeline { Strip }
 pub type Diagram { pub readonly rows: List<Row>, pub readonly width: Size }
   claim has_distinct_names(@rows)
   claim has_steps_as_written(@rows)
+  claim every row in @rows { row.drawn.has_nothing_canceled() }
   claim every i, row in @rows {
     if row.step is some(step) { step.operation.fits_below(i) }
   }
@@ -56,6 +57,7 @@ type Reader {
 }
   claim is_numbered(@positions) and @positions.keys() == names_of(@rows)
   claim has_steps_as_written(@rows)
+  claim every row in @rows { row.drawn.has_nothing_canceled() }
   claim is_as_written(@waiting_step, @rows)
   claim if @open_row is some(row) {
     @waiting_step is none and not @positions.has(row.name) and is_as_written(row.step, @rows)

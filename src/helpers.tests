@@ -10,3 +10,8 @@ pub fn marbles(drawing: Str) -> Stream {
 
   timeline.read(strips)
 }
+
+// What a drawing shows of a stream, which leaves out what cancels its events.
+pub fn as_drawn(source: Stream) -> Stream {
+  marbles(timeline.draw(source, source.last_moment() + 1).join("\n"))
+}

@@ -138,13 +138,17 @@ pub spec fn Operation.emits(self, output: Stream, above: [Stream]) -> Bool {
       above[source],
       above[trigger],
       if trigger < source { :below } else { :above },
+      trigger,
     )
-    :latest(requests, replies) => rules.is_latest(
-      output,
-      above[requests],
-      above[replies],
-      if requests < replies { :below } else { :above },
-    )
+    :latest(requests, replies) => any in_time: Stream {
+      rules.is_drop_canceled(in_time, above[requests], above[replies], replies)
+        and rules.is_latest(
+          output,
+          above[requests],
+          in_time,
+          if requests < replies { :below } else { :above },
+        )
+    }
     :merge(sources) => rules.is_merge(output, sources.map(source => above[source]))
   }
 }
@@ -195,9 +199,11 @@ pub fn Operation.apply(self, above: [Stream], line: Int) -> Stream {
       check_wait(above[source], wait, line)
       rules.timeout(above[source], wait)
     }
-    :cancel(source, trigger) => rules.cancel(above[source], above[trigger], side(source, trigger))
+    :cancel(source, trigger) =>
+      rules.cancel(above[source], above[trigger], side(source, trigger), trigger)
     :latest(requests, replies) => {
-      rules.latest(above[requests], above[replies], side(replies, requests)) catch e {
+      in_time = rules.drop_canceled(above[requests], above[replies], replies)
+      rules.latest(above[requests], in_time, side(replies, requests)) catch e {
         fail Problem {
           line,
           message: "two requests are marked '{e.mark}', so a reply could answer either",

@@ -1,4 +1,4 @@
-import ./helpers { marbles }
+import ./helpers { as_drawn, marbles }
 
 // Runs an operation on rows that are named a, b and c, from the top.
 fn run(text: Str, drawings: [Str]) -> Stream {
@@ -33,7 +33,7 @@ test "a wait may reach the last moment that can be counted, and no further" {
 }
 
 test "the rows' positions decide a tie with a cancellation" {
-  expect run("cancel a on b", ["-r", "-x"]) == marbles("-r\n |")
+  expect as_drawn(run("cancel a on b", ["-r", "-x"])) == marbles("-r\n |")
   expect run("cancel b on a", ["-x", "-r"]) == marbles("-|")
 }
 

@@ -1,10 +1,12 @@
 // What must never happen in a diagram. These are worded apart from the operations' rules, and
 // proved of any rows that follow them, as the result of `check.compute` does.
+part proofs/promises
+
 import ./check { is_computed }
 import ./diagram { Diagram, Row }
 import ./operation { Operation }
 import ./rules
-import ./stream { Event, Stream }
+import ./stream { Event, Signal, Stream }
 
 // A diagram is read from left to right, and within a column from top to bottom.
 spec fn is_read_before(event: Event, row: Int, other: Event, other_row: Int) -> Bool {
@@ -51,6 +53,12 @@ pub proof fn no_reply_follows_a_canceled_request(
     every reply in computed[row].events {
       if reply.mark == mark { not is_read_before(signal, trigger, reply, replies) }
     }
+  }
+
+  if source.rows[row].step?.operation is some(:latest(requests, _))
+      and came_through_cancel(source.rows, computed, requests, mark, trigger)
+      and computed[trigger].events.first() is some(signal) {
+    stays_canceled(source.rows, computed, requests, mark, Signal { at: signal.at, row: trigger })
   }
 }
 

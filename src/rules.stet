@@ -1,7 +1,7 @@
 // What each operation emits.
 part proofs/rules
 
-import ./stream { End, Event, Instant, Stream, events_at, is_in_order }
+import ./stream { End, Event, Instant, Signal, Stream, events_at, is_in_order }
 
 // A number of moments.
 pub type Wait = Int where it >= 0
@@ -35,7 +35,9 @@ pub fn delay(source: Stream, wait: Wait) -> Stream {
 
 pub spec fn is_delay(output: Stream, source: Stream, wait: Int) -> Bool {
   has_moved_events = output.events.size == source.events.size and every i, event in source.events {
-    output.events[i].mark == event.mark and output.events[i].at == event.at + wait
+    output.events[i].mark == event.mark
+      and output.events[i].canceled == event.canceled
+      and output.events[i].at == event.at + wait
   }
 
   has_moved_events and match source.end {
@@ -82,6 +84,7 @@ spec fn is_debounced(output: [Event], source: Stream, count: Int, wait: Int) -> 
   output.size == kept.size and every k in 0..kept.size {
     original = source.events[kept[k]]
     output[k].mark == original.mark
+      and output[k].canceled == original.canceled
       and output[k].at
         == if source.end is some(end) {
           min(original.at + wait, end.at)
@@ -99,23 +102,38 @@ spec fn is_left_in_quiet(source: Stream, i: Int, wait: Int) -> Bool {
 }
 
 // Passes on the source until the trigger's first event, and completes there. If the trigger fails
-// before it has an event, so does the result. `side` is where the source is drawn.
-pub fn cancel(source: Stream, trigger: Stream, side: Side) -> Stream {
+// before it has an event, so does the result. `side` is where the source is drawn, and `row` is
+// the trigger's position.
+pub fn cancel(source: Stream, trigger: Stream, side: Side, row: Size) -> Stream {
   // A late reply never appears.
   claim every event in result.events {
     every signal in trigger.events { precedes(event.at, signal.at, side) }
   }
 
-  claim is_cancel(result, source, trigger, side)
+  claim is_cancel(result, source, trigger, side, row)
 
-  stop = trigger.events.first().map(signal => End { at: signal.at, how: :completed })
-    else trigger.failure()
-  cut(source, stop else return source, side)
+  first = trigger.events.first() else {
+    failure = trigger.failure() else return source
+    return cut(source, failure, side)
+  }
+
+  passed = cut(source, End { at: first.at, how: :completed }, side)
+  Stream.of(passed.events.map(event => event.canceled_by(Signal { at: first.at, row })), passed.end)
 }
 
-pub spec fn is_cancel(output: Stream, source: Stream, trigger: Stream, side: Side) -> Bool {
+pub spec fn is_cancel(
+  output: Stream,
+  source: Stream,
+  trigger: Stream,
+  side: Side,
+  row: Size,
+) -> Bool {
   match (trigger.events.first(), trigger.end) {
-    (some(signal), _) => is_cut(output, source, End { at: signal.at, how: :completed }, side)
+    (some(Event { at, .. }), _) => any passed: Stream {
+      is_cut(passed, source, End { at, how: :completed }, side)
+        and output.end == passed.end
+        and output.events == passed.events.map(event => event.canceled_by(Signal { at, row }))
+    }
     (none, some(end)) if end.how is :failed => is_cut(output, source, end, side)
     else => output == source
   }
@@ -170,6 +188,60 @@ spec fn is_deadline(at: Int, source: Stream, wait: Int) -> Bool {
 spec fn starts_silence(events: [Event], start: Int, wait: Int) -> Bool {
   (start == 0 or any event in events { event.at == start })
     and every event in events { not (start < event.at <= start + wait) }
+}
+
+// Drops the replies that come after their request was canceled. One that's kept takes on its
+// request's signal, as it may be the request of a further step. `row` is the replies' position.
+pub fn drop_canceled(requests: Stream, replies: Stream, row: Size) -> Stream {
+  claim if has_distinct_marks(requests.events) { is_drop_canceled(result, requests, replies, row) }
+
+  signals = Map.of(requests.events, request => (request.mark, request.canceled))
+  var events = List<Event>()
+  for i, reply in replies.events {
+    invariant if has_distinct_marks(requests.events) {
+      events == kept_replies(requests.events, replies.events[..i], row)
+    }
+
+    signal = signals.get(reply.mark) else none
+
+    // A row of replies may itself be the trigger, and then only its first is in time.
+    if signal is some(stop) and (reply.at, row, i) > (stop.at, stop.row, 0) { continue }
+    events.push(reply.canceled_by(signal))
+  }
+
+  Stream.of(events, replies.end)
+}
+
+pub spec fn is_drop_canceled(output: Stream, requests: Stream, replies: Stream, row: Size) -> Bool {
+  output.end == replies.end and output.events == kept_replies(requests.events, replies.events, row)
+}
+
+spec fn kept_replies(requests: [Event], replies: [Event], row: Size) -> [Event] {
+  claim every kept in result {
+    any reply in replies { kept == reply.canceled_by(signal_for(requests, reply.mark)) }
+  }
+
+  claim every kept in result {
+    if signal_for(requests, kept.mark) is some(stop) {
+      kept.at < stop.at or (kept.at == stop.at and row <= stop.row)
+    }
+  }
+
+  reply = replies.last() else return []
+  earlier = replies[..replies.size - 1]
+  signal = signal_for(requests, reply.mark)
+  is_late = signal is some(stop)
+    and if row == stop.row {
+      reply.at > stop.at or (reply.at == stop.at and earlier.size > 0)
+    } else {
+      not precedes(reply.at, stop.at, if row < stop.row { :above } else { :below })
+    }
+
+  kept_replies(requests, earlier, row) + if is_late { [] } else { [reply.canceled_by(signal)] }
+}
+
+spec fn signal_for(requests: [Event], mark: Char) -> Signal? {
+  requests.first_where(request => request.mark == mark)?.canceled
 }
 
 pub data RepeatedRequest { mark: Char }

@@ -1,4 +1,4 @@
-import ./helpers { marbles }
+import ./helpers { as_drawn, marbles }
 
 expect delay(marbles("a-b|"), 2) == marbles("--a-b|")
 expect delay(marbles("a#"), 3) == marbles("---a#")
@@ -8,16 +8,20 @@ test "a delayed stack stays at one moment" {
   expect delay(marbles("ac\nb|"), 1) == marbles("-ac\n b|")
 }
 
-expect cancel(marbles("-a---b|"), marbles("---x-x"), each(Side.all)) == marbles("-a-|")
-expect cancel(marbles("-a#"), marbles("---x"), each(Side.all)) == marbles("-a#")
-expect cancel(marbles("-a-b"), marbles(each("--", "--|")), each(Side.all)) == marbles("-a-b")
-expect cancel(marbles("-a-b"), marbles("--#"), each(Side.all)) == marbles("-a#")
+fn canceled(source: Str, trigger: Str, side: Side) -> Stream {
+  as_drawn(cancel(marbles(source), marbles(trigger), side, row: 1))
+}
+
+expect canceled("-a---b|", "---x-x", each(Side.all)) == marbles("-a-|")
+expect canceled("-a#", "---x", each(Side.all)) == marbles("-a#")
+expect canceled("-a-b", each("--", "--|"), each(Side.all)) == marbles("-a-b")
+expect canceled("-a-b", "--#", each(Side.all)) == marbles("-a#")
 
 test "in the column of a cancellation, the upper row goes first" {
-  expect cancel(marbles("--a"), marbles("--x"), :above) == marbles("--a\n  |")
-  expect cancel(marbles("--a"), marbles("--x"), :below) == marbles("--|")
-  expect cancel(marbles("--#"), marbles("--x"), :above) == marbles("--#")
-  expect cancel(marbles("--#"), marbles("--x"), :below) == marbles("--|")
+  expect canceled("--a", "--x", :above) == marbles("--a\n  |")
+  expect canceled("--a", "--x", :below) == marbles("--|")
+  expect canceled("--#", "--x", :above) == marbles("--#")
+  expect canceled("--#", "--x", :below) == marbles("--|")
 }
 
 expect merge(marbles("a-c|"), marbles("-b---d|")) == marbles("abc--d|")

@@ -4,10 +4,33 @@ part proofs/stream
 // A column of the diagram, counted from 0.
 pub type Instant = Int where it >= 0
 
-// An event can't look like an end, so two streams that are drawn alike are equal.
+// An event can't look like an end, so a drawing can only be read in one way.
 pub type Mark = Char where it != '|' and it != '#'
 
-pub data Event { at: Instant, mark: Mark }
+// Where the event that cancels is drawn. It's the first event of its row, and rows are counted from
+// the top.
+pub data Signal { at: Instant, row: Size }
+
+// An event that has come through a `cancel` keeps its signal, so that a late reply to it can still
+// be stopped further down the diagram. That isn't drawn.
+pub data Event { at: Instant, mark: Mark, canceled: Signal? = none }
+
+// Of two signals, the one that's read first counts.
+pub fn Event.canceled_by(self, signal: Signal?) -> Event {
+  claim result.at == @at and result.mark == @mark
+  claim result.canceled == @canceled or result.canceled == signal
+  claim if @canceled is some(own) { result.is_canceled_by(own) }
+  claim if signal is some(added) { result.is_canceled_by(added) }
+
+  added = signal else return self
+  if @canceled is some(own) and (own.at, own.row) < (added.at, added.row) { return self }
+  Event { ..self, canceled: added }
+}
+
+// Whether this signal cancels it, or one that's read earlier does.
+pub spec fn Event.is_canceled_by(self, signal: Signal) -> Bool {
+  @canceled is some(own) and (own.at < signal.at or (own.at == signal.at and own.row <= signal.row))
+}
 
 pub table Ending | symbol: Char {
   completed      | '|'
@@ -37,6 +60,10 @@ pub spec fn has_nothing_after(events: [Event], end: End?) -> Bool {
 
 pub spec fn events_at(events: [Event], at: Int) -> [Event] {
   events.filter(event => event.at == at)
+}
+
+pub spec fn Stream.has_nothing_canceled(self) -> Bool {
+  every event in @events { event.canceled is none }
 }
 
 // What a stream's column holds, from top to bottom.
@@ -75,6 +102,22 @@ pub fn Stream.failure(self) -> End? {
   claim result == if @end is some(end) and end.how is :failed { @end } else { none }
 
   if @end?.how == :failed { @end } else { none }
+}
+
+// Whether two streams have the same symbols in every column.
+pub spec fn are_drawn_alike(one: Stream, other: Stream) -> Bool {
+  every at: Int { one.symbols_at(at) == other.symbols_at(at) }
+}
+
+pub fn Stream.looks_like(self, other: Stream) -> Bool {
+  claim result == are_drawn_alike(self, other)
+
+  proof drawn_alike_if_same_marks(self, other)
+  @end == other.end and timed_marks(@events) == timed_marks(other.events)
+}
+
+fn timed_marks(events: [Event]) -> List<(Instant, Mark)> {
+  events.map(event => (event.at, event.mark))
 }
 
 pub type AlreadyEnded {}

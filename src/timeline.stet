@@ -21,6 +21,8 @@ pub fn read(strips: [Strip]) -> Stream {
     every at: Int { result.symbols_at(at) == column(strips, at) }
   }
 
+  claim if succeeds { result.has_nothing_canceled() }
+
   var placed = place_symbols(strips)
 
   // The sort is stable, which keeps each column in order from top to bottom.

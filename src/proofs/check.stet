@@ -31,22 +31,23 @@ proof fn result_is_unique(asked: Operation, one: Stream, other: Stream, above: [
 pub proof fn computed_rows_decide(computed: [Stream], rows: [Row]) {
   require is_computed(computed, rows)
   claim not is_refused(rows)
-  claim is_drawn_right(rows) == every i, row in rows { row.drawn == computed[i] }
+  claim is_drawn_right(rows) == is_drawn_as(computed, rows)
 
   prove every above: List<Stream> {
-    if above.size < rows.size and is_computed(above, rows[..above.size]) {
+    if above.size <= rows.size and is_computed(above, rows[..above.size]) {
       above == computed[..above.size]
     }
   } by {
     rows_are_unique(above, computed, rows)
   }
-
-  drawn = rows.map(row => row.drawn)
-  if is_drawn_right(rows) { rows_are_unique(drawn, computed, rows) }
 }
 
 pub proof fn refused_is_not_right(rows: [Row]) {
   claim not (is_refused(rows) and is_drawn_right(rows))
 
-  if is_drawn_right(rows) { computed_rows_decide(rows.map(row => row.drawn), rows) }
+  prove every computed: List<Stream> {
+    if is_computed(computed, rows) { not is_refused(rows) }
+  } by {
+    computed_rows_decide(computed, rows)
+  }
 }

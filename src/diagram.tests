@@ -64,6 +64,15 @@ test "a stack that slipped to the left isn't taken for a row" {
     == "2: the name begins in column 4, but the first row's is in column 1"
 }
 
+test "the stack of a row that's commented out doesn't join the row above" {
+  expect refusal("""
+    clicks   -a--|
+    // taps  -b--|
+              c
+    """)
+    == "3: stacked events go directly under their row, with no blank line or comment between"
+}
+
 // What a reader sees in a row: its operation's words, its name, and each symbol with its moment.
 data Seen { words: List<Text>, name: Text, symbols: List<(Int, Char)> = [] }
 

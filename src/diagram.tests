@@ -76,10 +76,11 @@ test "the stack of a row that's commented out doesn't join the row above" {
 // What a reader sees in a row: its operation's words, its name, and each symbol with its moment.
 data Seen { words: List<Text>, name: Text, symbols: List<(Int, Char)> = [] }
 
-// Reads a diagram by eye, with no checks. Moment 0 is where the first row's second word begins.
+// Reads a diagram by eye. Moment 0 is where the first row's second word begins, and a line with no
+// name has to touch the row that it belongs to.
 fn by_eye(text: Str) -> List<Seen> {
-  var rows = List<Seen>(), words = List<Text>(), origin: Int? = none
-  for line in text.lines() {
+  var rows = List<Seen>(), words = List<Text>(), origin: Int? = none, last_drawn = -1
+  for index, line in text.lines() {
     content = line.cut_text("//").0
     if content.is_blank() { continue }
     if content.trim().strip_prefix(">") is some(rest) {
@@ -91,10 +92,13 @@ fn by_eye(text: Str) -> List<Seen> {
     start = origin else second_word_at(cells)
     origin = start
     name = Text.from_chars(cells[..start])
-    if not name.is_blank() {
+    if name.is_blank() {
+      expect index == last_drawn + 1
+    } else {
       rows.push(Seen { words: replace(edit words, []), name: name.trim() })
     }
 
+    last_drawn = index
     edit row = rows[rows.size - 1]
     for at, cell in cells[start..] {
       if cell is not ' ' | '-' { row.symbols.push((at, cell)) }
@@ -157,6 +161,18 @@ test "after any one slip, a diagram is refused or is read as it looks" {
       expect_no_guess(cells[..at] + [slip] + cells[at..])
       expect_no_guess(cells[..at] + [slip] + cells[at + 1..])
     }
+  }
+}
+
+test "with any lines commented out, a diagram is refused or is read as it looks" {
+  lines = sample.lines()
+  for choice in 0..1 << lines.size {
+    var text = ""
+    for index, line in lines {
+      text.add(if ((choice >> index) & 1) == 1 { "// {line}\n" } else { "{line}\n" })
+    }
+
+    expect_no_guess(text.char_list())
   }
 }
 

@@ -28,7 +28,8 @@
 - A file with no operation is refused, so that an empty file can't pass as checked.
 - A row's name is letters, digits, `_` and `-`, begins with a letter or a digit, and is used once.
 - Names and marks are one column wide for each character, and a row has no tabs. Digits are 0 to 9.
-- A stacked symbol is directly under another symbol. The whole diagram may be indented.
+- A stacked symbol is directly under another symbol, with no blank line or comment between.
+- The whole diagram may be indented.
 - An operation can't name a row twice. Its N may be 0.
 - `latest` drops a reply whose mark belongs to no request that has been sent by then.
 - A reply that `latest` lets through is canceled when its request is, if a further `latest` takes it

@@ -95,6 +95,13 @@ fn Reader.read_line(edit self, content: Str, line: Int) {
   indent = skip_spaces(cells, 0)
   if @margins is some(margins) and indent >= margins.timeline {
     edit row = @open_row else fail Problem { line, message: "a row needs a name before its dashes" }
+    if row.strips.last()?.line != line - 1 {
+      fail Problem {
+        line,
+        message: "stacked events go directly under their row, with no blank line or comment between",
+      }
+    }
+
     row.strips.push(Strip { line, cells: cells[margins.timeline..] })
   } else {
     @read_row(cells, indent, line)

@@ -52,7 +52,7 @@ expect refusal(each("a", "--x-|", "--x  -", "a:  -x", "a.b  -x", "_a  -x"))
 
 expect refusal("a  -x\n> delay a by 1\n   --x") == "3: a row needs a name before its dashes"
 expect refusal("a  -x\n> delay b by 1\nb  --x") == "2: no row above is named 'b'"
-expect refusal("a  -|\n\n    x") == "3: at moment 1, 'x' comes after the stream has ended"
+expect refusal("\na  -|\n    x") == "3: at moment 1, 'x' comes after the stream has ended"
 
 test "an operation without a row is refused, and not skipped" {
   expect refusal("a  -x\n> delay a by 1\n" + each("", "> delay a by 2\nb  ---x"))

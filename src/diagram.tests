@@ -73,6 +73,11 @@ test "the stack of a row that's commented out doesn't join the row above" {
     == "3: stacked events go directly under their row, with no blank line or comment between"
 }
 
+test "a comment doesn't hide the operation after a lone carriage return" {
+  expect refusal("a  -x\n> delay a by 1\nb  --x // right\r> delay a by 2\rc  -x\n")
+    == "3: U+000D may look like the end of a line, so end lines with LF or CR LF"
+}
+
 // What a reader sees in a row: its operation's words, its name, and each symbol with its moment.
 data Seen { words: List<Text>, name: Text, symbols: List<(Int, Char)> = [] }
 

@@ -85,7 +85,7 @@ data Seen { words: List<Text>, name: Text, symbols: List<(Int, Char)> = [] }
 // name has to touch the row that it belongs to.
 fn by_eye(text: Str) -> List<Seen> {
   var rows = List<Seen>(), words = List<Text>(), origin: Int? = none, last_drawn = -1
-  for index, line in text.lines() {
+  for index, line in lines_on_screen(text) {
     content = line.cut_text("//").0
     if content.is_blank() { continue }
     if content.trim().strip_prefix(">") is some(rest) {
@@ -113,6 +113,14 @@ fn by_eye(text: Str) -> List<Seen> {
   }
 
   rows
+}
+
+const line_ends = ["\r\n", "\r", "\u{85}", "\u{2028}", "\u{2029}"]
+
+fn lines_on_screen(text: Str) -> List<Text> {
+  var shown = copy text
+  for line_end in line_ends { shown = shown.replace(line_end, "\n") }
+  shown.lines().map(line => copy line)
 }
 
 fn second_word_at(cells: [Char]) -> Int {
@@ -175,6 +183,19 @@ test "with any lines commented out, a diagram is refused or is read as it looks"
     var text = ""
     for index, line in lines {
       text.add(if ((choice >> index) & 1) == 1 { "// {line}\n" } else { "{line}\n" })
+    }
+
+    expect_no_guess(text.char_list())
+  }
+}
+
+test "with other line ends from some line on, a diagram is refused or is read as it looks" {
+  lines = sample.lines()
+  line_end = each(0..line_ends.size)
+  for first in 0..lines.size {
+    var text = ""
+    for index, line in lines {
+      text.add("{line} // a note{if index < first { "\n" } else { line_ends[line_end] }}")
     }
 
     expect_no_guess(text.char_list())

@@ -30,6 +30,7 @@
 - Names and marks are one column wide for each character, and a row has no tabs. Digits are 0 to 9.
 - A stacked symbol is directly under another symbol, with no blank line or comment between.
 - The whole diagram may be indented.
+- Lines end with LF or CR LF. A lone CR, U+0085, U+2028 or U+2029 is refused, even in a comment.
 - An operation can't name a row twice. Its N may be 0.
 - `latest` drops a reply whose mark belongs to no request that has been sent by then.
 - A reply that `latest` lets through is canceled when its request is, if a further `latest` takes it

@@ -73,6 +73,7 @@ pub fn parse(text: Str) -> Diagram {
   for index, line in text.lines() {
     invariant every k in 0..index { is_blank_or_kept(text.lines()[k], k + 1, reader.steps()) }
 
+    check_is_one_line(line, index + 1)
     (content, _comment) = line.cut_text("//")
     if not content.is_blank() { reader.read_line(content.trim_end(), index + 1) }
   }
@@ -81,7 +82,20 @@ pub fn parse(text: Str) -> Diagram {
   Diagram { rows: reader.rows, width: reader.width }
 }
 
-fn Reader.read_line(edit self, content: Str, line: Int) {
+// Some editors start a new line at these characters, and others don't. So it isn't sure whether
+// what follows one is still part of a comment, or which line is under which.
+fn check_is_one_line(text: Str, line: Int) {
+  for c in text.chars {
+    if c is '\r' | '\u{85}' | '\u{2028}' | '\u{2029}' {
+      fail Problem {
+        line,
+        message: "{timeline.describe(c)} may look like the end of a line, so end lines with LF or CR LF",
+      }
+    }
+  }
+}
+
+fn Reader.read_line(edit self, content: Str, line: Size) {
   claim if succeeds {
     (old self).steps().is_prefix_of(@steps()) and is_kept(content, line, @steps())
   }

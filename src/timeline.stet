@@ -120,7 +120,7 @@ fn why_not_a_symbol(c: Char) -> Text {
   }
 }
 
-fn describe(c: Char) -> Text {
+pub fn describe(c: Char) -> Text {
   if c is '!'..='~' { "'{c}'" } else { "U+{Int(c).hex(4).upper_ascii()}" }
 }
 

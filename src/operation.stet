@@ -34,6 +34,7 @@ pub spec fn Operation.is_written_as(self, words: [Text], names: [Text]) -> Bool 
       | (:latest(first, second), ["latest", first_name, "with", second_name]) =>
         names.get(first) == first_name and names.get(second) == second_name and first != second
     (:merge(sources), ["merge", _, _, ..]) => is_from_the_top(sources)
+      and sources.size == words.size - 1
       and (every source in sources {
         any name in words[1..] { names.get(source) == name }
       })

@@ -46,7 +46,9 @@ test "a merge follows the order of the rows, and not of its names" {
 }
 
 expect refusal("merge a") == "expected '> merge ROW ROW ...'"
-expect refusal("merge a b a") == "the operation names 'a' twice"
+
+expect refusal(each("merge a b a", "merge a b c a", "merge b a a c"))
+  == "the operation names 'a' twice"
 
 test "the rows' positions decide a tie between a reply and the next request" {
   expect run("latest a with b", ["x-y", "--x"]) == marbles("---")

@@ -137,4 +137,4 @@ with 2, and a report that can't be written with 101, or 141 if a pipe was closed
 **The tests** compare whole diagrams with a separate model that goes one moment at a time, on every
 pair of small rows and on random chains of operations, and read printed reports back against it. They
 make small slips at every place in a diagram, which must then be refused or be read as it looks. A
-script runs rows of a million moments, a chain of 100,000 operations and a merge of 10,000 rows.
+script runs rows of a million moments, a chain of 100,000 operations and a merge of 100,000 rows.

@@ -320,16 +320,14 @@ pub fn merge_all(rows: [Stream]) -> Stream {
   require rows.size > 0
   claim is_merge(result, rows)
 
-  var merged = rows[0]
-  for i in 1..rows.size {
-    // What's merged so far stands in for all the rows above this one.
-    invariant is_merge(merged, rows[..i])
+  if rows.size == 1 { return rows[0] }
 
-    next = merge(merged, rows[i])
-    proof one_more_row(rows[..i + 1], merged, next)
-    merged = next
-  }
-
+  // Going by halves, an event is copied once for each level and not once for each row.
+  half = rows.size / 2
+  upper = merge_all(rows[..half])
+  lower = merge_all(rows[half..])
+  merged = merge(upper, lower)
+  proof two_halves(rows, half, upper, lower, merged)
   merged
 }
 
@@ -340,8 +338,12 @@ pub spec fn is_merge(output: Stream, rows: [Stream]) -> Bool {
 }
 
 spec fn merged_at(rows: [Stream], at: Int) -> [Event] {
-  range_list(0, rows.size)
-    .flat_map(i => if follows_failure(rows, i, at) { [] } else { events_at(rows[i].events, at) })
+  range_list(0, rows.size).flat_map(i => kept_at(rows, i, at))
+}
+
+spec fn kept_at(rows: [Stream], i: Int, at: Int) -> [Event] {
+  row = rows.get(i) else return []
+  if follows_failure(rows, i, at) { [] } else { events_at(row.events, at) }
 }
 
 // Whether any row has failed to the left of row `i` at this moment, or above it in that column.

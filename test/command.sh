@@ -45,13 +45,13 @@ expect_last_line 'long: ok, 100,000 of 100,000 operations as expected'
 { echo 'a  x'; repeat '   y\n' 100000; printf '> debounce a for 1\nb  -y\n'; } > tall
 expect_exit 0 "$PROGRAM" tall
 
-# A merge of 10,000 rows, named from the bottom, that all have an event in one column.
+# A merge of 100,000 rows, named from the bottom, that all have an event in one column.
 awk 'BEGIN {
-  for (n = 0; n < 10000; n++) printf "r%-5d -%d|\n", n, n % 7
+  for (n = 0; n < 100000; n++) printf "r%-5d -%d|\n", n, n % 7
   printf "> merge"
-  for (n = 9999; n >= 0; n--) printf " r%d", n
+  for (n = 99999; n >= 0; n--) printf " r%d", n
   print "\nall    -0|"
-  for (n = 1; n < 10000; n++) printf "        %d\n", n % 7
+  for (n = 1; n < 100000; n++) printf "        %d\n", n % 7
 }' > many
 expect_exit 0 "$PROGRAM" many
 

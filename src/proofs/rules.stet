@@ -1,27 +1,44 @@
-// Why merging two rows at a time gives the merge of them all, and what follows from that rule.
+// Why merging two halves gives the merge of all their rows, and what follows from that rule.
 part of rules
 
-proof fn one_more_row(rows: [Stream], upper: Stream, output: Stream) {
-  require rows.size > 1
-
-  spec last = rows.size - 1
-
-  require is_merge(upper, rows[..last])
-  require is_joint_end(output.end, upper, rows[last])
+proof fn two_halves(rows: [Stream], half: Size, upper: Stream, lower: Stream, output: Stream) {
+  require 0 < half < rows.size
+  require is_merge(upper, rows[..half]) and is_merge(lower, rows[half..])
+  require is_joint_end(output.end, upper, lower)
   require every at: Int {
     events_at(output.events, at)
-      == events_at(until_failure(upper, rows[last], :above), at)
-        + events_at(until_failure(rows[last], upper, :below), at)
+      == events_at(until_failure(upper, lower, :above), at)
+        + events_at(until_failure(lower, upper, :below), at)
   }
 
   claim is_merge(output, rows)
 
+  end_of_halves(rows, half, upper, lower, output.end)
   prove every at: Int { events_at(output.events, at) == merged_at(rows, at) } by {
-    one_more_at(rows, at)
-    until_failure_at(upper, rows[last], :above, at)
-    until_failure_at(rows[last], upper, :below, at)
-    prove if has_failed_before(rows[last], at) { events_at(rows[last].events, at).size == 0 }
+    halves_at(rows, half, at)
+    first_failure(rows[..half], upper, at + 1)
+    first_failure(rows[half..], lower, at)
+    until_failure_at(upper, lower, :above, at)
+    until_failure_at(lower, upper, :below, at)
   }
+}
+
+proof fn end_of_halves(rows: [Stream], half: Size, upper: Stream, lower: Stream, joint: End?) {
+  require 0 < half < rows.size
+  require is_end_of_all(upper.end, rows[..half]) and is_end_of_all(lower.end, rows[half..])
+  require is_joint_end(joint, upper, lower)
+  claim is_end_of_all(joint, rows)
+
+  prove rows == rows[..half] + rows[half..]
+}
+
+proof fn first_failure(rows: [Stream], merged: Stream, at: Int) {
+  require is_end_of_all(merged.end, rows)
+  claim has_failed_before(merged, at) == any_failed_before(rows, at)
+}
+
+spec fn any_failed_before(rows: [Stream], at: Int) -> Bool {
+  any row in rows { has_failed_before(row, at) }
 }
 
 spec fn has_failed_before(row: Stream, at: Int) -> Bool {
@@ -44,24 +61,55 @@ proof fn cut_at(events: [Event], stop: Int, side: Side, at: Int) {
     == if precedes(at, stop, side) { events_at(events, at) } else { [] }
 }
 
-proof fn one_more_at(rows: [Stream], at: Int) {
-  require rows.size > 0
-
-  spec last = rows.size - 1
+proof fn halves_at(rows: [Stream], half: Size, at: Int) {
+  require half <= rows.size
   claim merged_at(rows, at)
-    == (if has_failed_before(rows[last], at) { [] } else { merged_at(rows[..last], at) })
-      + if follows_failure(rows, last, at) { [] } else { events_at(rows[last].events, at) }
+    == (if any_failed_before(rows[half..], at) { [] } else { merged_at(rows[..half], at) })
+      + if any_failed_before(rows[..half], at + 1) { [] } else { merged_at(rows[half..], at) }
 
-  if not has_failed_before(rows[last], at) {
+  prove range_list(0, rows.size) == range_list(0, half) + range_list(half, rows.size)
+  prove merged_at(rows, at)
+    == range_list(0, half).flat_map(i => kept_at(rows, i, at))
+      + range_list(half, rows.size).flat_map(i => kept_at(rows, i, at))
+
+  upper_half_at(rows, half, at)
+  lower_half_at(rows, half, at)
+}
+
+proof fn upper_half_at(rows: [Stream], half: Size, at: Int) {
+  require half <= rows.size
+  claim range_list(0, half).flat_map(i => kept_at(rows, i, at))
+    == if any_failed_before(rows[half..], at) { [] } else { merged_at(rows[..half], at) }
+
+  if not any_failed_before(rows[half..], at) {
+    prove every i in 0..half {
+      follows_failure(rows, i, at) == follows_failure(rows[..half], i, at)
+    }
+
     flat_map_same(
-      range_list(0, last),
-      i => if follows_failure(rows, i, at) { [] } else { events_at(rows[i].events, at) },
-      range_list(0, last),
-      i => if follows_failure(rows[..last], i, at) {
-        []
-      } else {
-        events_at(rows[..last][i].events, at)
-      },
+      range_list(0, half),
+      i => kept_at(rows, i, at),
+      range_list(0, half),
+      i => kept_at(rows[..half], i, at),
+    )
+  }
+}
+
+proof fn lower_half_at(rows: [Stream], half: Size, at: Int) {
+  require half <= rows.size
+  claim range_list(half, rows.size).flat_map(i => kept_at(rows, i, at))
+    == if any_failed_before(rows[..half], at + 1) { [] } else { merged_at(rows[half..], at) }
+
+  if not any_failed_before(rows[..half], at + 1) {
+    prove every i in 0..rows.size - half {
+      follows_failure(rows, half + i, at) == follows_failure(rows[half..], i, at)
+    }
+
+    flat_map_same(
+      range_list(half, rows.size),
+      i => kept_at(rows, i, at),
+      range_list(0, rows.size - half),
+      i => kept_at(rows[half..], i, at),
     )
   }
 }

@@ -13,28 +13,11 @@ proof fn two_halves(rows: [Stream], half: Size, upper: Stream, lower: Stream, ou
 
   claim is_merge(output, rows)
 
-  end_of_halves(rows, half, upper, lower, output.end)
   prove every at: Int { events_at(output.events, at) == merged_at(rows, at) } by {
     halves_at(rows, half, at)
-    first_failure(rows[..half], upper, at + 1)
-    first_failure(rows[half..], lower, at)
     until_failure_at(upper, lower, :above, at)
     until_failure_at(lower, upper, :below, at)
   }
-}
-
-proof fn end_of_halves(rows: [Stream], half: Size, upper: Stream, lower: Stream, joint: End?) {
-  require 0 < half < rows.size
-  require is_end_of_all(upper.end, rows[..half]) and is_end_of_all(lower.end, rows[half..])
-  require is_joint_end(joint, upper, lower)
-  claim is_end_of_all(joint, rows)
-
-  prove rows == rows[..half] + rows[half..]
-}
-
-proof fn first_failure(rows: [Stream], merged: Stream, at: Int) {
-  require is_end_of_all(merged.end, rows)
-  claim has_failed_before(merged, at) == any_failed_before(rows, at)
 }
 
 spec fn any_failed_before(rows: [Stream], at: Int) -> Bool {
@@ -68,9 +51,6 @@ proof fn halves_at(rows: [Stream], half: Size, at: Int) {
       + if any_failed_before(rows[..half], at + 1) { [] } else { merged_at(rows[half..], at) }
 
   prove range_list(0, rows.size) == range_list(0, half) + range_list(half, rows.size)
-  prove merged_at(rows, at)
-    == range_list(0, half).flat_map(i => kept_at(rows, i, at))
-      + range_list(half, rows.size).flat_map(i => kept_at(rows, i, at))
 
   upper_half_at(rows, half, at)
   lower_half_at(rows, half, at)
@@ -82,10 +62,6 @@ proof fn upper_half_at(rows: [Stream], half: Size, at: Int) {
     == if any_failed_before(rows[half..], at) { [] } else { merged_at(rows[..half], at) }
 
   if not any_failed_before(rows[half..], at) {
-    prove every i in 0..half {
-      follows_failure(rows, i, at) == follows_failure(rows[..half], i, at)
-    }
-
     flat_map_same(
       range_list(0, half),
       i => kept_at(rows, i, at),
@@ -101,10 +77,6 @@ proof fn lower_half_at(rows: [Stream], half: Size, at: Int) {
     == if any_failed_before(rows[..half], at + 1) { [] } else { merged_at(rows[half..], at) }
 
   if not any_failed_before(rows[..half], at + 1) {
-    prove every i in 0..rows.size - half {
-      follows_failure(rows, half + i, at) == follows_failure(rows[half..], i, at)
-    }
-
     flat_map_same(
       range_list(half, rows.size),
       i => kept_at(rows, i, at),

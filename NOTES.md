@@ -5,6 +5,12 @@
   SPEC.md says that a canceled request's late reply never appears (examples/back-button.txt). Real
   code that only stops sending, such as RxJS's `takeUntil` before `switchMap`, would show that reply,
   and `cancel` doesn't describe such code.
+- **Should Back drop a click that `debounce` is still holding?** Here `cancel` ends its row with `|`,
+  so a `debounce` after it releases that click at the moment of Back, though `latest` then drops its
+  reply. Putting `cancel` after `debounce` drops the click.
+- **Can a canceled request's late reply be a failure?** Here a `#` in a row of replies belongs to no
+  one request, so it always ends the result of `latest`, even after Back or a newer request. To keep it
+  out, a failure would need its request's mark.
 - **Which order do simultaneous events follow?** SPEC.md asks for one order, and doesn't give it.
   Here a column is read from top to bottom, and an operation's timer sits on the operation's own
   line. So a reply in the very column of its cancellation is late if its row is below the one that
@@ -35,7 +41,6 @@
 - `latest` drops a reply whose mark belongs to no request that has been sent by then.
 - A reply that `latest` lets through is canceled when its request is, if a further `latest` takes it
   as a request.
-- A `#` in a row of replies belongs to no one request, so it always ends the result of `latest`.
 - Rows are compared by what happens in them, so trailing dashes don't matter. The order within a
   stack does.
 - The picture goes at most 40 moments past the longest drawn row, and then shows `...`. Every

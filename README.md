@@ -87,6 +87,8 @@ replies sees all of them, as `merge live reply` would here.
 - A stack's upper event goes first.
 - An upper row goes before a lower one, in whatever order an operation names them. So a reply in the
   column of its cancellation gets through if its row is the upper one, and is late if it's the lower.
+- A result counts where its own row is drawn, and not where its events came from. So if `back` is above
+  `reply`, but a merge of `back` is drawn below it and cancels it, a reply in that column is in time.
 - A timer is on its operation's line, below the rows that it reads. So a reply exactly on the deadline
   is in time, and a click just as the quiet runs out starts the wait again.
 
@@ -136,5 +138,6 @@ with 2, and a report that can't be written with 101, or 141 if a pipe was closed
 
 **The tests** compare whole diagrams with a separate model that goes one moment at a time, on every
 pair of small rows and on random chains of operations, and read printed reports back against it. They
-make small slips at every place in a diagram, which must then be refused or be read as it looks. A
-script runs rows of a million moments, a chain of 100,000 operations and a merge of 100,000 rows.
+make small slips at every place in a diagram, comment out its lines and change their ends, and it must
+then be refused or be read as it looks. A script runs rows of a million moments, a chain of 100,000
+operations and a merge of 100,000 rows.

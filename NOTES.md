@@ -1,24 +1,7 @@
 # Notes
 
 ## Open questions
-- **Does canceling a row of requests also cancel the request that's still out?** Here it does, since
-  SPEC.md says that a canceled request's late reply never appears (examples/back-button.txt). Real
-  code that only stops sending, such as RxJS's `takeUntil` before `switchMap`, would show that reply,
-  and `cancel` doesn't describe such code.
-- **Should Back drop a click that `debounce` is still holding?** Here `cancel` ends its row with `|`,
-  so a `debounce` after it releases that click at the moment of Back, though `latest` then drops its
-  reply. Putting `cancel` after `debounce` drops the click.
-- **Can a canceled request's late reply be a failure?** Here a `#` in a row of replies belongs to no
-  one request, so it always ends the result of `latest`, even after Back or a newer request. To keep it
-  out, a failure would need its request's mark.
-- **Which order do simultaneous events follow?** SPEC.md asks for one order, and doesn't give it.
-  Here a column is read from top to bottom, and an operation's timer sits on the operation's own
-  line. So a reply in the very column of its cancellation is late if its row is below the one that
-  cancels, and in time if it's above. A reply exactly on a timeout's deadline is in time.
-- **How is a reply tied to its request?** Here it has the same mark. So `latest` refuses a row of
-  requests that uses a mark twice, and doesn't guess which of them was answered.
-- **What follows the last dash of a row that has no end?** Here it's silence for ever. So a timeout
-  or a delayed event past the edge of the drawing is still computed, and counts as a difference.
+None.
 
 ## Rules that must always hold
 1. A stream emits nothing after it ends.
@@ -29,8 +12,37 @@
 6. A diagram passes only if every expected row is exactly the computed one, and every moment at
    which they differ is pointed out.
 7. A diagram that can't be read for sure is refused with its line, and never guessed at.
+8. No payment is sent while another is pending.
+9. Each click before the end is either sent or ignored, and each payment has one outcome at most.
+10. The late reply to an expired or abandoned payment is never shown as its answer, whatever
+    operations the payment goes through afterwards.
 
 ## Other rules
+The owner has settled these six:
+- `cancel` also cancels the requests that are already out. So it doesn't describe code that only
+  stops sending, such as RxJS's `takeUntil` before `switchMap`.
+- A `debounce` after `cancel` releases the click that it's holding at the moment of Back, already
+  canceled. To drop that click, put `cancel` after `debounce`.
+- A `#` in a row of replies belongs to no one request, so it ends the result even after Back or a
+  newer request.
+- A column is read from top to bottom, and an operation's timer is on the operation's own line.
+- A reply has its request's mark, so a row of requests that uses a mark twice is refused.
+- After its last dash, a row with no end is silent for ever. So a timeout or a delayed event past the
+  edge of the drawing is still computed, and counts as a difference.
+
+Payments:
+- `send` sends a click unless a payment is pending or the click is already canceled. The payment is
+  pending until the first of its reply, its deadline, an event of the trigger, and its click's
+  cancellation. `ignored`, `answered`, `expired` and `abandoned` show those moments.
+- A payment that expires or is abandoned is canceled from there on. Every event keeps its click's
+  cancellation, and an answer keeps its reply's too.
+- All five rows complete once the clicks have and nothing is pending, or fail with the first named row
+  that fails before that.
+- A payment that's pending at a failure isn't canceled by its deadline or by the trigger.
+- Two clicks with one mark are refused even if one would be ignored, or comes after a failure.
+- A reply answers its payment even if the reply itself is already canceled.
+
+The rest:
 - A file with no operation is refused, so that an empty file can't pass as checked.
 - A row's name is letters, digits, `_` and `-`, begins with a letter or a digit, and is used once.
 - Names and marks are one column wide for each character, and a row has no tabs. Digits are 0 to 9.
@@ -39,8 +51,10 @@
 - Lines end with LF or CR LF. A lone CR, U+0085, U+2028 or U+2029 is refused, even in a comment.
 - An operation can't name a row twice. Its N may be 0.
 - `latest` drops a reply whose mark belongs to no request that has been sent by then.
-- A reply that `latest` lets through is canceled when its request is, if a further `latest` takes it
-  as a request.
+- A reply that `latest` lets through is canceled when its request is, if a further `latest` or `send`
+  takes it as a request.
+- If the event that cancels a request is also its reply, that reply is in time. Those stacked under it
+  are late.
 - Rows are compared by what happens in them, so trailing dashes don't matter. The order within a
   stack does.
 - The picture goes at most 40 moments past the longest drawn row, and then shows `...`. Every

@@ -6,7 +6,7 @@ import ./check { is_computed }
 import ./diagram { Diagram, Row }
 import ./operation { Operation }
 import ./rules
-import ./stream { Event, Signal, Stream }
+import ./stream { Event, Place, Stream }
 
 // A diagram is read from left to right, and within a column from top to bottom.
 spec fn is_read_before(event: Event, row: Int, other: Event, other_row: Int) -> Bool {
@@ -58,7 +58,7 @@ pub proof fn no_reply_follows_a_canceled_request(
   if source.rows[row].step?.operation is some(:latest(requests, _))
       and came_through_cancel(source.rows, computed, requests, mark, trigger)
       and computed[trigger].events.first() is some(signal) {
-    stays_canceled(source.rows, computed, requests, mark, Signal { at: signal.at, row: trigger })
+    stays_canceled(source.rows, computed, requests, mark, Place { at: signal.at, row: trigger })
   }
 }
 

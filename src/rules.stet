@@ -1,7 +1,7 @@
 // What each operation emits.
 part proofs/rules
 
-import ./stream { End, Event, Instant, Signal, Stream, events_at, is_in_order }
+import ./stream { End, Event, Instant, Place, Stream, events_at, is_in_order }
 
 // A number of moments.
 pub type Wait = Int where it >= 0
@@ -118,7 +118,7 @@ pub fn cancel(source: Stream, trigger: Stream, side: Side, row: Size) -> Stream 
   }
 
   passed = cut(source, End { at: first.at, how: :completed }, side)
-  Stream.of(passed.events.map(event => event.canceled_by(Signal { at: first.at, row })), passed.end)
+  Stream.of(passed.events.map(event => event.canceled_by(Place { at: first.at, row })), passed.end)
 }
 
 pub spec fn is_cancel(
@@ -132,7 +132,7 @@ pub spec fn is_cancel(
     (some(Event { at, .. }), _) => any passed: Stream {
       is_cut(passed, source, End { at, how: :completed }, side)
         and output.end == passed.end
-        and output.events == passed.events.map(event => event.canceled_by(Signal { at, row }))
+        and output.events == passed.events.map(event => event.canceled_by(Place { at, row }))
     }
     (none, some(end)) if end.how is :failed => is_cut(output, source, end, side)
     else => output == source
@@ -203,13 +203,18 @@ pub fn drop_canceled(requests: Stream, replies: Stream, row: Size) -> Stream {
     }
 
     signal = signals.get(reply.mark) else none
-
-    // A row of replies may itself be the trigger, and then only its first is in time.
-    if signal is some(stop) and (reply.at, row, i) > (stop.at, stop.row, 0) { continue }
+    if signal is some(stop) and is_late(replies.events, i, row, stop) { continue }
     events.push(reply.canceled_by(signal))
   }
 
   Stream.of(events, replies.end)
+}
+
+// Whether reply `i` comes after `stop`. A row of replies may itself have the signal, and then only
+// the top of that stack is in time.
+pub fn is_late(replies: [Event], i: Size, row: Size, stop: Place) -> Bool {
+  place = Place { at: replies[i].at, row }
+  place > stop or (place == stop and i > 0 and replies[i - 1].at == stop.at)
 }
 
 pub spec fn is_drop_canceled(output: Stream, requests: Stream, replies: Stream, row: Size) -> Bool {
@@ -230,17 +235,17 @@ spec fn kept_replies(requests: [Event], replies: [Event], row: Size) -> [Event] 
   reply = replies.last() else return []
   earlier = replies[..replies.size - 1]
   signal = signal_for(requests, reply.mark)
-  is_late = signal is some(stop)
+  is_dropped = signal is some(stop)
     and if row == stop.row {
-      reply.at > stop.at or (reply.at == stop.at and earlier.size > 0)
+      reply.at > stop.at or (reply.at == stop.at and earlier.last()?.at == reply.at)
     } else {
       not precedes(reply.at, stop.at, if row < stop.row { :above } else { :below })
     }
 
-  kept_replies(requests, earlier, row) + if is_late { [] } else { [reply.canceled_by(signal)] }
+  kept_replies(requests, earlier, row) + if is_dropped { [] } else { [reply.canceled_by(signal)] }
 }
 
-spec fn signal_for(requests: [Event], mark: Char) -> Signal? {
+spec fn signal_for(requests: [Event], mark: Char) -> Place? {
   requests.first_where(request => request.mark == mark)?.canceled
 }
 

@@ -81,3 +81,9 @@ test "in the column of a new request, the upper row goes first" {
   expect latest(marbles("a-b"), marbles("--a\n  b"), :below) == marbles("--b")
   expect latest(marbles("a-b"), marbles("--a\n  b"), :above) == marbles("--a")
 }
+
+test "a reply that cancels its own request is in time, wherever it is in its row" {
+  requests = Stream.of([Event { at: 0, mark: 'a', canceled: Place { at: 3, row: 1 } }], none)
+  expect as_drawn(drop_canceled(requests, marbles("-x-aa\n   a"), row: 1)) == marbles("-x-a")
+  expect as_drawn(drop_canceled(requests, marbles("-x-x\n   a"), row: 1)) == marbles("-x-x")
+}

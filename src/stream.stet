@@ -7,28 +7,29 @@ pub type Instant = Int where it >= 0
 // An event can't look like an end, so a drawing can only be read in one way.
 pub type Mark = Char where it != '|' and it != '#'
 
-// Where the event that cancels is drawn. It's the first event of its row, and rows are counted from
-// the top.
-pub data Signal { at: Instant, row: Size }
+// Where something is drawn. Rows are counted from the top, and places are ordered as they're read.
+pub data Place { at: Instant, row: Size }
 
-// An event that has come through a `cancel` keeps its signal, so that a late reply to it can still
-// be stopped further down the diagram. That isn't drawn.
-pub data Event { at: Instant, mark: Mark, canceled: Signal? = none }
+Place is Ordered
+
+// An event keeps the place of the signal that cancels it, so that a late reply to it can still be
+// stopped further down the diagram. That isn't drawn. A signal is always at the top of its stack.
+pub data Event { at: Instant, mark: Mark, canceled: Place? = none }
 
 // Of two signals, the one that's read first counts.
-pub fn Event.canceled_by(self, signal: Signal?) -> Event {
+pub fn Event.canceled_by(self, signal: Place?) -> Event {
   claim result.at == @at and result.mark == @mark
   claim result.canceled == @canceled or result.canceled == signal
   claim if @canceled is some(own) { result.is_canceled_by(own) }
   claim if signal is some(added) { result.is_canceled_by(added) }
 
   added = signal else return self
-  if @canceled is some(own) and (own.at, own.row) < (added.at, added.row) { return self }
+  if @canceled is some(own) and own < added { return self }
   Event { ..self, canceled: added }
 }
 
 // Whether this signal cancels it, or one that's read earlier does.
-pub spec fn Event.is_canceled_by(self, signal: Signal) -> Bool {
+pub spec fn Event.is_canceled_by(self, signal: Place) -> Bool {
   @canceled is some(own) and (own.at < signal.at or (own.at == signal.at and own.row <= signal.row))
 }
 

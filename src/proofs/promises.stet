@@ -1,13 +1,13 @@
 // Why a request that has come through a `cancel` is still canceled when it reaches `latest`.
 part of promises
 
-spec fn is_canceled_in(row: Stream, mark: Char, signal: Signal) -> Bool {
+spec fn is_canceled_in(row: Stream, mark: Char, signal: Place) -> Bool {
   every event in row.events {
     if event.mark == mark { event.is_canceled_by(signal) }
   }
 }
 
-proof fn stays_canceled(rows: [Row], computed: [Stream], row: Size, mark: Char, signal: Signal) {
+proof fn stays_canceled(rows: [Row], computed: [Stream], row: Size, mark: Char, signal: Place) {
   require is_computed(computed, rows) and row < rows.size
   require computed.get(signal.row)?.events.first()?.at == signal.at
   require came_through_cancel(rows, computed, row, mark, signal.row)
@@ -32,7 +32,7 @@ proof fn passes_signal_on(
   output: Stream,
   above: [Stream],
   mark: Char,
-  signal: Signal,
+  signal: Place,
 ) {
   require asked.emits(output, above)
   require match asked {

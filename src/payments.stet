@@ -1,18 +1,19 @@
 // What `send` does with each click, and the five rows that show it.
-import ./rules
+import ./rules { Wait }
 import ./stream { End, Event, Instant, Place, Stream }
 
 // A row that `send` names, and its position.
 pub data Input { row: Size, stream: Stream }
 
-// All that one `send` reads.
-pub data Checkout { clicks: Input, replies: Input }
+// All that one `send` reads. `row` is the position of its result, which its timer shares, being
+// just above it.
+pub data Checkout { clicks: Input, replies: Input, wait: Wait?, trigger: Input?, row: Size }
 
 // Each of the five rows shows the clicks that reach one stage.
-pub type Stage = sent | ignored | answered
+pub type Stage = sent | ignored | answered | expired | abandoned
 
 // A payment is unsettled if it's pending for ever, or until a row fails.
-type Fate = ignored | unsettled | answered(reply: Event)
+type Fate = ignored | unsettled | answered(reply: Event) | expired(Place) | abandoned(Place)
 
 data Story { click: Event, fate: Fate }
 
@@ -30,7 +31,8 @@ fn Checkout.follow_clicks(self) -> List<Story> {
     place = @clicks.place(click.at)
     if is_before(@first_failure(), place) { break }
 
-    if latest is some(fate) and @is_pending(fate, place) {
+    is_canceled = click.canceled is some(signal) and signal <= place
+    if is_canceled or (latest is some(fate) and @is_pending(fate, place)) {
       stories.push(Story { click, fate: :ignored })
     } else {
       fate = @settle(click)
@@ -50,25 +52,44 @@ fn Checkout.outcome_place(self, fate: Fate) -> Place? {
   match fate {
     :ignored | :unsettled => none
     :answered(reply) => @replies.place(reply.at)
+    :expired(stop) | :abandoned(stop) => stop
   }
 }
 
 // The first outcome of a click that's sent.
 fn Checkout.settle(self, click: Event) -> Fate {
+  sent = @clicks.place(click.at)
   failure = @first_failure()
+  deadline = @wait.map(wait => Place { at: click.at + wait, row: @row })
+  stop = earliest(deadline, earliest(click.canceled, @trigger_after(sent)))
+
+  // This stops where the payment does, so no reply is read again for each later payment.
   replies = @replies.stream.events
-  for i in @replies.count_before(@clicks.place(click.at))..replies.size {
+  for i in @replies.count_before(sent)..replies.size {
     if is_before(failure, @replies.place(replies[i].at)) { break }
+    if stop is some(place) and rules.is_late(replies, i, @replies.row, place) { break }
     if replies[i].mark == click.mark { return :answered(replies[i]) }
   }
 
-  :unsettled
+  place = stop else return :unsettled
+  if is_before(failure, place) { return :unsettled }
+  if stop == deadline { :expired(place) } else { :abandoned(place) }
+}
+
+fn Checkout.trigger_after(self, sent: Place) -> Place? {
+  trigger = try @trigger
+  trigger.stream.events.get(trigger.count_before(sent)).map(event => trigger.place(event.at))
 }
 
 fn Story.event_at(self, stage: Stage) -> Event? {
   match (stage, @fate) {
     (:ignored, :ignored) | (:sent, :unsettled | :answered(_)) => @click
-    (:answered, :answered(reply)) => reply
+    (:sent, :expired(stop) | :abandoned(stop)) => @click.canceled_by(stop)
+    (:answered, :answered(reply)) => reply.canceled_by(@click.canceled)
+    (:expired, :expired(stop)) | (:abandoned, :abandoned(stop)) => Event {
+      ..@click.canceled_by(stop),
+      at: stop.at,
+    }
     else => none
   }
 }
@@ -89,7 +110,9 @@ fn Checkout.end_after(self, stories: [Story]) -> End? {
 }
 
 // A failure is at the bottom of its stack, so all else that has its place comes before it.
-fn Checkout.first_failure(self) -> Place? { earliest(@clicks.failure(), @replies.failure()) }
+fn Checkout.first_failure(self) -> Place? {
+  earliest(earliest(@clicks.failure(), @replies.failure()), @trigger?.failure())
+}
 
 fn Input.place(self, at: Instant) -> Place { Place { at, row: @row } }
 

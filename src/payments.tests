@@ -1,11 +1,14 @@
 import ./helpers { as_drawn, marbles }
 import ./rules { RepeatedRequest }
 
-// The clicks are drawn above the replies.
-fn checkout(clicks: Str, replies: Str) -> Checkout {
+// The clicks are drawn above the replies, and those above the trigger.
+fn checkout(clicks: Str, replies: Str, wait: Wait? = none, trigger: Str? = none) -> Checkout {
   Checkout {
     clicks: Input { row: 1, stream: marbles(clicks) },
     replies: Input { row: 2, stream: marbles(replies) },
+    wait,
+    trigger: trigger.map(drawing => Input { row: 3, stream: marbles(drawing) }),
+    row: 4,
   }
 }
 
@@ -50,3 +53,53 @@ test "a failure ends the rows, and leaves a pending payment with no outcome" {
 }
 
 expect checkout("a-a", "-#").show(each(Stage.all)) fails RepeatedRequest { mark: 'a' }
+
+test "each payment has its own deadline, which an ignored click doesn't move" {
+  paying = checkout("-a-b--c|", "-----a", wait: 3)
+  expect paying.draws(:sent) == marbles("-a----c--|")
+  expect paying.draws(:expired) == marbles("----a----c\n         |")
+  expect paying.draws(:answered) == marbles("---------|")
+}
+
+test "on the deadline a reply is in time, a click is ignored and a failure comes first" {
+  expect checkout("a", "--a", wait: 2).draws(:answered) == marbles("--a")
+  expect checkout("a-b", "-", wait: 2).draws(:ignored) == marbles("--b")
+  expect checkout("a", "--#", wait: 2).draws(:expired) == marbles("--#")
+  expect checkout("ac\nb", "-", wait: 0).draws(:expired) == marbles("ac")
+}
+
+test "every event of the trigger counts, unless nothing is pending" {
+  paying = checkout("-a--b--c", "-----b", trigger: "x-xx--x-x|")
+  expect paying.draws(:abandoned) == marbles("--a-----c")
+  expect paying.draws(:answered) == marbles("-----b")
+}
+
+expect checkout("a|", "---a", trigger: "--#").draws(:answered) == marbles("--#")
+expect checkout("a|", "---a", trigger: "--|").draws(:answered) == marbles("---a\n   |")
+
+fn Checkout.with_clicks_canceled(self, signal: Place) -> Checkout {
+  events = @clicks.stream.events.map(click => click.canceled_by(signal))
+  Checkout { ..self, clicks: Input { ..@clicks, stream: Stream.of(events, @clicks.stream.end) } }
+}
+
+test "a click's cancellation abandons its payment, and has it ignored if it's not yet sent" {
+  paying = checkout("a-bc", "--a").with_clicks_canceled(Place { at: 2, row: 0 })
+  expect paying.draws(:abandoned) == marbles("--a")
+  expect paying.draws(:ignored) == marbles("--bc")
+}
+
+fn Checkout.signals(self, stage: Stage) -> List<Place?> {
+  @show(stage).events.map(event => event.canceled)
+}
+
+test "a payment is canceled where it expires or is abandoned, and otherwise with its click" {
+  later = Place { at: 20, row: 0 }
+  deadline = Place { at: 2, row: 4 }
+  back = Place { at: 5, row: 3 }
+  paying =
+    checkout("ab--c-d", "-------d", wait: 2, trigger: "-----x--x").with_clicks_canceled(later)
+
+  expect paying.signals(:sent) == [deadline, back, later]
+  expect paying.signals(:expired) == [deadline] and paying.signals(:abandoned) == [back]
+  expect paying.signals(:ignored) == [later] and paying.signals(:answered) == [later]
+}

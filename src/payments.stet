@@ -1,4 +1,6 @@
 // What `send` does with each click, and the five rows that show it.
+part payment_rules, proofs/payments
+
 import ./rules { Wait }
 import ./stream { End, Event, Instant, Place, Stream }
 
@@ -19,15 +21,37 @@ data Story { click: Event, fate: Fate }
 
 // A reply has the mark of its payment, so no two clicks may share one.
 pub fn Checkout.show(self, stage: Stage) -> Stream {
+  claim succeeds == rules.has_distinct_marks(@clicks.stream.events)
+  claim if succeeds { @shows(result, stage) }
+
   rules.check_distinct_marks(@clicks.stream.events)
   stories = @follow_clicks()
-  Stream.of(stories.filter_map(story => story.event_at(stage)), @end_after(stories))
+  events = stories.filter_map(story => story.event_at(stage))
+  end = @end_after(stories)
+  prove every story in stories { story.event_at(stage) == story.shown_at(stage) }
+  prove events == stories.filter_map(story => story.shown_at(stage))
+  proof rows_are_in_order(self, stories, stage)
+  proof end_comes_last(self, stories, stage, end)
+  Stream.of(events, end)
 }
 
 // What becomes of each click that comes before any failure.
 fn Checkout.follow_clicks(self) -> List<Story> {
+  claim @is_told_by(result)
+
   var stories = List<Story>(), latest: Fate? = none
-  for click in @clicks.stream.events {
+  for i, click in @clicks.stream.events {
+    invariant stories.size == i and @begins_with(stories)
+    invariant if latest is some(fate) {
+      any story in stories { story.fate == fate }
+    }
+
+    invariant if i < @clicks.stream.events.size {
+      every story in stories {
+        story.fate == latest or @is_over_by(story.fate, @clicks.place(@clicks.stream.events[i].at))
+      }
+    }
+
     place = @clicks.place(click.at)
     if is_before(@first_failure(), place) { break }
 
@@ -58,6 +82,8 @@ fn Checkout.outcome_place(self, fate: Fate) -> Place? {
 
 // The first outcome of a click that's sent.
 fn Checkout.settle(self, click: Event) -> Fate {
+  claim @is_first_outcome(click, result)
+
   sent = @clicks.place(click.at)
   failure = @first_failure()
   deadline = @wait.map(wait => Place { at: click.at + wait, row: @row })
@@ -96,6 +122,9 @@ fn Story.event_at(self, stage: Stage) -> Event? {
 
 // The rows complete once the clicks have and nothing is pending, unless a failure comes first.
 fn Checkout.end_after(self, stories: [Story]) -> End? {
+  proved require @is_told_by(stories)
+  claim @is_end(result, stories)
+
   failure = @first_failure()
   last_payment = stories.last_where(story => story.fate is not :ignored)
   if @clicks.stream.end is some(End { at, how: :completed })

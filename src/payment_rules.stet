@@ -1,0 +1,169 @@
+// The rules of `send`, stated apart from the code for the claims.
+part of payments
+
+// Whether `output` is the row for this stage.
+pub spec fn Checkout.shows(self, output: Stream, stage: Stage) -> Bool {
+  rules.has_distinct_marks(@clicks.stream.events) and any stories: List<Story> {
+    @is_told_by(stories)
+      and output.events == stories.filter_map(story => story.shown_at(stage))
+      and @is_end(output.end, stories)
+  }
+}
+
+// Whether there's a story for just the clicks before any failure, and each has the right fate.
+spec fn Checkout.is_told_by(self, stories: [Story]) -> Bool {
+  @begins_with(stories)
+    and if @clicks.stream.events.get(stories.size) is some(next) {
+      @fails_before(@clicks.place(next.at))
+    } else {
+      true
+    }
+}
+
+spec fn Checkout.begins_with(self, stories: [Story]) -> Bool {
+  stories.size <= @clicks.stream.events.size and every i, story in stories {
+    story.click == @clicks.stream.events[i]
+      and not @fails_before(@clicks.place(story.click.at))
+      and if @ignores(story.click, stories[..i]) {
+        story.fate is :ignored
+      } else {
+        @is_first_outcome(story.click, story.fate)
+      }
+  }
+}
+
+spec fn Checkout.ignores(self, click: Event, earlier: [Story]) -> Bool {
+  now = @clicks.place(click.at)
+  (click.canceled is some(signal) and not is_read_before(now, signal))
+    or any story in earlier { not @is_over_by(story.fate, now) }
+}
+
+spec fn Checkout.is_over_by(self, fate: Fate, now: Place) -> Bool {
+  match fate {
+    :ignored => true
+    :unsettled => false
+    :answered(reply) => not is_read_before(now, @replies.place(reply.at))
+    :expired(stop) | :abandoned(stop) => not is_read_before(now, stop)
+  }
+}
+
+// Whether this is the first thing to happen to a click that's sent.
+spec fn Checkout.is_first_outcome(self, click: Event, fate: Fate) -> Bool {
+  match fate {
+    :ignored => false
+    :unsettled => not @has_answer(click) and every stop: Place { not @stops_first(click, stop) }
+    :answered(reply) => any i in 0..@replies.stream.events.size {
+      reply == @replies.stream.events[i]
+        and @answers_in_time(click, i)
+        and every j in 0..i { not @answers_in_time(click, j) }
+    }
+    :expired(stop) =>
+      not @has_answer(click) and @stops_first(click, stop) and @is_deadline(click, stop)
+    :abandoned(stop) =>
+      not @has_answer(click) and @stops_first(click, stop) and not @is_deadline(click, stop)
+  }
+}
+
+spec fn Checkout.has_answer(self, click: Event) -> Bool {
+  any i in 0..@replies.stream.events.size { @answers_in_time(click, i) }
+}
+
+// Whether reply `i` has the click's mark, and comes after the click and before all that stops it.
+spec fn Checkout.answers_in_time(self, click: Event, i: Int) -> Bool {
+  reply = @replies.stream.events.get(i) else return false
+  place = @replies.place(reply.at)
+  is_stacked = @replies.stream.events.get(i - 1)?.at == reply.at
+  reply.mark == click.mark
+    and not is_read_before(place, @clicks.place(click.at))
+    and not @fails_before(place)
+    and every stop: Place {
+      if @stops(click, stop) {
+        is_read_before(place, stop) or (place == stop and not is_stacked)
+      }
+    }
+}
+
+spec fn Checkout.stops_first(self, click: Event, stop: Place) -> Bool {
+  @stops(click, stop) and not @fails_before(stop) and every other: Place {
+    if @stops(click, other) { not is_read_before(other, stop) }
+  }
+}
+
+// Whether this is the click's deadline, its cancellation, or an event of the trigger after it.
+spec fn Checkout.stops(self, click: Event, stop: Place) -> Bool {
+  @is_deadline(click, stop)
+    or click.canceled == stop
+    or (@trigger is some(trigger)
+      and stop.row == trigger.row
+      and not is_read_before(stop, @clicks.place(click.at))
+      and any event in trigger.stream.events { event.at == stop.at })
+}
+
+spec fn Checkout.is_deadline(self, click: Event, stop: Place) -> Bool {
+  @wait is some(wait) and stop.at == click.at + wait and stop.row == @row
+}
+
+spec fn Story.shown_at(self, stage: Stage) -> Event? {
+  match @fate {
+    :ignored => if stage is :ignored { @click } else { none }
+    :unsettled => if stage is :sent { @click } else { none }
+    :answered(reply) => match stage {
+      :sent => @click
+      :answered => reply.canceled_by(@click.canceled)
+      else => none
+    }
+    :expired(stop) | :abandoned(stop) => {
+      outcome: Stage = if @fate is :expired(_) { :expired } else { :abandoned }
+      if stage != :sent and stage != outcome { return none }
+      Event {
+        at: if stage is :sent { @click.at } else { stop.at },
+        mark: @click.mark,
+        canceled: stop,
+      }
+    }
+  }
+}
+
+spec fn Checkout.is_end(self, end: End?, stories: [Story]) -> Bool {
+  if @clicks.stream.end is some(End { at, how: :completed })
+      and not @fails_before(@clicks.place(at))
+      and every story in stories { story.fate is not :unsettled } {
+    end is some(End { at: last, how: :completed })
+      and last >= at
+      and (every story in stories { story.last_moment() <= last })
+      and (last == at or any story in stories { story.last_moment() == last })
+  } else if end is some(End { at: first, how }) {
+    how is :failed
+      and (any input in @inputs() { input.stream.end == end })
+      and not @fails_before(Place { at: first, row: 0 })
+  } else {
+    every input in @inputs() { input.stream.end?.how != :failed }
+  }
+}
+
+spec fn Story.last_moment(self) -> Int {
+  match @fate {
+    :ignored | :unsettled => @click.at
+    :answered(reply) => reply.at
+    :expired(stop) | :abandoned(stop) => stop.at
+  }
+}
+
+pub spec fn Checkout.inputs(self) -> [Input] {
+  if @trigger is some(trigger) { [@clicks, @replies, trigger] } else { [@clicks, @replies] }
+}
+
+pub spec fn Checkout.fails_before(self, place: Place) -> Bool {
+  @clicks.fails_before(place)
+    or @replies.fails_before(place)
+    or (@trigger is some(trigger) and trigger.fails_before(place))
+}
+
+spec fn Input.fails_before(self, place: Place) -> Bool {
+  @stream.end is some(End { at, how: :failed }) and is_read_before(Place { at, row: @row }, place)
+}
+
+// From left to right, and within a column from top to bottom.
+pub spec fn is_read_before(one: Place, other: Place) -> Bool {
+  one.at < other.at or (one.at == other.at and one.row < other.row)
+}

@@ -3,6 +3,7 @@ part proofs/check
 
 import ./diagram { Diagram, Row }
 import ./operation { Operation }
+import ./payments
 import ./rules
 import ./stream { Instant, Stream, are_drawn_alike }
 

@@ -1,4 +1,5 @@
 // The operations that a diagram can name between its rows.
+import ./payments { Checkout, Input }
 import ./problem { Problem }
 import ./rules { Side, Wait }
 import ./stream { Stream }
@@ -13,6 +14,16 @@ pub type Operation =
   | cancel(source: RowIndex, trigger: RowIndex)
   | latest(requests: RowIndex, replies: RowIndex)
   | merge(sources: List<RowIndex>)  // from the top
+  | send(Send)
+
+// What a `send` line says. `row` is the position of its result.
+pub data Send {
+  clicks: RowIndex,
+  replies: RowIndex,
+  wait: Wait?,
+  trigger: RowIndex?,
+  row: RowIndex,
+}
 
 table Verb | usage: Str {
   delay    | "delay ROW by N"
@@ -21,6 +32,7 @@ table Verb | usage: Str {
   cancel   | "cancel ROW on ROW"
   latest   | "latest REQUESTS with REPLIES"
   merge    | "merge ROW ROW ..."
+  send     | "send CLICKS with REPLIES [within N] [unless TRIGGER]"
 }
 
 // Whether these words ask for this operation. `names` has the rows above it, from the top.
@@ -41,8 +53,28 @@ pub spec fn Operation.is_written_as(self, words: [Text], names: [Text]) -> Bool 
       and (every name in words[1..] {
         any source in sources { names.get(source) == name }
       })
+    (:send(send), ["send", clicks, "with", replies, ..]) => names.get(send.clicks) == clicks
+      and names.get(send.replies) == replies
+      and send.has_clauses(words[4..], names)
+      and send.row == names.size
+      and send.names_different_rows()
     else => false
   }
+}
+
+spec fn Send.has_clauses(self, clauses: [Text], names: [Text]) -> Bool {
+  match (@wait, @trigger, clauses) {
+    (none, none, []) => true
+    (some(wait), none, ["within", number]) => number.parse_digits(10) == wait
+    (none, some(trigger), ["unless", name]) => names.get(trigger) == name
+    (some(wait), some(trigger), ["within", number, "unless", name]) =>
+      number.parse_digits(10) == wait and names.get(trigger) == name
+    else => false
+  }
+}
+
+spec fn Send.names_different_rows(self) -> Bool {
+  @clicks != @replies and @trigger != @clicks and @trigger != @replies
 }
 
 pub spec fn is_from_the_top(rows: [RowIndex]) -> Bool {
@@ -76,8 +108,22 @@ pub fn parse(words: [Text], above: Map<Text, RowIndex>, line: Int) -> Operation 
       :latest(rows[0], rows[1])
     }
     ["merge", _, _, ..] => :merge(find_rows(words[1..], above, line).sorted())
+    ["send", clicks, "with", replies] => :send(parse_send([clicks, replies], none, above, line))
+    ["send", clicks, "with", replies, "within", wait] =>
+      :send(parse_send([clicks, replies], parse_wait(wait, line), above, line))
+    ["send", clicks, "with", replies, "unless", trigger] =>
+      :send(parse_send([clicks, replies, trigger], none, above, line))
+    ["send", clicks, "with", replies, "within", wait, "unless", trigger] =>
+      :send(parse_send([clicks, replies, trigger], parse_wait(wait, line), above, line))
     else => fail Problem { line, message: usage(words.first() else "") }
   }
+}
+
+fn parse_send(names: [Text], wait: Wait?, above: Map<Text, RowIndex>, line: Int) -> Send {
+  proved require is_numbered(above)
+
+  rows = find_rows(names, above, line)
+  Send { clicks: rows[0], replies: rows[1], wait, trigger: rows.get(2), row: above.size }
 }
 
 fn usage(word: Str) -> Text {
@@ -151,7 +197,23 @@ pub spec fn Operation.emits(self, output: Stream, above: [Stream]) -> Bool {
         )
     }
     :merge(sources) => rules.is_merge(output, sources.map(source => above[source]))
+    :send(send) => send.reads(above) is some(checkout) and checkout.shows(output, :sent)
   }
+}
+
+// What a `send` reads, if its rows are among these.
+pub spec fn Send.reads(self, above: [Stream]) -> Checkout? {
+  Checkout {
+    clicks: try input_at(@clicks, above),
+    replies: try input_at(@replies, above),
+    wait: @wait,
+    trigger: if @trigger is some(row) { some(try input_at(row, above)) } else { none },
+    row: @row,
+  }
+}
+
+spec fn input_at(row: RowIndex, above: [Stream]) -> Input? {
+  Input { row, stream: try above.get(row) }
 }
 
 // Whether there's no sure result, as a wait would go past the last moment or a request is repeated.
@@ -161,6 +223,9 @@ pub spec fn Operation.is_refused(self, above: [Stream]) -> Bool {
       above.get(source) is some(row) and row.last_moment() + wait > Int.max_value()
     :latest(requests, _) =>
       above.get(requests) is some(row) and not rules.has_distinct_marks(row.events)
+    :send(send) => above.get(send.clicks) is some(row)
+      and (not rules.has_distinct_marks(row.events)
+        or (send.wait is some(wait) and row.last_moment() + wait > Int.max_value()))
     :cancel(_, _) | :merge(_) => false
   }
 }
@@ -170,6 +235,11 @@ pub spec fn Operation.inputs(self) -> [RowIndex] {
     :delay(source, _) | :debounce(source, _) | :timeout(source, _) => [source]
     :cancel(first, second) | :latest(first, second) => [first, second]
     :merge(sources) => sources
+    :send(Send { clicks, replies, trigger, .. }) => if trigger is some(row) {
+      [clicks, replies, row]
+    } else {
+      [clicks, replies]
+    }
   }
 }
 
@@ -179,6 +249,7 @@ pub spec fn Operation.fits_below(self, count: Int) -> Bool {
     :delay(_, _) | :debounce(_, _) | :timeout(_, _) => true
     :cancel(first, second) | :latest(first, second) => first != second
     :merge(sources) => sources.size > 0 and is_from_the_top(sources)
+    :send(send) => send.names_different_rows()
   }
 }
 
@@ -212,6 +283,25 @@ pub fn Operation.apply(self, above: [Stream], line: Int) -> Stream {
       }
     }
     :merge(sources) => rules.merge_all(sources.map(source => above[source]))
+    :send(send) => {
+      if send.wait is some(wait) { check_wait(above[send.clicks], wait, line) }
+      send.checkout(above).show(:sent) catch e {
+        fail Problem {
+          line,
+          message: "two clicks are marked '{e.mark}', so a reply could answer either",
+        }
+      }
+    }
+  }
+}
+
+fn Send.checkout(self, above: [Stream]) -> Checkout {
+  Checkout {
+    clicks: Input { row: @clicks, stream: above[@clicks] },
+    replies: Input { row: @replies, stream: above[@replies] },
+    wait: @wait,
+    trigger: @trigger.map(row => Input { row, stream: above[row] }),
+    row: @row,
   }
 }
 

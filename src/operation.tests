@@ -57,3 +57,40 @@ test "the rows' positions decide a tie between a reply and the next request" {
 
 expect refusal("latest a with b", ["x-x", "---x"])
   == "two requests are marked 'x', so a reply could answer either"
+
+test "either clause of a send may be left out" {
+  rows = ["p-q-r-s", "-----p", "-x"]
+  expect as_drawn(run("send a with b", rows)) == marbles("p-----s")
+  expect as_drawn(run("send a with b within 2", rows)) == marbles("p---r")
+  expect as_drawn(run("send a with b unless c", rows)) == marbles("p-q")
+  expect as_drawn(run("send a with b within 2 unless c", rows)) == marbles("p-q---s")
+}
+
+test "a send's clauses are whole, and in their order" {
+  text = each(
+    "send a",
+    "send a on b",
+    "send a with b within",
+    "send a with b unless",
+    "send a with b unless c within 2",
+    "send a with b within 1 within 2",
+    "send a with b within 1 unless c c",
+  )
+
+  expect refusal(text) == "expected '> send CLICKS with REPLIES [within N] [unless TRIGGER]'"
+}
+
+expect refusal(each("send a with a", "send a with b unless a", "send b with a within 1 unless a"))
+  == "the operation names 'a' twice"
+
+expect refusal("send a with b within -1").starts_with("'-1' isn't a number of moments")
+
+test "a send refuses the waits that a delay of its clicks does" {
+  text = "send a with b within 9223372036854775806"
+  expect refusal(text, ["-x", "-----|"]) == "accepted"
+  expect refusal(text, [each("--x", "x-|"), "x"])
+    == "the wait would go past moment 9223372036854775807"
+}
+
+expect refusal("send a with b", ["xx", "---x"])
+  == "two clicks are marked 'x', so a reply could answer either"

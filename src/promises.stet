@@ -86,6 +86,7 @@ spec fn came_through_cancel(
     :merge(inputs) => every input in inputs {
       came_through_cancel(rows, computed, input, mark, trigger)
     }
+    :send(send) => came_through_cancel(rows, computed, send.clicks, mark, trigger)
   }
 }
 

@@ -24,6 +24,10 @@ proof fn result_is_unique(asked: Operation, one: Stream, other: Stream, above: [
   if asked is :merge(sources) {
     rules.merge_is_unique(one, other, sources.map(source => above[source]))
   }
+
+  if asked is :send(send) and send.reads(above) is some(checkout) {
+    payments.row_is_unique(checkout, one, other, :sent)
+  }
 }
 
 // A diagram that can be computed is never refused, and is drawn right just if it's drawn as

@@ -43,6 +43,7 @@ proof fn passes_signal_on(
     :latest(requests, replies) =>
       is_canceled_in(above[requests], mark, signal) or is_canceled_in(above[replies], mark, signal)
     :merge(inputs) => every input in inputs { is_canceled_in(above[input], mark, signal) }
+    :send(send) => is_canceled_in(above[send.clicks], mark, signal)
   }
 
   claim is_canceled_in(output, mark, signal)
@@ -53,6 +54,7 @@ proof fn passes_signal_on(
     :timeout(_, _) => prove is_canceled_in(output, mark, signal)
     :cancel(_, _) => prove is_canceled_in(output, mark, signal)
     :latest(_, _) => prove is_canceled_in(output, mark, signal)
+    :send(_) => prove is_canceled_in(output, mark, signal)
     :merge(sources) => prove every event in output.events {
       any input in sources { above[input].events.has(event) }
     } by {

@@ -1,7 +1,7 @@
 // Reads a diagram: named rows that line up, with an operation above each row that's a result.
 part proofs/diagram
 
-import ./operation { Operation, RowIndex, is_numbered }
+import ./operation { Operation, RowIndex, Send, is_numbered }
 import ./problem { Problem }
 import ./stream { Stream }
 import ./timeline { Strip }
@@ -22,6 +22,8 @@ pub data Step { line: Int, words: List<Text>, operation: Operation }
 
 spec fn names_of(rows: [Row]) -> [Text] { rows.map(row => row.name) }
 
+spec fn sends_of(rows: [Row]) -> [Send?] { rows.map(row => row.step?.operation.as_send()) }
+
 spec fn has_distinct_names(rows: [Row]) -> Bool {
   every j in 0..rows.size {
     every i in 0..j { rows[i].name != rows[j].name }
@@ -35,7 +37,7 @@ spec fn has_steps_as_written(rows: [Row]) -> Bool {
 
 spec fn is_as_written(step: Step?, above: [Row]) -> Bool {
   if step is some(Step { words, operation, .. }) {
-    operation.is_written_as(words, names_of(above))
+    operation.is_written_as(words, names_of(above), sends_of(above))
   } else {
     true
   }
@@ -50,12 +52,14 @@ data OpenRow { name: Text, step: Step?, strips: List<Strip> }
 type Reader {
   rows: List<Row> = [],
   positions: Map<Text, RowIndex> = Map(),
+  sends: List<Send?> = [],
   width: Size = 0,
   margins: Margins? = none,
   open_row: OpenRow? = none,
   waiting_step: Step? = none,
 }
   claim is_numbered(@positions) and @positions.keys() == names_of(@rows)
+  claim @sends == sends_of(@rows)
   claim has_steps_as_written(@rows)
   claim every row in @rows { row.drawn.has_nothing_canceled() }
   claim is_as_written(@waiting_step, @rows)
@@ -132,7 +136,7 @@ fn Reader.read_step(edit self, text: Str, line: Int) {
 
   @finish_section()
   words = text.words().map(word => copy word)
-  asked = operation.parse(words, @positions, line)
+  asked = operation.parse(words, @positions, @sends, line)
   @waiting_step = Step { line, words, operation: asked }
 }
 
@@ -181,6 +185,7 @@ fn Reader.close_row(edit self) {
   row = @open_row.take() else return
   drawn = timeline.read(row.strips)
   @positions[row.name] = @rows.size
+  @sends.push(row.step?.operation.as_send())
   @rows.push(Row { name: row.name, step: row.step, drawn })
 }
 

@@ -54,6 +54,14 @@ expect refusal("a  -x\n> delay a by 1\n   --x") == "3: a row needs a name before
 expect refusal("a  -x\n> delay b by 1\nb  --x") == "2: no row above is named 'b'"
 expect refusal("\na  -|\n    x") == "3: at moment 1, 'x' comes after the stream has ended"
 
+test "a row that only comes from a send has no outcomes of its own" {
+  paying = "a  x\nb  -x\n> send a with b\nc  x\n"
+  between = each("delay c by 0", "answered c", "ignored c")
+  expect refusal("{paying}> {between}\nd  -\n> expired d\ne  -")
+    == "7: 'd' isn't the result of a send"
+  expect refusal("{paying}> {between}\nd  -\n> expired c\ne  -") == "accepted"
+}
+
 test "an operation without a row is refused, and not skipped" {
   expect refusal("a  -x\n> delay a by 1\n" + each("", "> delay a by 2\nb  ---x"))
     == "2: the operation needs its expected row below it"

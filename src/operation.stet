@@ -1,5 +1,5 @@
 // The operations that a diagram can name between its rows.
-import ./payments { Checkout, Input }
+import ./payments { Checkout, Input, Stage }
 import ./problem { Problem }
 import ./rules { Side, Wait }
 import ./stream { Stream }
@@ -14,7 +14,7 @@ pub type Operation =
   | cancel(source: RowIndex, trigger: RowIndex)
   | latest(requests: RowIndex, replies: RowIndex)
   | merge(sources: List<RowIndex>)  // from the top
-  | send(Send)
+  | send(Send, Stage)               // `send` itself, or one of the four that name its result
 
 // What a `send` line says. `row` is the position of its result.
 pub data Send {
@@ -25,18 +25,28 @@ pub data Send {
   row: RowIndex,
 }
 
-table Verb | usage: Str {
-  delay    | "delay ROW by N"
-  debounce | "debounce ROW for N"
-  timeout  | "timeout ROW after N"
-  cancel   | "cancel ROW on ROW"
-  latest   | "latest REQUESTS with REPLIES"
-  merge    | "merge ROW ROW ..."
-  send     | "send CLICKS with REPLIES [within N] [unless TRIGGER]"
+// The `send` that this is, unless it only names the result of one.
+pub fn Operation.as_send(self) -> Send? {
+  if self is :send(send, :sent) { send } else { none }
 }
 
-// Whether these words ask for this operation. `names` has the rows above it, from the top.
-pub spec fn Operation.is_written_as(self, words: [Text], names: [Text]) -> Bool {
+table Verb  | usage: Str {
+  delay     | "delay ROW by N"
+  debounce  | "debounce ROW for N"
+  timeout   | "timeout ROW after N"
+  cancel    | "cancel ROW on ROW"
+  latest    | "latest REQUESTS with REPLIES"
+  merge     | "merge ROW ROW ..."
+  send      | "send CLICKS with REPLIES [within N] [unless TRIGGER]"
+  ignored   | "ignored ROW"
+  answered  | "answered ROW"
+  expired   | "expired ROW"
+  abandoned | "abandoned ROW"
+}
+
+// Whether these words ask for this operation. `names` has the rows above it, from the top, and
+// `sends` has the `send` that each is the result of, if any.
+pub spec fn Operation.is_written_as(self, words: [Text], names: [Text], sends: [Send?]) -> Bool {
   match (self, words) {
     (:delay(source, wait), ["delay", name, "by", number])
       | (:debounce(source, wait), ["debounce", name, "for", number])
@@ -53,11 +63,17 @@ pub spec fn Operation.is_written_as(self, words: [Text], names: [Text]) -> Bool 
       and (every name in words[1..] {
         any source in sources { names.get(source) == name }
       })
-    (:send(send), ["send", clicks, "with", replies, ..]) => names.get(send.clicks) == clicks
+    (:send(send, :sent), ["send", clicks, "with", replies, ..]) => names.get(send.clicks) == clicks
       and names.get(send.replies) == replies
       and send.has_clauses(words[4..], names)
       and send.row == names.size
       and send.names_different_rows()
+    (:send(send, :ignored), ["ignored", name])
+      | (:send(send, :answered), ["answered", name])
+      | (:send(send, :expired), ["expired", name])
+      | (:send(send, :abandoned), ["abandoned", name]) => any row in 0..sends.size {
+        names.get(row) == name and sends[row] == send
+      }
     else => false
   }
 }
@@ -88,10 +104,11 @@ pub spec fn is_numbered(rows: Map<Text, RowIndex>) -> Bool {
   every i, entry in rows.entry_list() { entry.value == i }
 }
 
-// Reads the words after a ">". `above` has the rows that they may name.
-pub fn parse(words: [Text], above: Map<Text, RowIndex>, line: Int) -> Operation {
+// Reads the words after a ">". `above` has the rows that they may name, and `sends` has an
+// item for each.
+pub fn parse(words: [Text], above: Map<Text, RowIndex>, sends: [Send?], line: Int) -> Operation {
   proved require is_numbered(above)
-  claim if succeeds { result.is_written_as(words, above.keys()) }
+  claim if succeeds { result.is_written_as(words, above.keys(), sends) }
 
   match words {
     ["delay", source, "by", wait] => :delay(find_row(source, above, line), parse_wait(wait, line))
@@ -108,22 +125,34 @@ pub fn parse(words: [Text], above: Map<Text, RowIndex>, line: Int) -> Operation 
       :latest(rows[0], rows[1])
     }
     ["merge", _, _, ..] => :merge(find_rows(words[1..], above, line).sorted())
-    ["send", clicks, "with", replies] => :send(parse_send([clicks, replies], none, above, line))
+    ["send", clicks, "with", replies] => parse_send([clicks, replies], none, above, line)
     ["send", clicks, "with", replies, "within", wait] =>
-      :send(parse_send([clicks, replies], parse_wait(wait, line), above, line))
+      parse_send([clicks, replies], parse_wait(wait, line), above, line)
     ["send", clicks, "with", replies, "unless", trigger] =>
-      :send(parse_send([clicks, replies, trigger], none, above, line))
+      parse_send([clicks, replies, trigger], none, above, line)
     ["send", clicks, "with", replies, "within", wait, "unless", trigger] =>
-      :send(parse_send([clicks, replies, trigger], parse_wait(wait, line), above, line))
+      parse_send([clicks, replies, trigger], parse_wait(wait, line), above, line)
+    ["ignored", name] => :send(find_send(name, above, sends, line), :ignored)
+    ["answered", name] => :send(find_send(name, above, sends, line), :answered)
+    ["expired", name] => :send(find_send(name, above, sends, line), :expired)
+    ["abandoned", name] => :send(find_send(name, above, sends, line), :abandoned)
     else => fail Problem { line, message: usage(words.first() else "") }
   }
 }
 
-fn parse_send(names: [Text], wait: Wait?, above: Map<Text, RowIndex>, line: Int) -> Send {
+fn parse_send(names: [Text], wait: Wait?, above: Map<Text, RowIndex>, line: Int) -> Operation {
   proved require is_numbered(above)
 
   rows = find_rows(names, above, line)
-  Send { clicks: rows[0], replies: rows[1], wait, trigger: rows.get(2), row: above.size }
+  send = Send { clicks: rows[0], replies: rows[1], wait, trigger: rows.get(2), row: above.size }
+  :send(send, :sent)
+}
+
+fn find_send(name: Str, above: Map<Text, RowIndex>, sends: [Send?], line: Int) -> Send {
+  proved require is_numbered(above)
+
+  sends[find_row(name, above, line)]
+    else fail Problem { line, message: "'{name}' isn't the result of a send" }
 }
 
 fn usage(word: Str) -> Text {
@@ -197,7 +226,7 @@ pub spec fn Operation.emits(self, output: Stream, above: [Stream]) -> Bool {
         )
     }
     :merge(sources) => rules.is_merge(output, sources.map(source => above[source]))
-    :send(send) => send.reads(above) is some(checkout) and checkout.shows(output, :sent)
+    :send(send, stage) => send.reads(above) is some(checkout) and checkout.shows(output, stage)
   }
 }
 
@@ -223,19 +252,21 @@ pub spec fn Operation.is_refused(self, above: [Stream]) -> Bool {
       above.get(source) is some(row) and row.last_moment() + wait > Int.max_value()
     :latest(requests, _) =>
       above.get(requests) is some(row) and not rules.has_distinct_marks(row.events)
-    :send(send) => above.get(send.clicks) is some(row)
+    :send(send, _) => above.get(send.clicks) is some(row)
       and (not rules.has_distinct_marks(row.events)
         or (send.wait is some(wait) and row.last_moment() + wait > Int.max_value()))
     :cancel(_, _) | :merge(_) => false
   }
 }
 
+// The rows that it reads. One that names the result of a `send` reads the rows that the `send`
+// does.
 pub spec fn Operation.inputs(self) -> [RowIndex] {
   match self {
     :delay(source, _) | :debounce(source, _) | :timeout(source, _) => [source]
     :cancel(first, second) | :latest(first, second) => [first, second]
     :merge(sources) => sources
-    :send(Send { clicks, replies, trigger, .. }) => if trigger is some(row) {
+    :send(Send { clicks, replies, trigger, .. }, _) => if trigger is some(row) {
       [clicks, replies, row]
     } else {
       [clicks, replies]
@@ -249,7 +280,7 @@ pub spec fn Operation.fits_below(self, count: Int) -> Bool {
     :delay(_, _) | :debounce(_, _) | :timeout(_, _) => true
     :cancel(first, second) | :latest(first, second) => first != second
     :merge(sources) => sources.size > 0 and is_from_the_top(sources)
-    :send(send) => send.names_different_rows()
+    :send(send, _) => send.names_different_rows()
   }
 }
 
@@ -283,9 +314,9 @@ pub fn Operation.apply(self, above: [Stream], line: Int) -> Stream {
       }
     }
     :merge(sources) => rules.merge_all(sources.map(source => above[source]))
-    :send(send) => {
+    :send(send, stage) => {
       if send.wait is some(wait) { check_wait(above[send.clicks], wait, line) }
-      send.checkout(above).show(:sent) catch e {
+      send.checkout(above).show(stage) catch e {
         fail Problem {
           line,
           message: "two clicks are marked '{e.mark}', so a reply could answer either",

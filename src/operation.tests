@@ -3,7 +3,7 @@ import ./helpers { as_drawn, marbles }
 // Runs an operation on rows that are named a, b and c, from the top.
 fn run(text: Str, drawings: [Str]) -> Stream {
   names: Map<Text, RowIndex> = Map.of_pairs([("a", 0), ("b", 1), ("c", 2)])
-  parse(text.words().map(word => copy word), names, 7)
+  parse(text.words().map(word => copy word), names, [none, none, none], 7)
     .apply(drawings.map(drawing => marbles(drawing)), 7)
 }
 
@@ -94,3 +94,12 @@ test "a send refuses the waits that a delay of its clicks does" {
 
 expect refusal("send a with b", ["xx", "---x"])
   == "two clicks are marked 'x', so a reply could answer either"
+
+test "an outcome is asked of one row, which is the result of a send" {
+  verb = each("ignored", "answered", "expired", "abandoned")
+  expect refusal("{verb} a") == "'a' isn't the result of a send"
+  expect refusal("{verb} z") == "no row above is named 'z'"
+  expect refusal(verb + each("", " a b")) == "expected '> {verb} ROW'"
+}
+
+expect refusal("sent a").starts_with("expected an operation")

@@ -63,7 +63,7 @@ pub proof fn no_reply_follows_a_canceled_request(
 }
 
 // Whether a row's events with this mark, if it has any, have all come through a `cancel` on
-// `trigger`. A reply that `latest` let through stands for its request.
+// `trigger`. A reply that `latest` or `answered` let through stands for its request.
 spec fn came_through_cancel(
   rows: [Row],
   computed: [Stream],
@@ -86,11 +86,12 @@ spec fn came_through_cancel(
     :merge(inputs) => every input in inputs {
       came_through_cancel(rows, computed, input, mark, trigger)
     }
-    :send(send) => came_through_cancel(rows, computed, send.clicks, mark, trigger)
+    :send(send, stage) => came_through_cancel(rows, computed, send.clicks, mark, trigger)
+      or (stage is :answered and came_through_cancel(rows, computed, send.replies, mark, trigger))
   }
 }
 
-// Each event of a result comes from a row that its operation names, and is no earlier than it was
+// Each event of a result comes from a row that its operation reads, and is no earlier than it was
 // there. So a reply that was dropped can only come back by way of another row that still has it.
 pub proof fn no_event_is_made_up(source: Diagram, computed: [Stream], row: Size) {
   require is_computed(computed, source.rows) and row < source.rows.size

@@ -25,8 +25,8 @@ proof fn result_is_unique(asked: Operation, one: Stream, other: Stream, above: [
     rules.merge_is_unique(one, other, sources.map(source => above[source]))
   }
 
-  if asked is :send(send) and send.reads(above) is some(checkout) {
-    payments.row_is_unique(checkout, one, other, :sent)
+  if asked is :send(send, stage) and send.reads(above) is some(checkout) {
+    payments.row_is_unique(checkout, one, other, stage)
   }
 }
 

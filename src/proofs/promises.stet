@@ -43,7 +43,8 @@ proof fn passes_signal_on(
     :latest(requests, replies) =>
       is_canceled_in(above[requests], mark, signal) or is_canceled_in(above[replies], mark, signal)
     :merge(inputs) => every input in inputs { is_canceled_in(above[input], mark, signal) }
-    :send(send) => is_canceled_in(above[send.clicks], mark, signal)
+    :send(send, stage) => is_canceled_in(above[send.clicks], mark, signal)
+      or (stage is :answered and is_canceled_in(above[send.replies], mark, signal))
   }
 
   claim is_canceled_in(output, mark, signal)
@@ -54,7 +55,7 @@ proof fn passes_signal_on(
     :timeout(_, _) => prove is_canceled_in(output, mark, signal)
     :cancel(_, _) => prove is_canceled_in(output, mark, signal)
     :latest(_, _) => prove is_canceled_in(output, mark, signal)
-    :send(_) => prove is_canceled_in(output, mark, signal)
+    :send(_, _) => prove is_canceled_in(output, mark, signal)
     :merge(sources) => prove every event in output.events {
       any input in sources { above[input].events.has(event) }
     } by {

@@ -113,3 +113,345 @@ test "the examples pass, apart from the one that shows a mistake" with scenarios
     }
   })
 }
+
+// Runs the command on one file.
+fn run_on(name: Str, text: Str, check_result: fn(CommandResult)) {
+  files: [(Str, [u8])] = [(name, text)]
+  scenarios.run(main, autostart: false, files: files, () => check_result(run_command(name)))
+}
+
+fn expect_report(name: Str, text: Str, exit_code: u8, drawing: Str) {
+  run_on(name, text, result => {
+    expect result == CommandResult { exit_code, stdout: "{drawing}\n" }
+  })
+}
+
+test "a shopper can pay again after a timeout" with scenarios {
+  text = """
+    // A double click, a slow bank, and a second try.
+    clicks   ---a-b-----c------
+    reply    ---------a---bc-c-
+    > send clicks with reply within 4
+    charges  ---a-------c------
+    > ignored charges
+    spare    -----b------------
+    > answered charges
+    page     --------------c---
+    > expired charges
+    sorry    -------a----------
+    > latest charges with reply
+    raw      --------------c-c-
+    """
+
+  drawing = """
+    (moment)    0    5    10   15
+    clicks      ---a-b-----c------
+    reply       ---------a---bc-c-
+
+    > send clicks with reply within 4
+    charges     ---a-------c------
+    (computed)  ---a-------c------
+
+    > ignored charges
+    spare       -----b------------
+    (computed)  -----b------------
+
+    > answered charges
+    page        --------------c---
+    (computed)  --------------c---
+
+    > expired charges
+    sorry       -------a----------
+    (computed)  -------a----------
+
+    > latest charges with reply
+    raw         --------------c-c-
+    (computed)  --------------c-c-
+
+    retry.txt: ok, 5 of 5 operations as expected
+    """
+
+  expect_report("retry.txt", text, 0, drawing)
+}
+
+test "a shopper can pay again after Back, and a delayed payment stays canceled" with scenarios {
+  text = """
+    clicks   --a----b-----c---|
+    back     x---x------x---x--
+    reply    ------a--b--b---c-
+    > send clicks with reply unless back
+    charges  --a----b-----c---|
+    > abandoned charges
+    left     ----a----------c-|
+    > answered charges
+    page     ---------b-------|
+    > delay charges by 1
+    wire     ---a----b-----c---|
+    > latest wire with reply
+    raw      ---------b--b-----
+    """
+
+  drawing = """
+    (moment)    0    5    10   15
+    clicks      --a----b-----c---|
+    back        x---x------x---x---
+    reply       ------a--b--b---c--
+
+    > send clicks with reply unless back
+    charges     --a----b-----c---|
+    (computed)  --a----b-----c---|
+
+    > abandoned charges
+    left        ----a----------c-|
+    (computed)  ----a----------c-|
+
+    > answered charges
+    page        ---------b-------|
+    (computed)  ---------b-------|
+
+    > delay charges by 1
+    wire        ---a----b-----c---|
+    (computed)  ---a----b-----c---|
+
+    > latest wire with reply
+    raw         ---------b--b------
+    (computed)  ---------b--b------
+
+    back.txt: ok, 5 of 5 operations as expected
+    """
+
+  expect_report("back.txt", text, 0, drawing)
+}
+
+test "ties in a send follow the usual order" with scenarios {
+  text = """
+    clicks   -a--c-d--e-f-
+              b
+    reply    ----a--------
+    back     -----------x-
+    > send clicks with reply within 3 unless back
+    charges  -a----d----f-
+    > ignored charges
+    spare    -b--c----e---
+    > answered charges
+    page     ----a--------
+    > expired charges
+    sorry    ---------d---
+    > abandoned charges
+    left     -----------f-
+    """
+
+  drawing = """
+    (moment)    0    5    10
+    clicks      -a--c-d--e-f-
+                 b
+    reply       ----a--------
+    back        -----------x-
+
+    > send clicks with reply within 3 unless back
+    charges     -a----d----f-
+    (computed)  -a----d----f-
+
+    > ignored charges
+    spare       -b--c----e---
+    (computed)  -b--c----e---
+
+    > answered charges
+    page        ----a--------
+    (computed)  ----a--------
+
+    > expired charges
+    sorry       ---------d---
+    (computed)  ---------d---
+
+    > abandoned charges
+    left        -----------f-
+    (computed)  -----------f-
+
+    ties.txt: ok, 5 of 5 operations as expected
+    """
+
+  expect_report("ties.txt", text, 0, drawing)
+}
+
+test "a cancel above a send abandons its payment" with scenarios {
+  text = """
+    clicks   -a----b----
+    back     -------x---
+    reply    --------ab-
+    > cancel clicks on back
+    live     -a----b|
+    > debounce live for 2
+    calm     ---a---b
+                    |
+    > send calm with reply
+    charges  ---a---|
+    > abandoned charges
+    left     -------a
+                    |
+    > ignored charges
+    spare    -------b
+                    |
+    > answered charges
+    page     -------|
+    """
+
+  drawing = """
+    (moment)    0    5    10
+    clicks      -a----b----
+    back        -------x---
+    reply       --------ab-
+
+    > cancel clicks on back
+    live        -a----b|
+    (computed)  -a----b|
+
+    > debounce live for 2
+    calm        ---a---b
+                       |
+    (computed)  ---a---b
+                       |
+
+    > send calm with reply
+    charges     ---a---|
+    (computed)  ---a---|
+
+    > abandoned charges
+    left        -------a
+                       |
+    (computed)  -------a
+                       |
+
+    > ignored charges
+    spare       -------b
+                       |
+    (computed)  -------b
+                       |
+
+    > answered charges
+    page        -------|
+    (computed)  -------|
+
+    upstream.txt: ok, 6 of 6 operations as expected
+    """
+
+  expect_report("upstream.txt", text, 0, drawing)
+}
+
+test "a send waits for its last payment, unless a row fails" with scenarios {
+  text = """
+    clicks   -a|
+    quiet    ---|
+    broken   ----#
+    > send clicks with quiet within 5
+    first    -a----|
+    > expired first
+    sorry    ------a
+                   |
+    > send clicks with broken within 5
+    second   -a--#
+    > expired second
+    lost     ----#
+    > send clicks with quiet
+    third    -a-----
+    """
+
+  drawing = """
+    (moment)    0    5
+    clicks      -a|
+    quiet       ---|
+    broken      ----#
+
+    > send clicks with quiet within 5
+    first       -a----|
+    (computed)  -a----|
+
+    > expired first
+    sorry       ------a
+                      |
+    (computed)  ------a
+                      |
+
+    > send clicks with broken within 5
+    second      -a--#
+    (computed)  -a--#
+
+    > expired second
+    lost        ----#
+    (computed)  ----#
+
+    > send clicks with quiet
+    third       -a-----
+    (computed)  -a-----
+
+    ends.txt: ok, 5 of 5 operations as expected
+    """
+
+  expect_report("ends.txt", text, 0, drawing)
+}
+
+test "a send's rows are compared like any other" with scenarios {
+  text = """
+    reply    -----a---b--
+    clicks   -a-c-b------
+    > send clicks with reply within 4
+    charges  -a-c--------
+    > answered charges
+    page     -----a-c----
+    """
+
+  drawing = """
+    (moment)    0    5    10
+    reply       -----a---b--
+    clicks      -a-c-b------
+
+    > send clicks with reply within 4
+    charges     -a-c--------
+    (computed)  -a---b------
+    (differs)      ^ ^
+      moment 3: expected c, computed nothing
+      moment 5: expected nothing, computed b
+
+    > answered charges
+    page        -----a-c----
+    (computed)  -----a---b--
+    (differs)          ^ ^
+      moment 7: expected c, computed nothing
+      moment 9: expected nothing, computed b
+
+    wrong.txt: FAILED, 0 of 2 operations as expected
+    """
+
+  expect_report("wrong.txt", text, 1, drawing)
+}
+
+test "a delayed send has no outcomes" with scenarios {
+  text = """
+    clicks   -a----
+    reply    ---a--
+    > send clicks with reply
+    charges  -a----
+    > delay charges by 1
+    wire     --a---
+    > answered wire
+    page     ---a--
+    """
+
+  run_on("not-sent.txt", text, result => {
+    expect result == refusal("not-sent.txt:7: 'wire' isn't the result of a send")
+  })
+}
+
+test "two clicks with one mark are refused" with scenarios {
+  text = """
+    clicks   -a-a---
+    reply    -----a-
+    > send clicks with reply within 9
+    charges  -a-----
+    """
+
+  run_on("same-mark.txt", text, result => {
+    expect result
+      == refusal("same-mark.txt:3: two clicks are marked 'a', so a reply could answer either")
+  })
+}

@@ -1,5 +1,6 @@
+import random
 import ./helpers { as_drawn, marbles }
-import ./model { Action, Columns, Sketch, columns_of, sketch_moments }
+import ./model { Action, Columns, News, Short, Sketch, columns_of, sketch_moments }
 
 test "a wrong expectation doesn't reach the next operation" {
   source = diagram.parse("""
@@ -98,7 +99,8 @@ fn expect_agreement(inputs: [Columns], actions: [Action]) {
   for index, action in actions {
     position = inputs.size + index
     text.add(model.write_action(action) + model.write_row(position, rows[position]))
-    if action is :latest(requests, _) and repeats_a_mark(rows[requests]) {
+    if action is :latest(requests, _) | :send(requests, _, _, _)
+        and repeats_a_mark(rows[requests]) {
       expect compute(diagram.parse(text)) fails _
       return
     }
@@ -179,6 +181,112 @@ test "a request stays canceled on any way from cancel to latest, and no other is
   }
 }
 
+// A `send` whose result is at this position, and the four operations on it.
+fn with_outcomes(send: Action, row: Int) -> List<Action> {
+  [send] + News.all.map(news => Action.follow(news, row))
+}
+
+test "a send agrees with the model on every pair of small rows" {
+  wait: Short? = each(none, 0, 1, 2)
+  (clicks, replies) = each((0, 1), (1, 0))
+  rows = small_rows(6)
+  for upper in rows {
+    for lower in rows {
+      expect_agreement([upper, lower], with_outcomes(:send(clicks, replies, wait, none), 2))
+    }
+  }
+}
+
+// A row whose events are crowded into its first moments, so that there are many ties.
+fn crowded_row(edit rng: random.Rng, repeats_marks: Bool) -> Columns {
+  var row: Columns = List.filled(24, ""), marks: List<Char> = ['a', 'b', 'c'], at = 0
+  if rng.below(3) == 0 { rng.shuffle(edit marks) }
+  for i in 0..(if repeats_marks { rng.below(7) } else { 3 }) {
+    at += rng.below(3)
+    row[at].push_char(marks[if repeats_marks { rng.below(3) } else { i }])
+  }
+
+  row[at + rng.below(3)].add(["", "", "|", "|", "#"][rng.below(5)])
+  row
+}
+
+// `rows` has what's computed so far. It mostly follows the latest results, as a real checkout
+// would.
+fn next_actions(edit rng: random.Rng, rows: [Columns]) -> List<Action> {
+  var others = List.filled_by(rows.size, row => row)
+  rng.shuffle(edit others)
+  requests = others.filter(row => not repeats_a_mark(rows[row]))
+  one = requests.first_items(2).max() else panic("an input has no repeated mark")
+  others.retain(row => row != one)
+  if rng.below(2) == 0 { others.sort_by(row => row >= 4) }
+
+  wait: Short = rng.below(3)
+  match rng.below(10) {
+    0 => [:delay(one, wait)]
+    1 => [:debounce(one, wait)]
+    2 => [:merge([one, others[0]])]
+    3 | 4 => [:cancel(one, others[0])]
+    5 | 6 => [:latest(one, others[0])]
+    else => {
+      deadline = if rng.below(3) > 0 { some(wait) } else { none }
+      trigger = if rng.below(2) > 0 { some(others[1]) } else { none }
+      with_outcomes(:send(one, others[0], deadline, trigger), rows.size)
+    }
+  }
+}
+
+test "sends agree with the model among other operations, on crowded rows" {
+  var rng = random.new(each(0..8))
+  for _ in 0..250 {
+    var inputs = [false, false, true, true].map(repeats => crowded_row(edit rng, repeats))
+    rng.shuffle(edit inputs)
+
+    var actions = List<Action>()
+    for _ in 0..4 {
+      actions.extend(next_actions(edit rng, model.run(inputs, actions)))
+    }
+
+    expect_agreement(inputs, actions)
+  }
+}
+
+test "a payment stays canceled on any way to a latest or a send, and an answered one isn't" {
+  (pay, back, reply) = each((0, 1, 2), (0, 2, 1), (1, 0, 2), (1, 2, 0), (2, 0, 1), (2, 1, 0))
+
+  // Row 3 has the payments, and row 4 is the replies again, below the deadline.
+  ways: [List<Action>] = [
+    [:timeout(3, 3)],
+    [:delay(3, 1)],
+    [:debounce(3, 1)],
+    [:cancel(3, back)],
+    [:latest(pay, 3)],
+    [:send(3, back, none, none)],
+    [:follow(:answered, 3)],
+    [:follow(:expired, 3)],
+    [:follow(:abandoned, 3)],
+  ]
+
+  for way in ways {
+    for replies in [reply, back, 4] {
+      actions = [Action.send(pay, reply, 2, back), Action.delay(reply, 0)]
+        + way
+        + [Action.latest(5, replies)]
+        + with_outcomes(:send(5, replies, none, none), 7)
+
+      for back_at in 0..5 {
+        for reply_at in 0..5 {
+          var inputs = List.filled(3, lone_event(1, "a"))
+          inputs[back] = lone_event(back_at, "aa")
+          inputs[back][0].add("x")
+          inputs[reply] = lone_event(reply_at, "a")
+          inputs[reply][6].add("a")
+          expect_agreement(inputs, actions)
+        }
+      }
+    }
+  }
+}
+
 type Plan = List<(Action, u8, u8)> where it.size <= 5
 
 test "chains of operations agree with the model" (sketches: [Sketch; 3], plan: Plan) {
@@ -195,6 +303,16 @@ test "chains of operations agree with the model" (sketches: [Sketch; 3], plan: P
       :cancel(_, _) => :cancel(one, other)
       :latest(_, _) => :latest(one, other)
       :merge(_) => :merge(Set.of([one, other, rows - 1]).keys())
+      :send(_, _, wait, trigger) => {
+        third = [0, 1, 2].first_where(row => row != one and row != other)
+        :send(one, other, wait, if trigger is none { none } else { third })
+      }
+      :follow(news, _) => if actions.find_last_where(action => action is :send(_, _, _, _))
+          is some(index) {
+        :follow(news, sketches.size + index)
+      } else {
+        :send(one, other, none, none)
+      }
     })
   }
 

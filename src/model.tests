@@ -14,49 +14,83 @@ pub type Action =
   | cancel(Int, Int)
   | latest(Int, Int)
   | merge(List<Int>)
+  | send(Int, Int, Short?, Int?)
+  | follow(News, Int)
 
-// A symbol, and the trigger of each `cancel` that it has come through.
-data Cell { symbol: Char, triggers: Set<Int> = Set() }
+pub type News = ignored | answered | expired | abandoned
+
+// What may cancel an event: the trigger of a `cancel` that it has come through, or the end of a
+// payment in the `send` that's above a row.
+type Cause = trigger(row: Int) | payment(row: Int, mark: Char)
+
+data Cell { symbol: Char, causes: Set<Cause> = Set() }
 
 type Grid = List<List<Cell>>
 
 type Machine {
-  output: Grid,
+  action: Action,
+  row: Int,
+  output: List<(News?, Cell)> = [],  // this moment's, where its own row's have no News
   now: Int = 0,
   has_ended: Bool = false,
-  held: Cell? = none,  // the event that waits for quiet, or the latest request
+  held: Cell? = none,  // the event that waits for quiet, the latest request, or the pending payment
   timer_started: Int = 0,
   completed_rows: Int = 0,
-  fired: Set<Int> = Set(),  // the rows that have had an event so far
+  stopped: Set<Cause> = Set(),  // its payments that have expired or been abandoned
 }
 
 // Returns the inputs, and then each action's result. The inputs have the same number of moments,
 // which has to leave room for the results.
 pub fn run(inputs: [Columns], actions: [Action]) -> List<Columns> {
   var rows = inputs.map(row => row.map(column => column.char_list().map(symbol => Cell { symbol })))
-  for action in actions { rows.push(run_one(action, rows)) }
+  var machines = List<Machine>(), fired = Set<Cause>()
+  for action in actions {
+    machines.push(Machine { action, row: rows.size })
+    rows.push([])
+  }
+
+  for now in 0..inputs[0].size {
+    for edit machine in machines {
+      machine.now = now
+      machine.output.clear()
+    }
+
+    for position in 0..rows.size {
+      if position >= inputs.size {
+        machines[position - inputs.size].check_timer(rows)
+        spread_cancellations(edit machines, edit fired)
+        rows[position].push(match actions[position - inputs.size] {
+          :follow(news, send) => machines[send - inputs.size].column(news)
+          else => machines[position - inputs.size].column(none)
+        })
+      }
+
+      for cell in rows[position][now] {
+        for edit machine in machines { machine.receive(position, cell, fired) }
+        if cell.symbol is not '|' | '#' { fired.add(:trigger(position)) }
+        spread_cancellations(edit machines, edit fired)
+      }
+    }
+  }
+
   rows.map(row => row.map(cells => Text.from_chars(cells.map(cell => cell.symbol))))
 }
 
-fn run_one(action: Action, rows: [Grid]) -> Grid {
-  var machine = Machine { output: List.filled(rows[0].size, []) }
-  for now in 0..rows[0].size {
-    machine.now = now
-    for position, row in rows {
-      for cell in row[now] {
-        machine.receive(action, position, cell)
-        if cell.symbol is not '|' | '#' { machine.fired.add(position) }
-      }
-    }
-
-    machine.check_timer(action, rows)
+// A payment that's abandoned may be pending in a lower `send` too.
+fn spread_cancellations(edit machines: [Machine], edit fired: Set<Cause>) {
+  for edit machine in machines {
+    if machine.action is not :send(_, _, _, _) { continue }
+    if machine.held is some(payment) and payment.causes.has_any(fired) { machine.stop(:abandoned) }
+    fired.add_all(machine.stopped)
   }
-
-  machine.output
 }
 
-fn Machine.emit(edit self, cell: Cell) {
-  if not @has_ended { @output[@now].push(cell) }
+fn Machine.column(self, wanted: News?) -> List<Cell> {
+  @output.filter(((news, cell)) => news == wanted or cell.symbol is '|' | '#').map(item => item.1)
+}
+
+fn Machine.emit(edit self, cell: Cell, news: News? = none) {
+  if not @has_ended { @output.push((news, cell)) }
   if cell.symbol is '|' | '#' { @has_ended = true }
 }
 
@@ -65,9 +99,9 @@ fn Machine.complete_one_of(edit self, rows: Int) {
   if @completed_rows == rows { @emit(Cell { symbol: '|' }) }
 }
 
-fn Machine.receive(edit self, action: Action, from: Int, cell: Cell) {
+fn Machine.receive(edit self, from: Int, cell: Cell, fired: Set<Cause>) {
   symbol = cell.symbol
-  match action {
+  match copy @action {
     :debounce(source, _) if from == source => {
       if symbol == '|' and @held is some(event) { @emit(event) }
       if symbol is '|' | '#' { @emit(cell) } else { @held = cell }
@@ -78,37 +112,79 @@ fn Machine.receive(edit self, action: Action, from: Int, cell: Cell) {
       @timer_started = @now
     }
     :cancel(source, trigger) if from == source =>
-      @emit(Cell { symbol, triggers: cell.triggers.union(Set.of([trigger])) })
+      @emit(Cell { symbol, causes: cell.causes.union(Set.of([Cause.trigger(trigger)])) })
     :cancel(_, trigger) if from == trigger and symbol != '|' =>
       @emit(Cell { symbol: if symbol == '#' { '#' } else { '|' } })
     :latest(requests, replies) if from == requests or from == replies => match symbol {
       '|' => @complete_one_of(2)
       '#' => @emit(cell)
-      else => if from == requests { @held = cell } else { @answer(cell) }
+      else => if from == requests { @held = cell } else { @answer(cell, fired) }
     }
     :merge(sources) if sources.has(from) => if symbol == '|' {
       @complete_one_of(sources.size)
     } else {
       @emit(cell)
     }
+    :send(clicks, replies, _, trigger) if from == clicks or from == replies or from == trigger => {
+      if symbol == '#' {
+        @emit(cell)
+        @held = none
+      } else if symbol == '|' {
+        if from == clicks { @completed_rows = 1 }
+      } else if from == clicks {
+        @click(cell, fired)
+      } else if from == trigger {
+        @stop(:abandoned)
+      } else if @held?.symbol == symbol and @held.take() is some(payment) {
+        @emit(Cell { symbol, causes: cell.causes.union(payment.causes) }, :answered)
+      }
+
+      @complete_if_idle()
+    }
     else => {}
   }
 }
 
-fn Machine.answer(edit self, reply: Cell) {
+fn Machine.click(edit self, click: Cell, fired: Set<Cause>) {
+  if @has_ended { return }
+  if @held is not none or click.causes.has_any(fired) { return @emit(click, :ignored) }
+
+  payment = Cell {
+    ..click,
+    causes: click.causes.union(Set.of([Cause.payment(@row, click.symbol)])),
+  }
+
+  @emit(payment)
+  @held = payment
+  @timer_started = @now
+}
+
+fn Machine.stop(edit self, news: News) {
+  payment = @held.take() else return
+  @emit(payment, news)
+  @stopped.add(:payment(@row, payment.symbol))
+  @complete_if_idle()
+}
+
+fn Machine.complete_if_idle(edit self) {
+  if @completed_rows == 1 and @held is none { @emit(Cell { symbol: '|' }) }
+}
+
+fn Machine.answer(edit self, reply: Cell, fired: Set<Cause>) {
   request = @held else return
-  if request.symbol == reply.symbol and not request.triggers.has_any(@fired) {
-    @emit(Cell { ..reply, triggers: reply.triggers.union(request.triggers) })
+  if request.symbol == reply.symbol and not request.causes.has_any(fired) {
+    @emit(Cell { ..reply, causes: reply.causes.union(request.causes) })
   }
 }
 
-fn Machine.check_timer(edit self, action: Action, rows: [Grid]) {
-  match action {
+fn Machine.check_timer(edit self, rows: [Grid]) {
+  match copy @action {
     :delay(source, wait) if @now >= wait => for cell in rows[source][@now - wait] { @emit(cell) }
     :debounce(_, wait) if @now == @timer_started + wait => if @held.take() is some(event) {
       @emit(event)
     }
     :timeout(_, wait) if @now == @timer_started + wait => @emit(Cell { symbol: '#' })
+    :send(_, _, some(wait), _) if @now == @timer_started + wait => @stop(:expired)
     else => {}
   }
 }
@@ -122,6 +198,12 @@ pub fn write_action(action: Action) -> Text {
     :cancel(source, trigger) => "> cancel r{source} on r{trigger}\n"
     :latest(requests, replies) => "> latest r{requests} with r{replies}\n"
     :merge(sources) => "> merge {sources.map(source => "r{source}").join(" ")}\n"
+    :send(clicks, replies, wait, trigger) => {
+      deadline = wait.map(moments => " within {moments}") else ""
+      exit = trigger.map(row => " unless r{row}") else ""
+      "> send r{clicks} with r{replies}{deadline}{exit}\n"
+    }
+    :follow(news, send) => "> {news.name} r{send}\n"
   }
 }
 

@@ -64,6 +64,13 @@ spec fn Checkout.is_first_outcome(self, click: Event, fate: Fate) -> Bool {
   }
 }
 
+// Whether the click with this mark, if it's sent, expires or is abandoned at `stop`.
+pub spec fn Checkout.gives_up(self, mark: Char, stop: Place) -> Bool {
+  any click in @clicks.stream.events {
+    click.mark == mark and not @has_answer(click) and @stops_first(click, stop)
+  }
+}
+
 spec fn Checkout.has_answer(self, click: Event) -> Bool {
   any i in 0..@replies.stream.events.size { @answers_in_time(click, i) }
 }

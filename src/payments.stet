@@ -2,7 +2,7 @@
 part payment_rules, proofs/payments
 
 import ./rules { Wait }
-import ./stream { End, Event, Instant, Place, Stream }
+import ./stream { End, Event, Instant, Place, Stream, is_canceled_in }
 
 // A row that `send` names, and its position.
 pub data Input { row: Size, stream: Stream }

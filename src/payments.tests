@@ -103,3 +103,18 @@ test "a payment is canceled where it expires or is abandoned, and otherwise with
   expect paying.signals(:expired) == [deadline] and paying.signals(:abandoned) == [back]
   expect paying.signals(:ignored) == [later] and paying.signals(:answered) == [later]
 }
+
+test "an answer keeps its reply's cancellation or its click's, whichever is first" {
+  of_click = Place { at: 6, row: 0 }
+  of_reply = Place { at: each(1, 5, 7), row: 0 }
+  paying = Checkout {
+    ..checkout("a", "-").with_clicks_canceled(of_click),
+    replies: Input {
+      row: 2,
+      stream: Stream.of([Event { at: 2, mark: 'a', canceled: of_reply }], none),
+    },
+  }
+
+  expect paying.signals(:answered) == [Place { at: min(of_reply.at, 6), row: 0 }]
+  expect paying.signals(:sent) == [of_click]
+}

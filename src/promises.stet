@@ -4,9 +4,10 @@ part proofs/promises
 
 import ./check { is_computed }
 import ./diagram { Diagram, Row }
-import ./operation { Operation }
+import ./operation { Operation, RowIndex, Send }
+import ./payments
 import ./rules
-import ./stream { Event, Place, Stream }
+import ./stream { Event, Place, Stream, is_canceled_in }
 
 // A diagram is read from left to right, and within a column from top to bottom.
 spec fn is_read_before(event: Event, row: Int, other: Event, other_row: Int) -> Bool {
@@ -37,40 +38,48 @@ pub proof fn no_reply_follows_a_newer_request(source: Diagram, computed: [Stream
   }
 }
 
-// The result of a `latest` has no reply that's read after its request was canceled, whatever
-// operations the request went through in between.
+// The result of a `latest` or an `answered` has no reply that's read after its request was
+// canceled, expired or was abandoned, whatever operations the request went through in between.
 pub proof fn no_reply_follows_a_canceled_request(
   source: Diagram,
   computed: [Stream],
   row: Size,
   mark: Char,
-  trigger: Size,
+  signal: Place,
 ) {
-  require is_computed(computed, source.rows) and row < source.rows.size and trigger < row
-  claim if source.rows[row].step?.operation is some(:latest(requests, replies))
-      and came_through_cancel(source.rows, computed, requests, mark, trigger)
-      and computed[trigger].events.first() is some(signal) {
+  require is_computed(computed, source.rows) and row < source.rows.size
+  claim if requests_and_replies(source.rows[row]) is some((requests, replies))
+      and met_signal(source.rows, computed, requests, mark, signal) {
     every reply in computed[row].events {
-      if reply.mark == mark { not is_read_before(signal, trigger, reply, replies) }
+      if reply.mark == mark {
+        not payments.is_read_before(signal, Place { at: reply.at, row: replies })
+      }
     }
   }
 
-  if source.rows[row].step?.operation is some(:latest(requests, _))
-      and came_through_cancel(source.rows, computed, requests, mark, trigger)
-      and computed[trigger].events.first() is some(signal) {
-    stays_canceled(source.rows, computed, requests, mark, Place { at: signal.at, row: trigger })
+  if requests_and_replies(source.rows[row]) is some((requests, _))
+      and met_signal(source.rows, computed, requests, mark, signal) {
+    stays_canceled(source.rows, computed, requests, mark, signal)
+    if source.rows[row].step?.operation is some(:send(send, _))
+        and send.reads(computed[..row]) is some(checkout) {
+      payments.answers_in_time(checkout, computed[row], mark, signal)
+    }
   }
 }
 
-// Whether a row's events with this mark, if it has any, have all come through a `cancel` on
-// `trigger`. A reply that `latest` or `answered` let through stands for its request.
-spec fn came_through_cancel(
-  rows: [Row],
-  computed: [Stream],
-  row: Int,
-  mark: Char,
-  trigger: Int,
-) -> Bool {
+// The two rows that it pairs up, if this row shows the replies to some requests.
+spec fn requests_and_replies(row: Row) -> (RowIndex, RowIndex)? {
+  match try row.step?.operation {
+    :latest(requests, replies) => (requests, replies)
+    :send(send, :answered) => (send.clicks, send.replies)
+    else => none
+  }
+}
+
+// Whether a row's events with this mark, if it has any, have all come through a `cancel` whose
+// trigger begins at `signal`, or a `send` in which they expired or were abandoned there. A reply
+// that `latest` or `answered` let through stands for its request.
+spec fn met_signal(rows: [Row], computed: [Stream], row: Int, mark: Char, signal: Place) -> Bool {
   decreases row
 
   own = computed.get(row) else return false
@@ -79,16 +88,20 @@ spec fn came_through_cancel(
   if not step.operation.fits_below(row) { return false }
   match step.operation {
     :delay(input, _) | :debounce(input, _) | :timeout(input, _) =>
-      came_through_cancel(rows, computed, input, mark, trigger)
-    :cancel(input, on) => on == trigger or came_through_cancel(rows, computed, input, mark, trigger)
-    :latest(requests, replies) => came_through_cancel(rows, computed, requests, mark, trigger)
-      or came_through_cancel(rows, computed, replies, mark, trigger)
-    :merge(inputs) => every input in inputs {
-      came_through_cancel(rows, computed, input, mark, trigger)
-    }
-    :send(send, stage) => came_through_cancel(rows, computed, send.clicks, mark, trigger)
-      or (stage is :answered and came_through_cancel(rows, computed, send.replies, mark, trigger))
+      met_signal(rows, computed, input, mark, signal)
+    :cancel(input, on) => (on == signal.row and computed[on].events.first()?.at == signal.at)
+      or met_signal(rows, computed, input, mark, signal)
+    :latest(requests, replies) => met_signal(rows, computed, requests, mark, signal)
+      or met_signal(rows, computed, replies, mark, signal)
+    :merge(inputs) => every input in inputs { met_signal(rows, computed, input, mark, signal) }
+    :send(send, stage) => (stage is not :ignored and gives_up(send, computed[..row], mark, signal))
+      or met_signal(rows, computed, send.clicks, mark, signal)
+      or (stage is :answered and met_signal(rows, computed, send.replies, mark, signal))
   }
+}
+
+spec fn gives_up(send: Send, above: [Stream], mark: Char, stop: Place) -> Bool {
+  send.reads(above) is some(checkout) and checkout.gives_up(mark, stop)
 }
 
 // Each event of a result comes from a row that its operation reads, and is no earlier than it was
@@ -122,5 +135,9 @@ proof fn passes_events_on(asked: Operation, output: Stream, above: [Stream]) {
     } by {
       rules.merge_makes_nothing_up(output, sources.map(source => above[source]), event)
     }
+  }
+
+  if asked is :send(send, stage) and send.reads(above) is some(checkout) {
+    payments.shows_only_clicks(checkout, output, stage)
   }
 }

@@ -67,6 +67,12 @@ pub spec fn Stream.has_nothing_canceled(self) -> Bool {
   every event in @events { event.canceled is none }
 }
 
+pub spec fn is_canceled_in(row: Stream, mark: Char, signal: Place) -> Bool {
+  every event in row.events {
+    if event.mark == mark { event.is_canceled_by(signal) }
+  }
+}
+
 // What a stream's column holds, from top to bottom.
 pub spec fn Stream.symbols_at(self, at: Int) -> [Char] {
   marks_at(@events, at) + match @end {

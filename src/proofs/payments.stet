@@ -71,3 +71,68 @@ proof fn outcome_is_unique(checkout: Checkout, click: Event, one: Fate, other: F
   require checkout.is_first_outcome(click, one) and checkout.is_first_outcome(click, other)
   claim one == other
 }
+
+pub proof fn shows_only_clicks(checkout: Checkout, output: Stream, stage: Stage) {
+  require checkout.shows(output, stage)
+  claim every event in output.events {
+    any click in checkout.clicks.stream.events { click.mark == event.mark and click.at <= event.at }
+  }
+
+  prove every stories: List<Story> {
+    if checkout.begins_with(stories) {
+      every story in stories {
+        if story.shown_at(stage) is some(event) {
+          story.click.mark == event.mark and story.click.at <= event.at
+        }
+      }
+    }
+  } by {
+    outcome_follows_click(checkout, stories)
+  }
+}
+
+pub proof fn keeps_signal(
+  checkout: Checkout,
+  output: Stream,
+  stage: Stage,
+  mark: Char,
+  signal: Place,
+) {
+  require checkout.shows(output, stage)
+  require (stage is not :ignored and checkout.gives_up(mark, signal))
+    or is_canceled_in(checkout.clicks.stream, mark, signal)
+    or (stage is :answered and is_canceled_in(checkout.replies.stream, mark, signal))
+  claim is_canceled_in(output, mark, signal)
+
+  prove every stories: List<Story> {
+    every i in 0..stories.size {
+      if checkout.begins_with(stories)
+          and stories[i].shown_at(stage) is some(event)
+          and event.mark == mark {
+        event.is_canceled_by(signal)
+      }
+    }
+  } by {
+    prove stories[i].click == checkout.clicks.stream.events[i]
+    prove stories[i].fate is :ignored
+      or checkout.is_first_outcome(stories[i].click, stories[i].fate)
+    prove stories[i].click.mark == mark
+    prove if checkout.gives_up(mark, signal) {
+      not checkout.has_answer(stories[i].click) and checkout.stops_first(stories[i].click, signal)
+    }
+
+    prove if stories[i].click.canceled is some(own) { checkout.stops(stories[i].click, own) }
+    cases stories[i].fate
+  }
+}
+
+pub proof fn answers_in_time(checkout: Checkout, output: Stream, mark: Char, signal: Place) {
+  require checkout.shows(output, :answered) and is_canceled_in(checkout.clicks.stream, mark, signal)
+  claim every reply in output.events {
+    if reply.mark == mark { not is_read_before(signal, checkout.replies.place(reply.at)) }
+  }
+
+  prove every click in checkout.clicks.stream.events {
+    if click.canceled is some(own) { checkout.stops(click, own) }
+  }
+}

@@ -1,22 +1,15 @@
-// Why a request that has come through a `cancel` is still canceled when it reaches `latest`.
+// Why a request that has been canceled still is when it reaches `latest` or `send`.
 part of promises
-
-spec fn is_canceled_in(row: Stream, mark: Char, signal: Place) -> Bool {
-  every event in row.events {
-    if event.mark == mark { event.is_canceled_by(signal) }
-  }
-}
 
 proof fn stays_canceled(rows: [Row], computed: [Stream], row: Size, mark: Char, signal: Place) {
   require is_computed(computed, rows) and row < rows.size
-  require computed.get(signal.row)?.events.first()?.at == signal.at
-  require came_through_cancel(rows, computed, row, mark, signal.row)
+  require met_signal(rows, computed, row, mark, signal)
   claim is_canceled_in(computed[row], mark, signal)
   decreases row
 
   if rows[row].step is some(step) and any event in computed[row].events { event.mark == mark } {
     prove every input in step.operation.inputs() {
-      if came_through_cancel(rows, computed, input, mark, signal.row) {
+      if met_signal(rows, computed, input, mark, signal) {
         is_canceled_in(computed[input], mark, signal)
       }
     } by {
@@ -43,7 +36,8 @@ proof fn passes_signal_on(
     :latest(requests, replies) =>
       is_canceled_in(above[requests], mark, signal) or is_canceled_in(above[replies], mark, signal)
     :merge(inputs) => every input in inputs { is_canceled_in(above[input], mark, signal) }
-    :send(send, stage) => is_canceled_in(above[send.clicks], mark, signal)
+    :send(send, stage) => (stage is not :ignored and gives_up(send, above, mark, signal))
+      or is_canceled_in(above[send.clicks], mark, signal)
       or (stage is :answered and is_canceled_in(above[send.replies], mark, signal))
   }
 
@@ -55,7 +49,9 @@ proof fn passes_signal_on(
     :timeout(_, _) => prove is_canceled_in(output, mark, signal)
     :cancel(_, _) => prove is_canceled_in(output, mark, signal)
     :latest(_, _) => prove is_canceled_in(output, mark, signal)
-    :send(_, _) => prove is_canceled_in(output, mark, signal)
+    :send(send, stage) => if send.reads(above) is some(checkout) {
+      payments.keeps_signal(checkout, output, stage, mark, signal)
+    }
     :merge(sources) => prove every event in output.events {
       any input in sources { above[input].events.has(event) }
     } by {

@@ -1,5 +1,5 @@
 // What `send` does with each click, and the five rows that show it.
-part payment_rules, proofs/payments
+part payment_promises, payment_rules, proofs/payments
 
 import ./rules { Wait }
 import ./stream { End, Event, Instant, Place, Stream, is_canceled_in }

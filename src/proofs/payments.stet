@@ -136,3 +136,117 @@ pub proof fn answers_in_time(checkout: Checkout, output: Stream, mark: Char, sig
     if click.canceled is some(own) { checkout.stops(click, own) }
   }
 }
+
+spec fn shown(stories: [Story], stage: Stage) -> [Event] {
+  stories.filter_map(story => story.shown_at(stage))
+}
+
+spec fn Results.are_told_by(self, stories: [Story]) -> Bool {
+  @sent.events == shown(stories, :sent)
+    and @ignored.events == shown(stories, :ignored)
+    and @answered.events == shown(stories, :answered)
+    and @expired.events == shown(stories, :expired)
+    and @abandoned.events == shown(stories, :abandoned)
+}
+
+proof fn rows_are_told(checkout: Checkout, rows: Results, stories: [Story]) {
+  require rows.come_from(checkout) and checkout.is_told_by(stories)
+  claim rows.are_told_by(stories)
+
+  prove every other: List<Story> {
+    if checkout.is_told_by(other) { other == stories }
+  } by {
+    stories_are_unique(checkout, other, stories)
+  }
+}
+
+spec fn times_shown(stories: [Story], stage: Stage, mark: Char) -> Int {
+  shown(stories, stage).count(event => event.mark == mark)
+}
+
+proof fn count_stages(checkout: Checkout, stories: [Story], mark: Char, count: Size) {
+  require checkout.begins_with(stories) and count <= stories.size
+  require rules.has_distinct_marks(checkout.clicks.stream.events)
+
+  spec done = stories[..count]
+  claim times_shown(done, :sent, mark) + times_shown(done, :ignored, mark)
+    == if any i in 0..count { checkout.clicks.stream.events[i].mark == mark } { 1 } else { 0 }
+  claim times_shown(done, :answered, mark)
+      + times_shown(done, :expired, mark)
+      + times_shown(done, :abandoned, mark)
+    <= times_shown(done, :sent, mark)
+
+  decreases count
+
+  if count > 0 {
+    last = count - 1
+    count_stages(checkout, stories, mark, last)
+    prove if stories[last].fate is :answered(reply) { reply.mark == stories[last].click.mark }
+    prove every stage: Stage {
+      times_shown(done, stage, mark)
+        == times_shown(stories[..last], stage, mark)
+          + if stories[last].shown_at(stage)?.mark == mark { 1 } else { 0 }
+    }
+  }
+}
+
+proof fn outcome_is_shown(
+  checkout: Checkout,
+  rows: Results,
+  stories: [Story],
+  i: Size,
+  now: Place,
+) {
+  require checkout.begins_with(stories) and rows.are_told_by(stories) and i < stories.size
+  require stories[i].fate is not :ignored and checkout.is_over_by(stories[i].fate, now)
+  claim rows.has_outcome_by(checkout, stories[i].click.mark, now)
+
+  if stories[i].shown_at(:answered) is some(event) { prove rows.answered.events.has(event) }
+  if stories[i].shown_at(:expired) is some(event) { prove rows.expired.events.has(event) }
+  if stories[i].shown_at(:abandoned) is some(event) { prove rows.abandoned.events.has(event) }
+}
+
+proof fn sent_in_turn(
+  checkout: Checkout,
+  rows: Results,
+  stories: [Story],
+  earlier: Size,
+  later: Size,
+) {
+  require checkout.begins_with(stories) and rows.are_told_by(stories)
+  require earlier < later < rows.sent.events.size
+
+  spec now = checkout.clicks.place(rows.sent.events[later].at)
+  claim rows.has_outcome_by(checkout, rows.sent.events[earlier].mark, now)
+
+  spec i = story_of_payment(stories, earlier)
+  spec j = story_of_payment(stories, later)
+  payments_keep_their_order(stories, earlier, later)
+  prove not checkout.ignores(stories[j].click, stories[..j])
+  prove checkout.is_over_by(stories[..j][i].fate, now)
+  outcome_is_shown(checkout, rows, stories, i, now)
+}
+
+// Which story has the payment at this index in the row of those that are sent.
+spec fn story_of_payment(stories: [Story], payment: Size) -> Int {
+  claim if payment < shown(stories, :sent).size {
+    0 <= result < stories.size and stories[result].shown_at(:sent) == shown(stories, :sent)[payment]
+  }
+
+  if stories.size == 0 { return 0 }
+  earlier = stories[..stories.size - 1]
+  if payment < shown(earlier, :sent).size {
+    story_of_payment(earlier, payment)
+  } else {
+    earlier.size
+  }
+}
+
+proof fn payments_keep_their_order(stories: [Story], earlier: Size, later: Size) {
+  require earlier < later < shown(stories, :sent).size
+  claim story_of_payment(stories, earlier) < story_of_payment(stories, later)
+  decreases stories.size
+
+  spec rest = stories[..stories.size - 1]
+  if later < shown(rest, :sent).size { payments_keep_their_order(rest, earlier, later) }
+}

@@ -55,5 +55,35 @@ awk 'BEGIN {
 }' > many
 expect_exit 0 "$PROGRAM" many
 
+# 500 payments among a million replies that answer none of them. The marks are letters from U+1401.
+LC_ALL=C awk 'BEGIN {
+  printf "clicks  "
+  for (n = 1; n <= 500; n++) {
+    printf "%c%c%c", 225, 144 + int(n / 64), 128 + n % 64
+    for (k = 1; k < 2000; k++) printf "-"
+  }
+  print "|"
+}' > clicks
+{
+  cat clicks
+  echo "reply   $(repeat z 1000000)"
+  echo '> send clicks with reply within 1999'
+  sed 's/clicks/sent  /' clicks
+  echo '> answered sent'
+  echo "page    $(repeat - 1000000)|"
+} > busy
+expect_exit 0 "$PROGRAM" busy
+
+# A chain of 50,000 sends, each of the answer to the one above.
+awk 'BEGIN {
+  print "r0      -a|"
+  for (n = 1; n <= 50000; n++) {
+    printf "b%-6d -a\n> send r%d with b%d within 0\ns%-6d -a|\n", n, n - 1, n, n
+    printf "> answered s%d\nr%-6d -a|\n", n, n
+  }
+}' > relay
+expect_exit 0 "$PROGRAM" relay
+expect_last_line 'relay: ok, 100,000 of 100,000 operations as expected'
+
 # A report that was lost is never a pass.
 if [ -w /dev/full ]; then expect_exit 101 sh -c '"$PROGRAM" right > /dev/full'; fi

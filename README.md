@@ -59,11 +59,49 @@ any rows above it. If one of those is a result too, it reads what was computed f
 | `timeout ROW after N` | The row, until N moments pass with nothing in it, counted from moment 0 and from each event. Then it fails. |
 | `cancel ROW on TRIGGER` | The row, until the trigger's first event, where it completes. If the trigger fails first, so does the result. Given requests, it also cancels those that are already out. |
 | `latest REQUESTS with REPLIES` | The replies to whichever request is the latest when they arrive, unless it's been canceled by then. A reply has its request's mark, so each request needs a mark of its own. It ends as a merge does. |
+| `send CLICKS with REPLIES [within N] [unless TRIGGER]` | The clicks that are sent as [payments](#payments), one at a time. |
+| `ignored ROW`, `answered ROW`, `expired ROW`, `abandoned ROW` | A click's mark at the moment when that happens to it. ROW has to be the result of a `send` itself. |
+
+## Payments
+
+`send` follows each payment from its click to its outcome. Here (examples/retry.txt) `b` is a double
+click, `a` times out, Back abandons `c`, and only `d` is paid:
+
+    clicks   -a-b----c----d---|
+    back     ----------x-------
+    reply    ------a----c---d--
+    > send clicks with reply within 4 unless back
+    charges  -a------c----d---|
+    > ignored charges
+    spare    ---b-------------|
+    > expired charges
+    sorry    -----a-----------|
+    > abandoned charges
+    left     ----------c------|
+    > answered charges
+    page     ---------------d-|
+
+Either clause may be left out, but `within` goes first. Each click needs a mark of its own.
+
+A click is **ignored**, and never queued, if a payment is pending or the click is already canceled.
+Otherwise it's sent, and is pending until the first of these:
+
+- It's **answered** when a reply with its mark arrives. Any other reply does nothing.
+- It has **expired** N moments after it was sent. N may be 0, and without `within` there's no deadline.
+- It's **abandoned** at any event of TRIGGER, or when an operation above cancels the click.
+
+A payment that expires or is abandoned is canceled from that point. An answered one isn't canceled by
+its deadline or by TRIGGER. Every event in the five rows keeps any cancellation that its click had, and
+an answer keeps its reply's too.
+
+All five rows complete once CLICKS has completed and nothing is pending, whether or not REPLIES and
+TRIGGER have. If any of those three fails first, they fail there, and a pending payment gets no outcome.
 
 ## Late replies
 
 A late reply is kept out if `cancel` is applied to its row, if `latest` has seen a newer request, or
-if its request went through a `cancel` whose trigger has come. So here Back keeps `a` off the page:
+if its request is canceled: it went through a `cancel` whose trigger has come, or it's a payment that
+has expired or been abandoned. So here Back keeps `a` off the page:
 
     pay    -a-------
     back   ----x----
@@ -73,12 +111,12 @@ if its request went through a `cancel` whose trigger has come. So here Back keep
     > latest live with reply
     page   ---------
 
-A request stays canceled through any operations between `cancel` and `latest`, and even if its row had
-ended before Back. A `delay` moves the request, but not the moment at which it's canceled. A request
+A request stays canceled through any operations on its way to `latest` or `send`, and even if its row
+had ended before Back. A `delay` moves the request, but not the moment at which it's canceled. A request
 that's merged in from another row isn't canceled.
 
-**Only `latest` ties a reply to its request.** Any other operation that names the original row of
-replies sees all of them, as `merge live reply` would here.
+**Only `latest` and `send` tie a reply to its request.** Any other operation that names the original
+row of replies sees all of them, as `merge live reply` would here.
 
 ## The order within a moment
 
@@ -90,7 +128,9 @@ replies sees all of them, as `merge live reply` would here.
 - A result counts where its own row is drawn, and not where its events came from. So if `back` is above
   `reply`, but a merge of `back` is drawn below it and cancels it, a reply in that column is in time.
 - A timer is on its operation's line, below the rows that it reads. So a reply exactly on the deadline
-  is in time, and a click just as the quiet runs out starts the wait again.
+  is in time, and a click just as the quiet runs out starts the wait again. A click on a payment's
+  deadline is ignored, unless something above it has settled the payment.
+- A cancellation counts where its trigger or timer is drawn.
 
 ## What's proved, and what's tested
 
@@ -103,25 +143,31 @@ that's accepted:
 - Each moment of a row has just the symbols in its column, from top to bottom, so a stack takes no
   extra time. A stream, drawn or computed, is in order of time and has no event after its end.
 - No operation's line is skipped. Each operation is the one that its words ask for, on the rows above
-  it that have those names.
+  it that have those names. `ignored`, `answered`, `expired` and `abandoned` follow the `send` whose
+  result they name.
 
 The rest of reading is only tested: which lines make up a row, where its moment 0 is, that the rows
 keep the file's order and each operation gets the row below it, and which texts are refused.
 
-**Computing its rows** (src/rules.stet, src/check.stet and src/promises.stet). Proved, of any diagram
-that has been read:
+**Computing its rows** (src/rules.stet, src/payment_rules.stet, src/check.stet, src/promises.stet and
+src/payment_promises.stet). Proved, of any diagram that has been read:
 
-- Each result has just the events and the end that the table gives, at those moments and in the order
-  above. That covers a merge of any number of rows, which of two rows is the upper, and that an
-  operation reads what was computed for a row and not what was drawn.
+- Each result has just the events and the end that the table and [Payments](#payments) give, at those
+  moments and in the order above. That covers a merge of any number of rows, which of two rows is the
+  upper, and that an operation reads what was computed for a row and not what was drawn.
 - The result of `cancel` has no event that comes after one of its trigger's. The result of `latest`
-  has no reply that comes after a newer request, or after the trigger of a `cancel` that its request
-  went through, whatever operations are in between. That's all that's promised about
+  has no reply that comes after a newer request. Neither it nor `answered` has a reply that comes after
+  the trigger of a `cancel` that its request went through, or after its request expired or was
+  abandoned in a `send`, whatever operations are in between. That's all that's promised about
   [late replies](#late-replies).
-- Each event in a result has the mark of one, no later than itself, in a row that the operation names.
+- A payment is only sent once every earlier one has had its outcome. Each click that comes before any
+  failure is sent once or ignored once. A payment has one outcome at most, and an ignored click has none.
+- Each event in a result has the mark of one, no later than itself, in a row that the operation names,
+  or for the four that follow a `send`, in a row that the `send` names.
 - Two events that `debounce` emits are more than N moments apart, unless the end released the second.
-- An operation is refused just if `latest` is given two requests with one mark, or if N moments after
-  the last thing in its row would be past moment 9,223,372,036,854,775,807.
+- An operation is refused just if `latest` or `send` is given two requests with one mark, or if N
+  moments after the last thing in its row (for `send`, CLICKS) would be past moment
+  9,223,372,036,854,775,807.
 
 **The verdict** (src/check.stet, src/report.stet and src/main.stet). Proved:
 
@@ -139,5 +185,5 @@ with 2, and a report that can't be written with 101, or 141 if a pipe was closed
 **The tests** compare whole diagrams with a separate model that goes one moment at a time, on every
 pair of small rows and on random chains of operations, and read printed reports back against it. They
 make small slips at every place in a diagram, comment out its lines and change their ends, and it must
-then be refused or be read as it looks. A script runs rows of a million moments, a chain of 100,000
-operations and a merge of 100,000 rows.
+then be refused or be read as it looks. A script runs rows of a million moments, chains of 100,000
+operations, a merge of 100,000 rows and 500 payments among a million replies.

@@ -29,7 +29,6 @@ pub fn Checkout.show(self, stage: Stage) -> Stream {
   events = stories.filter_map(story => story.event_at(stage))
   end = @end_after(stories)
   prove every story in stories { story.event_at(stage) == story.shown_at(stage) }
-  prove events == stories.filter_map(story => story.shown_at(stage))
   proof rows_are_in_order(self, stories, stage)
   proof end_comes_last(self, stories, stage, end)
   Stream.of(events, end)

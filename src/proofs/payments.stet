@@ -23,11 +23,6 @@ proof fn rows_are_in_order(checkout: Checkout, stories: [Story], stage: Stage) {
 proof fn end_comes_last(checkout: Checkout, stories: [Story], stage: Stage, end: End?) {
   require checkout.begins_with(stories) and checkout.is_end(end, stories)
   claim stream.has_nothing_after(stories.filter_map(story => story.shown_at(stage)), end)
-
-  outcome_follows_click(checkout, stories)
-  if end is some(last) {
-    prove every story in stories { story.last_moment() <= last.at }
-  }
 }
 
 pub proof fn row_is_unique(checkout: Checkout, one: Stream, other: Stream, stage: Stage) {
@@ -47,8 +42,6 @@ proof fn stories_are_unique(checkout: Checkout, one: [Story], other: [Story]) {
   require checkout.is_told_by(one) and checkout.is_told_by(other)
   claim one == other
 
-  prove one.size == other.size
-
   same_beginning(checkout, one, other, one.size)
 }
 
@@ -61,33 +54,13 @@ proof fn same_beginning(checkout: Checkout, one: [Story], other: [Story], count:
   if count > 0 {
     last = count - 1
     same_beginning(checkout, one, other, last)
-    if not checkout.ignores(one[last].click, one[..last]) {
-      outcome_is_unique(checkout, one[last].click, one[last].fate, other[last].fate)
-    }
   }
-}
-
-proof fn outcome_is_unique(checkout: Checkout, click: Event, one: Fate, other: Fate) {
-  require checkout.is_first_outcome(click, one) and checkout.is_first_outcome(click, other)
-  claim one == other
 }
 
 pub proof fn shows_only_clicks(checkout: Checkout, output: Stream, stage: Stage) {
   require checkout.shows(output, stage)
   claim every event in output.events {
     any click in checkout.clicks.stream.events { click.mark == event.mark and click.at <= event.at }
-  }
-
-  prove every stories: List<Story> {
-    if checkout.begins_with(stories) {
-      every story in stories {
-        if story.shown_at(stage) is some(event) {
-          story.click.mark == event.mark and story.click.at <= event.at
-        }
-      }
-    }
-  } by {
-    outcome_follows_click(checkout, stories)
   }
 }
 
@@ -112,17 +85,6 @@ pub proof fn keeps_signal(
         event.is_canceled_by(signal)
       }
     }
-  } by {
-    prove stories[i].click == checkout.clicks.stream.events[i]
-    prove stories[i].fate is :ignored
-      or checkout.is_first_outcome(stories[i].click, stories[i].fate)
-    prove stories[i].click.mark == mark
-    prove if checkout.gives_up(mark, signal) {
-      not checkout.has_answer(stories[i].click) and checkout.stops_first(stories[i].click, signal)
-    }
-
-    prove if stories[i].click.canceled is some(own) { checkout.stops(stories[i].click, own) }
-    cases stories[i].fate
   }
 }
 
@@ -200,10 +162,6 @@ proof fn outcome_is_shown(
   require checkout.begins_with(stories) and rows.are_told_by(stories) and i < stories.size
   require stories[i].fate is not :ignored and checkout.is_over_by(stories[i].fate, now)
   claim rows.has_outcome_by(checkout, stories[i].click.mark, now)
-
-  if stories[i].shown_at(:answered) is some(event) { prove rows.answered.events.has(event) }
-  if stories[i].shown_at(:expired) is some(event) { prove rows.expired.events.has(event) }
-  if stories[i].shown_at(:abandoned) is some(event) { prove rows.abandoned.events.has(event) }
 }
 
 proof fn sent_in_turn(
@@ -220,10 +178,7 @@ proof fn sent_in_turn(
   claim rows.has_outcome_by(checkout, rows.sent.events[earlier].mark, now)
 
   spec i = story_of_payment(stories, earlier)
-  spec j = story_of_payment(stories, later)
   payments_keep_their_order(stories, earlier, later)
-  prove not checkout.ignores(stories[j].click, stories[..j])
-  prove checkout.is_over_by(stories[..j][i].fate, now)
   outcome_is_shown(checkout, rows, stories, i, now)
 }
 

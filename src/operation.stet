@@ -27,6 +27,8 @@ pub data Send {
 
 // The `send` that this is, unless it only names the result of one.
 pub fn Operation.as_send(self) -> Send? {
+  claim every send: Send { (result == send) == (self == :send(send, :sent)) }
+
   if self is :send(send, :sent) { send } else { none }
 }
 

@@ -142,7 +142,11 @@ fn Checkout.first_failure(self) -> Place? {
   earliest(earliest(@clicks.failure(), @replies.failure()), @trigger?.failure())
 }
 
-fn Input.place(self, at: Instant) -> Place { Place { at, row: @row } }
+fn Input.place(self, at: Instant) -> Place {
+  claim result.at == at and result.row == @row
+
+  Place { at, row: @row }
+}
 
 fn Input.failure(self) -> Place? { @stream.failure().map(end => @place(end.at)) }
 

@@ -83,6 +83,14 @@ pub fn parse(text: Str) -> Diagram {
   }
 
   reader.finish_section()
+
+  // Without this step, the proof needs a long search.
+  prove every i, row in reader.rows {
+    if row.step is some(step) { step.operation.fits_below(i) }
+  } by {
+    step_fits(reader.rows, i)
+  }
+
   Diagram { rows: reader.rows, width: reader.width }
 }
 

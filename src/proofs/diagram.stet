@@ -22,3 +22,21 @@ spec fn is_kept(content: Str, line: Int, steps: [Step]) -> Bool {
   rest = content.trim_start().strip_prefix(">") else return true
   any step in steps { step.line == line and step.words == rest.word_list() }
 }
+
+// An operation on the result of a `send` reads that `send`'s rows, which are higher still.
+proof fn step_fits(rows: [Row], i: Size) {
+  require has_steps_as_written(rows) and i < rows.size
+  claim if rows[i].step is some(step) { step.operation.fits_below(i) }
+  decreases i
+
+  prove is_as_written(rows[i].step, rows[..i])
+
+  if rows[i].step?.operation is some(:send(send, stage)) and stage is not :sent {
+    prove any k in 0..i { rows[k].step?.operation == :send(send, :sent) }
+    prove every k in 0..i {
+      if rows[k].step is some(step) { step.operation.fits_below(k) }
+    } by {
+      step_fits(rows, k)
+    }
+  }
+}

@@ -29,10 +29,7 @@ proof fn step_fits(rows: [Row], i: Size) {
   claim if rows[i].step is some(step) { step.operation.fits_below(i) }
   decreases i
 
-  prove is_as_written(rows[i].step, rows[..i])
-
   if rows[i].step?.operation is some(:send(send, stage)) and stage is not :sent {
-    prove any k in 0..i { rows[k].step?.operation == :send(send, :sent) }
     prove every k in 0..i {
       if rows[k].step is some(step) { step.operation.fits_below(k) }
     } by {

@@ -1,7 +1,12 @@
 # Notes
 
 ## Open questions
-None.
+- **Which payment does a reply answer, once an order has been tried again?** Say `a` expires or is
+  abandoned, and a later click `a` is sent. A reply `a` may then be the retry's or the late one to the
+  first payment, and showing it could break rules 2 and 10. So the retry is sent, but the diagram is
+  refused if a reply would answer it (rule 7). That's so even if a late reply has already come, since
+  replies can repeat, and also if the earlier click reached the `send` already canceled. To be answered,
+  a retry needs a mark of its own. Should a reply be able to say which try it's for?
 
 ## Rules that must always hold
 1. A stream emits nothing after it ends.
@@ -16,6 +21,7 @@ None.
 9. Each click before the end is either sent or ignored, and each payment has one outcome at most.
 10. The late reply to an expired or abandoned payment is never shown as its answer, whatever
     operations the payment goes through afterwards.
+11. An order that's been paid is never sent again by the same `send`.
 
 ## Other rules
 The owner has settled these six:
@@ -26,20 +32,26 @@ The owner has settled these six:
 - A `#` in a row of replies belongs to no one request, so it ends the result even after Back or a
   newer request.
 - A column is read from top to bottom, and an operation's timer is on the operation's own line.
-- A reply has its request's mark, so a row of requests that uses a mark twice is refused.
+- A reply has its request's mark, so `latest` refuses a row of requests that uses a mark twice.
 - After its last dash, a row with no end is silent for ever. So a timeout or a delayed event past the
   edge of the drawing is still computed, and counts as a difference.
 
 Payments:
-- `send` sends a click unless a payment is pending or the click is already canceled. The payment is
-  pending until the first of its reply, its deadline, an event of the trigger, and its click's
-  cancellation. `ignored`, `answered`, `expired` and `abandoned` show those moments.
+- A click's mark stands for its order, and may be used any number of times. An order is paid once its
+  payment has been answered, and each `send` keeps its own account of that.
+- `send` sends a click unless a payment is pending, its order is paid or the click is already canceled.
+  The payment is pending until the first of its reply, its deadline, an event of the trigger, and its
+  click's cancellation. `ignored`, `answered`, `expired` and `abandoned` show those moments.
+- A click that's ignored only because a payment is pending leaves no trace, even if it's canceled
+  later. It moves no deadline, and a later click with its mark can be sent and answered.
+- A late reply doesn't make its order paid.
+- A cancellation belongs to one click or payment, and not to the others with its mark. A `latest` or a
+  `send` knows only the requests that reach it, so one that a `debounce` dropped doesn't count there.
 - A payment that expires or is abandoned is canceled from there on. Every event keeps its click's
   cancellation, and an answer keeps its reply's too.
 - All five rows complete once the clicks have and nothing is pending, or fail with the first named row
   that fails before that.
 - A payment that's pending at a failure isn't canceled by its deadline or by the trigger.
-- Two clicks with one mark are refused even if one would be ignored, or comes after a failure.
 - A reply answers its payment even if the reply itself is already canceled.
 
 The rest:

@@ -1,6 +1,6 @@
 import random
 import ./helpers { as_drawn, marbles }
-import ./model { Action, Columns, News, Short, Sketch, columns_of, sketch_moments }
+import ./model { Action, Columns, News, Run, Short, Sketch, columns_of, sketch_moments }
 
 test "a wrong expectation doesn't reach the next operation" {
   source = diagram.parse("""
@@ -93,14 +93,14 @@ fn small_rows(moments: Int) -> List<Columns> {
 
 // Draws the inputs and the model's result for each action, and has the program check that diagram.
 fn expect_agreement(inputs: [Columns], actions: [Action]) {
-  rows = model.run(inputs, actions)
+  Run { rows, in_doubt } = model.run(inputs, actions)
   var text = ""
   for position, row in inputs { text.add(model.write_row(position, row)) }
   for index, action in actions {
     position = inputs.size + index
     text.add(model.write_action(action) + model.write_row(position, rows[position]))
-    if action is :latest(requests, _) | :send(requests, _, _, _)
-        and repeats_a_mark(rows[requests]) {
+    if in_doubt.has(position)
+        or (action is :latest(requests, _) and repeats_a_mark(rows[requests])) {
       expect compute(diagram.parse(text)) fails _
       return
     }
@@ -243,7 +243,7 @@ test "sends agree with the model among other operations, on crowded rows" {
 
     var actions = List<Action>()
     for _ in 0..4 {
-      actions.extend(next_actions(edit rng, model.run(inputs, actions)))
+      actions.extend(next_actions(edit rng, model.run(inputs, actions).rows))
     }
 
     expect_agreement(inputs, actions)

@@ -442,7 +442,7 @@ test "a delayed send has no outcomes" with scenarios {
   })
 }
 
-test "two clicks with one mark are refused" with scenarios {
+test "two clicks may have one mark" with scenarios {
   text = """
     clicks   -a-a---
     reply    -----a-
@@ -450,8 +450,17 @@ test "two clicks with one mark are refused" with scenarios {
     charges  -a-----
     """
 
-  run_on("same-mark.txt", text, result => {
-    expect result
-      == refusal("same-mark.txt:3: two clicks are marked 'a', so a reply could answer either")
-  })
+  drawing = """
+    (moment)    0    5
+    clicks      -a-a---
+    reply       -----a-
+
+    > send clicks with reply within 9
+    charges     -a-----
+    (computed)  -a-----
+
+    same-mark.txt: ok, 1 of 1 operation as expected
+    """
+
+  expect_report("same-mark.txt", text, 0, drawing)
 }

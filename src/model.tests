@@ -21,7 +21,7 @@ pub type News = ignored | answered | expired | abandoned
 
 // What may cancel an event: the trigger of a `cancel` that it has come through, or the end of a
 // payment in the `send` that's above a row.
-type Cause = trigger(row: Int) | payment(row: Int, mark: Char)
+type Cause = trigger(row: Int) | payment(row: Int, number: Int)
 
 data Cell { symbol: Char, causes: Set<Cause> = Set() }
 
@@ -36,12 +36,20 @@ type Machine {
   held: Cell? = none,  // the event that waits for quiet, the latest request, or the pending payment
   timer_started: Int = 0,
   completed_rows: Int = 0,
+  payments: Int = 0,
   stopped: Set<Cause> = Set(),  // its payments that have expired or been abandoned
+  paid: Set<Char> = Set(),
+  called_off: Set<Char> = Set(),  // the marks whose replies may be late ones
+  is_retry: Bool = false,
+  is_in_doubt: Bool = false,
 }
+
+// `in_doubt` has the position of each `send` in which a reply answered a retry.
+pub data Run { rows: List<Columns>, in_doubt: List<Int> }
 
 // Returns the inputs, and then each action's result. The inputs have the same number of moments,
 // which has to leave room for the results.
-pub fn run(inputs: [Columns], actions: [Action]) -> List<Columns> {
+pub fn run(inputs: [Columns], actions: [Action]) -> Run {
   var rows = inputs.map(row => row.map(column => column.char_list().map(symbol => Cell { symbol })))
   var machines = List<Machine>(), fired = Set<Cause>()
   for action in actions {
@@ -73,7 +81,10 @@ pub fn run(inputs: [Columns], actions: [Action]) -> List<Columns> {
     }
   }
 
-  rows.map(row => row.map(cells => Text.from_chars(cells.map(cell => cell.symbol))))
+  Run {
+    rows: rows.map(row => row.map(cells => Text.from_chars(cells.map(cell => cell.symbol)))),
+    in_doubt: machines.filter(machine => machine.is_in_doubt).map(machine => machine.row),
+  }
 }
 
 // A payment that's abandoned may be pending in a lower `send` too.
@@ -137,6 +148,8 @@ fn Machine.receive(edit self, from: Int, cell: Cell, fired: Set<Cause>) {
         @stop(:abandoned)
       } else if @held?.symbol == symbol and @held.take() is some(payment) {
         @emit(Cell { symbol, causes: cell.causes.union(payment.causes) }, :answered)
+        @paid.add(symbol)
+        if @is_retry { @is_in_doubt = true }
       }
 
       @complete_if_idle()
@@ -147,12 +160,16 @@ fn Machine.receive(edit self, from: Int, cell: Cell, fired: Set<Cause>) {
 
 fn Machine.click(edit self, click: Cell, fired: Set<Cause>) {
   if @has_ended { return }
-  if @held is not none or click.causes.has_any(fired) { return @emit(click, :ignored) }
-
-  payment = Cell {
-    ..click,
-    causes: click.causes.union(Set.of([Cause.payment(@row, click.symbol)])),
+  if click.causes.has_any(fired) {
+    @called_off.add(click.symbol)
+    return @emit(click, :ignored)
   }
+
+  if @held is not none or @paid.has(click.symbol) { return @emit(click, :ignored) }
+
+  @payments += 1
+  @is_retry = @called_off.has(click.symbol)
+  payment = Cell { ..click, causes: click.causes.union(Set.of([Cause.payment(@row, @payments)])) }
 
   @emit(payment)
   @held = payment
@@ -162,7 +179,8 @@ fn Machine.click(edit self, click: Cell, fired: Set<Cause>) {
 fn Machine.stop(edit self, news: News) {
   payment = @held.take() else return
   @emit(payment, news)
-  @stopped.add(:payment(@row, payment.symbol))
+  @stopped.add(:payment(@row, @payments))
+  @called_off.add(payment.symbol)
   @complete_if_idle()
 }
 

@@ -247,16 +247,18 @@ spec fn input_at(row: RowIndex, above: [Stream]) -> Input? {
   Input { row, stream: try above.get(row) }
 }
 
-// Whether there's no sure result, as a wait would go past the last moment or a request is repeated.
+// Whether there's no sure result, as a wait would go past the last moment or a reply could be to
+// either of two requests.
 pub spec fn Operation.is_refused(self, above: [Stream]) -> Bool {
   match self {
     :delay(source, wait) | :debounce(source, wait) | :timeout(source, wait) =>
       above.get(source) is some(row) and row.last_moment() + wait > Int.max_value()
     :latest(requests, _) =>
       above.get(requests) is some(row) and not rules.has_distinct_marks(row.events)
-    :send(send, _) => above.get(send.clicks) is some(row)
-      and (not rules.has_distinct_marks(row.events)
-        or (send.wait is some(wait) and row.last_moment() + wait > Int.max_value()))
+    :send(send, _) => send.reads(above) is some(checkout)
+      and (checkout.has_unclear_reply()
+        or (send.wait is some(wait)
+          and checkout.clicks.stream.last_moment() + wait > Int.max_value()))
     :cancel(_, _) | :merge(_) => false
   }
 }
@@ -321,7 +323,8 @@ pub fn Operation.apply(self, above: [Stream], line: Int) -> Stream {
       send.checkout(above).show(stage) catch e {
         fail Problem {
           line,
-          message: "two clicks are marked '{e.mark}', so a reply could answer either",
+          message: "the reply '{e.mark}' at moment {e.at} could answer a retry or be the late one "
+            + "to a canceled click, so give the retry a mark of its own",
         }
       }
     }

@@ -92,8 +92,11 @@ test "a send refuses the waits that a delay of its clicks does" {
     == "the wait would go past moment 9223372036854775807"
 }
 
-expect refusal("send a with b", ["xx", "---x"])
-  == "two clicks are marked 'x', so a reply could answer either"
+expect run("send a with b", ["xx", "---x"]) == marbles("x")
+
+expect refusal("send a with b within 1", ["x-x", "---x"])
+  == "the reply 'x' at moment 3 could answer a retry or be the late one to a canceled click, "
+    + "so give the retry a mark of its own"
 
 test "an outcome is asked of one row, which is the result of a send" {
   verb = each("ignored", "answered", "expired", "abandoned")

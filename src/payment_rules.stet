@@ -3,11 +3,31 @@ part of payments
 
 // Whether `output` is the row for this stage.
 pub spec fn Checkout.shows(self, output: Stream, stage: Stage) -> Bool {
-  rules.has_distinct_marks(@clicks.stream.events) and any stories: List<Story> {
+  any stories: List<Story> {
     @is_told_by(stories)
+      and not @answers_a_retry(stories)
       and output.events == stories.filter_map(story => story.shown_at(stage))
       and @is_end(output.end, stories)
   }
+}
+
+// Whether there are no sure rows, as an answer might be the late reply to another click.
+pub spec fn Checkout.has_unclear_reply(self) -> Bool {
+  any stories: List<Story> { @is_told_by(stories) and @answers_a_retry(stories) }
+}
+
+// A retry has the mark of an earlier click that expired, was abandoned or came already canceled.
+spec fn Checkout.answers_a_retry(self, stories: [Story]) -> Bool {
+  any j in 0..stories.size {
+    stories[j].fate is :answered(_) and any i in 0..j {
+      stories[i].click.mark == stories[j].click.mark and @is_called_off(stories[i])
+    }
+  }
+}
+
+spec fn Checkout.is_called_off(self, story: Story) -> Bool {
+  story.fate is :expired(_) | :abandoned(_)
+    or (story.fate is :ignored and @is_already_canceled(story.click))
 }
 
 // Whether there's a story for just the clicks before any failure, and each has the right fate.
@@ -34,8 +54,17 @@ spec fn Checkout.begins_with(self, stories: [Story]) -> Bool {
 
 spec fn Checkout.ignores(self, click: Event, earlier: [Story]) -> Bool {
   now = @clicks.place(click.at)
-  (click.canceled is some(signal) and not is_read_before(now, signal))
-    or any story in earlier { not @is_over_by(story.fate, now) }
+  @is_already_canceled(click)
+    or (any story in earlier { not @is_over_by(story.fate, now) })
+    or is_paid(click.mark, earlier)
+}
+
+spec fn Checkout.is_already_canceled(self, click: Event) -> Bool {
+  click.canceled is some(signal) and not is_read_before(@clicks.place(click.at), signal)
+}
+
+spec fn is_paid(order: Char, stories: [Story]) -> Bool {
+  any story in stories { story.click.mark == order and story.fate is :answered(_) }
 }
 
 spec fn Checkout.is_over_by(self, fate: Fate, now: Place) -> Bool {

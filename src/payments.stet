@@ -19,13 +19,15 @@ type Fate = ignored | unsettled | answered(reply: Event) | expired(Place) | aban
 
 data Story { click: Event, fate: Fate }
 
-// A reply has the mark of its payment, so no two clicks may share one.
+// A reply that would answer a retry, but may be the late one to an earlier click with its mark.
+pub data UnclearReply { mark: Char, at: Instant }
+
 pub fn Checkout.show(self, stage: Stage) -> Stream {
-  claim succeeds == rules.has_distinct_marks(@clicks.stream.events)
+  claim fails == @has_unclear_reply()
   claim if succeeds { @shows(result, stage) }
 
-  rules.check_distinct_marks(@clicks.stream.events)
   stories = @follow_clicks()
+  @check_answers(stories)
   events = stories.filter_map(story => story.event_at(stage))
   end = @end_after(stories)
   prove every story in stories { story.event_at(stage) == story.shown_at(stage) }
@@ -38,7 +40,7 @@ pub fn Checkout.show(self, stage: Stage) -> Stream {
 fn Checkout.follow_clicks(self) -> List<Story> {
   claim @is_told_by(result)
 
-  var stories = List<Story>(), latest: Fate? = none
+  var stories = List<Story>(), latest: Fate? = none, paid = Set<Char>()
   for i, click in @clicks.stream.events {
     invariant stories.size == i and @begins_with(stories)
     invariant if latest is some(fate) {
@@ -54,17 +56,40 @@ fn Checkout.follow_clicks(self) -> List<Story> {
     place = @clicks.place(click.at)
     if is_before(@first_failure(), place) { break }
 
-    is_canceled = click.canceled is some(signal) and signal <= place
-    if is_canceled or (latest is some(fate) and @is_pending(fate, place)) {
+    is_busy = latest is some(fate) and @is_pending(fate, place)
+    if is_busy or paid.has(click.mark) or @comes_canceled(click) {
       stories.push(Story { click, fate: :ignored })
     } else {
       fate = @settle(click)
       stories.push(Story { click, fate })
       latest = fate
+
+      // The reply is still to come, but until it does the payment is pending anyway.
+      if fate is :answered(_) { paid.add(click.mark) }
     }
   }
 
   stories
+}
+
+fn Checkout.comes_canceled(self, click: Event) -> Bool {
+  click.canceled is some(signal) and signal <= @clicks.place(click.at)
+}
+
+// A reply has only its mark to go by, and a late one must never be shown as an answer.
+fn Checkout.check_answers(self, stories: [Story]) {
+  claim fails == @answers_a_retry(stories)
+
+  var canceled = Set<Char>()
+  for story in stories {
+    mark = story.click.mark
+    match story.fate {
+      :answered(reply) => if canceled.has(mark) { fail UnclearReply { mark, at: reply.at } }
+      :expired(_) | :abandoned(_) => canceled.add(mark)
+      :ignored => if @comes_canceled(story.click) { canceled.add(mark) }
+      :unsettled => {}
+    }
+  }
 }
 
 fn Checkout.is_pending(self, fate: Fate, now: Place) -> Bool {

@@ -1,5 +1,4 @@
 import ./helpers { as_drawn, marbles }
-import ./rules { RepeatedRequest }
 
 // The clicks are drawn above the replies, and those above the trigger.
 fn checkout(clicks: Str, replies: Str, wait: Wait? = none, trigger: Str? = none) -> Checkout {
@@ -51,8 +50,6 @@ test "a failure ends the rows, and leaves a pending payment with no outcome" {
   expect checkout("ab-c|", "--#").draws(:ignored) == marbles("-b#")
   expect checkout("-|", "-#").with_replies_on_top().draws(:sent) == marbles("-#")
 }
-
-expect checkout("a-a", "-#").show(each(Stage.all)) fails RepeatedRequest { mark: 'a' }
 
 test "each payment has its own deadline, which an ignored click doesn't move" {
   paying = checkout("-a-b--c|", "-----a", wait: 3)
@@ -117,4 +114,66 @@ test "an answer keeps its reply's cancellation or its click's, whichever is firs
 
   expect paying.signals(:answered) == [Place { at: min(of_reply.at, 6), row: 0 }]
   expect paying.signals(:sent) == [of_click]
+}
+
+test "a repeat is ignored while its payment is pending, and doesn't move the deadline" {
+  paying = checkout("a-aa\na", "-", wait: 3)
+  expect paying.draws(:sent) == marbles("a")
+  expect paying.draws(:ignored) == marbles("a-aa")
+  expect paying.draws(:expired) == marbles("---a")
+}
+
+test "a paid order is never sent again, whatever is paid in between" {
+  paying = checkout("a-ab-a-b", "-a--b-a")
+  expect paying.draws(:sent) == marbles("a--b")
+  expect paying.draws(:ignored) == marbles("--a--a-b")
+  expect paying.draws(:answered) == marbles("-a--b")
+  expect checkout("a-a", "--a").draws(:sent) == marbles("a")
+  expect checkout("a-a", "--a").with_replies_on_top().draws(:sent) == marbles("a")
+}
+
+test "a click that's ignored for another order doesn't use up its mark" {
+  expect checkout("ab-b", "--a--b", wait: 2).draws(:answered) == marbles("--a--b")
+}
+
+test "an order that expired or was abandoned can be sent again, even after its late reply" {
+  paying = checkout("a---a--a", "---a--a", wait: 2, trigger: "-----x")
+  expect paying.draws(:sent) == marbles("a---a--a")
+  expect paying.draws(:expired) == marbles("--a------a")
+  expect paying.draws(:abandoned) == marbles("-----a")
+  expect paying.draws(:answered) == marbles("-")
+}
+
+test "a reply that would answer a retry is refused, since it may be the late one" {
+  paying = each(
+    checkout("a---a", "-----a", wait: 2),
+    checkout("a---a", "---a-a", wait: 2),
+    checkout("a---a", "-----a", trigger: "-x"),
+    checkout("a-b-a", "---b-a", wait: 1),
+  )
+
+  expect paying.show(each(Stage.all)) fails UnclearReply { mark: 'a', at: 5 }
+}
+
+test "a reply isn't in doubt if it comes before the retry, or after a failure" {
+  expect checkout("a--a", "---a", wait: 1).with_replies_on_top().draws(:sent) == marbles("a--a")
+  expect checkout("a--a#", "----a", wait: 1).draws(:answered) == marbles("----#")
+}
+
+// As when a canceled row is merged with one that isn't.
+fn Checkout.with_second_click_canceled(self, at: Instant) -> Checkout {
+  var events = @clicks.stream.events
+  events[1] = events[1].canceled_by(Place { at, row: 0 })
+  Checkout { ..self, clicks: Input { ..@clicks, stream: Stream.of(events, @clicks.stream.end) } }
+}
+
+test "canceling an ignored repeat doesn't touch the payment" {
+  paying = checkout("a-a", "----a").with_second_click_canceled(each(1, 3))
+  expect paying.show(:answered) == marbles("----a")
+}
+
+test "a click that comes canceled puts a later one's reply in doubt, unlike one that's ignored" {
+  paying = checkout("ba--a", "--b--a")
+  expect paying.with_second_click_canceled(1).show(:sent) fails UnclearReply { mark: 'a', at: 5 }
+  expect paying.with_second_click_canceled(3).show(:answered) == marbles("--b--a")
 }

@@ -109,7 +109,7 @@ test "a report shows each row as it is, and points at just the columns that diff
 ) {
   source = columns_of(input)
   expected = columns_of(guess)
-  computed = model.run([source], [:delay(0, wait)])[1]
+  computed = model.run([source], [:delay(0, wait)]).rows[1]
   report = report_on(
     model.write_row(0, source) + model.write_action(:delay(0, wait)) + model.write_row(1, expected)
   )

@@ -282,7 +282,7 @@ pub spec fn is_latest(output: Stream, requests: Stream, replies: Stream, side: S
       .filter(reply => is_wanted(reply, requests.events, side))
 }
 
-pub fn check_distinct_marks(requests: [Event]) {
+fn check_distinct_marks(requests: [Event]) {
   claim succeeds == has_distinct_marks(requests)
 
   var seen = Set<Char>()

@@ -464,3 +464,285 @@ test "two clicks may have one mark" with scenarios {
 
   expect_report("same-mark.txt", text, 0, drawing)
 }
+
+test "a double click keeps its mark" with scenarios {
+  text = """
+    clicks   -a-a----|
+    reply    -----a---
+    > send clicks with reply within 6
+    charges  -a------|
+    > ignored charges
+    spare    ---a----|
+    > answered charges
+    page     -----a--|
+    """
+
+  drawing = """
+    (moment)    0    5
+    clicks      -a-a----|
+    reply       -----a---
+
+    > send clicks with reply within 6
+    charges     -a------|
+    (computed)  -a------|
+
+    > ignored charges
+    spare       ---a----|
+    (computed)  ---a----|
+
+    > answered charges
+    page        -----a--|
+    (computed)  -----a--|
+
+    double.txt: ok, 3 of 3 operations as expected
+    """
+
+  expect_report("double.txt", text, 0, drawing)
+}
+
+test "a paid order isn't charged again" with scenarios {
+  text = """
+    clicks   -a----a-b---a-b|
+    reply    ---a---a--b-----
+    > send clicks with reply
+    charges  -a------b------|
+    > ignored charges
+    spare    ------a-----a-b|
+    > answered charges
+    page     ---a------b----|
+    """
+
+  drawing = """
+    (moment)    0    5    10   15
+    clicks      -a----a-b---a-b|
+    reply       ---a---a--b-----
+
+    > send clicks with reply
+    charges     -a------b------|
+    (computed)  -a------b------|
+
+    > ignored charges
+    spare       ------a-----a-b|
+    (computed)  ------a-----a-b|
+
+    > answered charges
+    page        ---a------b----|
+    (computed)  ---a------b----|
+
+    paid.txt: ok, 3 of 3 operations as expected
+    """
+
+  expect_report("paid.txt", text, 0, drawing)
+}
+
+test "an ignored order can be sent later, with its own deadline" with scenarios {
+  text = """
+    clicks   -a-b---b-----|
+    reply    ----ba-----b--
+    > send clicks with reply within 4
+    charges  -a-----b-----|
+    > ignored charges
+    spare    ---b---------|
+    > answered charges
+    page     -----a-----b-|
+    > expired charges
+    sorry    -------------|
+    """
+
+  drawing = """
+    (moment)    0    5    10
+    clicks      -a-b---b-----|
+    reply       ----ba-----b--
+
+    > send clicks with reply within 4
+    charges     -a-----b-----|
+    (computed)  -a-----b-----|
+
+    > ignored charges
+    spare       ---b---------|
+    (computed)  ---b---------|
+
+    > answered charges
+    page        -----a-----b-|
+    (computed)  -----a-----b-|
+
+    > expired charges
+    sorry       -------------|
+    (computed)  -------------|
+
+    second-order.txt: ok, 4 of 4 operations as expected
+    """
+
+  expect_report("second-order.txt", text, 0, drawing)
+}
+
+test "repeats don't move the deadline" with scenarios {
+  text = """
+    clicks   -a-aa---|
+    reply    ---------
+    > send clicks with reply within 5
+    charges  -a------|
+    > ignored charges
+    spare    ---aa---|
+    > expired charges
+    sorry    ------a-|
+    """
+
+  drawing = """
+    (moment)    0    5
+    clicks      -a-aa---|
+    reply       ---------
+
+    > send clicks with reply within 5
+    charges     -a------|
+    (computed)  -a------|
+
+    > ignored charges
+    spare       ---aa---|
+    (computed)  ---aa---|
+
+    > expired charges
+    sorry       ------a-|
+    (computed)  ------a-|
+
+    impatient.txt: ok, 3 of 3 operations as expected
+    """
+
+  expect_report("impatient.txt", text, 0, drawing)
+}
+
+test "a mark may be repeated in one stack" with scenarios {
+  text = """
+    reply    ----a---b-
+    clicks   -a--a-----
+              a  b
+              a  b
+    > send clicks with reply
+    charges  -a--b-----
+    > ignored charges
+    spare    -a--a-----
+              a  b
+    > answered charges
+    page     ----a---b-
+    """
+
+  drawing = """
+    (moment)    0    5
+    reply       ----a---b-
+    clicks      -a--a-----
+                 a  b
+                 a  b
+
+    > send clicks with reply
+    charges     -a--b-----
+    (computed)  -a--b-----
+
+    > ignored charges
+    spare       -a--a-----
+                 a  b
+    (computed)  -a--a-----
+                 a  b
+
+    > answered charges
+    page        ----a---b-
+    (computed)  ----a---b-
+
+    stacks.txt: ok, 3 of 3 operations as expected
+    """
+
+  expect_report("stacks.txt", text, 0, drawing)
+}
+
+test "each send keeps its own account of what's paid" with scenarios {
+  text = """
+    clicks   -a-b--b-a-
+    fast     --a-b-----
+    slow     ----a--b--
+    > send clicks with fast
+    one      -a-b------
+    > send clicks with slow
+    other    -a----b---
+    """
+
+  drawing = """
+    (moment)    0    5
+    clicks      -a-b--b-a-
+    fast        --a-b-----
+    slow        ----a--b--
+
+    > send clicks with fast
+    one         -a-b------
+    (computed)  -a-b------
+
+    > send clicks with slow
+    other       -a----b---
+    (computed)  -a----b---
+
+    two-banks.txt: ok, 2 of 2 operations as expected
+    """
+
+  expect_report("two-banks.txt", text, 0, drawing)
+}
+
+test "a second charge for a paid order is a difference" with scenarios {
+  text = """
+    clicks   -a---a---|
+    reply    ---a---a--
+    > send clicks with reply
+    charges  -a---a---|
+    > answered charges
+    page     ---a---a-|
+    """
+
+  drawing = """
+    (moment)    0    5
+    clicks      -a---a---|
+    reply       ---a---a--
+
+    > send clicks with reply
+    charges     -a---a---|
+    (computed)  -a-------|
+    (differs)        ^
+      moment 5: expected a, computed nothing
+
+    > answered charges
+    page        ---a---a-|
+    (computed)  ---a-----|
+    (differs)          ^
+      moment 7: expected a, computed nothing
+
+    charged-twice.txt: FAILED, 0 of 2 operations as expected
+    """
+
+  expect_report("charged-twice.txt", text, 1, drawing)
+}
+
+test "latest still refuses two requests with one mark" with scenarios {
+  text = """
+    clicks   -a-a---
+    reply    -----a-
+    > latest clicks with reply
+    page     -----a-
+    """
+
+  run_on("latest.txt", text, result => {
+    expect result
+      == refusal("latest.txt:3: two requests are marked 'a', so a reply could answer either")
+  })
+}
+
+test "a reply that may be an expired payment's isn't shown as its retry's answer" with scenarios {
+  text = """
+    clicks   -a----a---
+    reply    -------a--
+    > send clicks with reply within 3
+    charges  -a----a---
+    > answered charges
+    page     -------a--
+    """
+
+  message = "retried.txt:3: the reply 'a' at moment 7 could answer a retry or be the late one "
+    + "to a canceled click, so give the retry a mark of its own"
+
+  run_on("retried.txt", text, result => { expect result == refusal(message) })
+}

@@ -197,6 +197,31 @@ test "a send agrees with the model on every pair of small rows" {
   }
 }
 
+// The row that has nothing, a, b or a stack of two a's in each of its first four moments.
+fn row_of_orders(number: Int) -> Columns {
+  List.filled_by(7, at => if at < 4 {
+    copy ["", "a", "b", "aa"][number / 4.pow(at) % 4]
+  } else {
+    ""
+  })
+}
+
+test "a send agrees with the model on every short row of repeated clicks" {
+  wait: Short? = each(none, 0, 1)
+  (clicks, replies) = each((0, 1), (1, 0))
+  for number in 0..256 {
+    for first_at in 0..5 {
+      for second_at in first_at..5 {
+        var inputs = List.filled(2, row_of_orders(number))
+        inputs[replies] = row_of_orders(0)
+        inputs[replies][first_at].add("a")
+        inputs[replies][second_at].add(if (first_at + second_at) % 2 == 0 { "b" } else { "a" })
+        expect_agreement(inputs, with_outcomes(:send(clicks, replies, wait, none), 2))
+      }
+    }
+  }
+}
+
 // A row whose events are crowded into its first moments, so that there are many ties.
 fn crowded_row(edit rng: random.Rng, repeats_marks: Bool) -> Columns {
   var row: Columns = List.filled(24, ""), marks: List<Char> = ['a', 'b', 'c'], at = 0
@@ -211,11 +236,11 @@ fn crowded_row(edit rng: random.Rng, repeats_marks: Bool) -> Columns {
 }
 
 // `rows` has what's computed so far. It mostly follows the latest results, as a real checkout
-// would.
-fn next_actions(edit rng: random.Rng, rows: [Columns]) -> List<Action> {
+// would. `repeats_marks` allows requests that use a mark twice, though not for `latest`.
+fn next_actions(edit rng: random.Rng, rows: [Columns], repeats_marks: Bool) -> List<Action> {
   var others = List.filled_by(rows.size, row => row)
   rng.shuffle(edit others)
-  requests = others.filter(row => not repeats_a_mark(rows[row]))
+  requests = others.filter(row => repeats_marks or not repeats_a_mark(rows[row]))
   one = requests.first_items(2).max() else panic("an input has no repeated mark")
   others.retain(row => row != one)
   if rng.below(2) == 0 { others.sort_by(row => row >= 4) }
@@ -226,7 +251,7 @@ fn next_actions(edit rng: random.Rng, rows: [Columns]) -> List<Action> {
     1 => [:debounce(one, wait)]
     2 => [:merge([one, others[0]])]
     3 | 4 => [:cancel(one, others[0])]
-    5 | 6 => [:latest(one, others[0])]
+    5 | 6 if not repeats_a_mark(rows[one]) => [:latest(one, others[0])]
     else => {
       deadline = if rng.below(3) > 0 { some(wait) } else { none }
       trigger = if rng.below(2) > 0 { some(others[1]) } else { none }
@@ -236,6 +261,7 @@ fn next_actions(edit rng: random.Rng, rows: [Columns]) -> List<Action> {
 }
 
 test "sends agree with the model among other operations, on crowded rows" {
+  repeats_marks = each(false, true)
   var rng = random.new(each(0..8))
   for _ in 0..250 {
     var inputs = [false, false, true, true].map(repeats => crowded_row(edit rng, repeats))
@@ -243,7 +269,7 @@ test "sends agree with the model among other operations, on crowded rows" {
 
     var actions = List<Action>()
     for _ in 0..4 {
-      actions.extend(next_actions(edit rng, model.run(inputs, actions).rows))
+      actions.extend(next_actions(edit rng, model.run(inputs, actions).rows, repeats_marks))
     }
 
     expect_agreement(inputs, actions)
@@ -282,6 +308,28 @@ test "a payment stays canceled on any way to a latest or a send, and an answered
           inputs[reply][6].add("a")
           expect_agreement(inputs, actions)
         }
+      }
+    }
+  }
+}
+
+test "a canceled click and a fresh one with its mark agree with the model when they're merged" {
+  // Row 4 has the first click, which is canceled by Back or is a payment that expires.
+  first: Action = each(:cancel(0, 1), :send(0, 3, 1, none))
+  actions =
+    [first, :delay(4, each(0, 2)), :merge([2, 5])] + with_outcomes(:send(6, 3, none, none), 7)
+
+  for back_at in 0..5 {
+    for fresh_at in 0..6 {
+      for reply_at in 0..7 {
+        inputs = [
+          lone_event(1, "a"),
+          lone_event(back_at, "x"),
+          lone_event(fresh_at, "a"),
+          lone_event(reply_at, "a"),
+        ]
+
+        expect_agreement(inputs, actions)
       }
     }
   }

@@ -74,6 +74,20 @@ LC_ALL=C awk 'BEGIN {
 } > busy
 expect_exit 0 "$PROGRAM" busy
 
+# A million clicks with one mark. They're paid once by one bank, and tried 500,000 times at another,
+# whose replies all have another mark.
+{
+  echo "clicks  $(repeat a 1000000)"
+  echo "fast    $(repeat -a 500000)"
+  echo "slow    $(repeat z 1000000)"
+  printf '> send clicks with fast\npaid    a\n'
+  printf '> ignored paid\nspare   -%s\n' "$(repeat a 999999)"
+  printf '> send clicks with slow within 1\ntried   %s\n' "$(repeat a- 500000)"
+  printf '> expired tried\nsorry   %s\n' "$(repeat -a 500000)"
+} > eager
+expect_exit 0 "$PROGRAM" eager
+expect_last_line 'eager: ok, 4 of 4 operations as expected'
+
 # A chain of 50,000 sends, each of the answer to the one above.
 awk 'BEGIN {
   print "r0      -a|"

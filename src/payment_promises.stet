@@ -20,37 +20,42 @@ pub spec fn Results.come_from(self, checkout: Checkout) -> Bool {
 
 spec fn times_in(row: Stream, mark: Char) -> Int { row.events.count(event => event.mark == mark) }
 
-// Each click before a failure is sent once or ignored once, and no other is either.
-pub proof fn no_click_is_lost(checkout: Checkout, rows: Results, click: Event) {
-  require rows.come_from(checkout) and checkout.clicks.stream.events.has(click)
-  claim times_in(rows.sent, click.mark) + times_in(rows.ignored, click.mark)
-    == if checkout.fails_before(checkout.clicks.place(click.at)) { 0 } else { 1 }
+spec fn times_at(events: [Event], mark: Char, at: Int) -> Int {
+  events.count(event => event.mark == mark and event.at == at)
+}
+
+// Each click before a failure is sent once or ignored once, at its own moment, and no other is
+// either.
+pub proof fn no_click_is_lost(checkout: Checkout, rows: Results, mark: Char, at: Instant) {
+  require rows.come_from(checkout)
+
+  spec handled = times_at(rows.sent.events, mark, at) + times_at(rows.ignored.events, mark, at)
+  spec clicked = times_at(checkout.clicks.stream.events, mark, at)
+  claim handled == if checkout.fails_before(checkout.clicks.place(at)) { 0 } else { clicked }
 
   prove every stories: List<Story> {
     if checkout.is_told_by(stories) {
-      times_in(rows.sent, click.mark) + times_in(rows.ignored, click.mark)
-        == if checkout.fails_before(checkout.clicks.place(click.at)) { 0 } else { 1 }
+      handled == if checkout.fails_before(checkout.clicks.place(at)) { 0 } else { clicked }
     }
   } by {
     rows_are_told(checkout, rows, stories)
-    count_stages(checkout, stories, click.mark, stories.size)
+    count_clicks(checkout, stories, mark, at, stories.size)
+    count_until_failure(checkout, stories, mark, at)
   }
 }
 
-// A payment has one outcome at most, and a click that wasn't sent has none.
+// An order has no more outcomes than payments, so one that wasn't sent has none.
 pub proof fn no_payment_ends_twice(checkout: Checkout, rows: Results, mark: Char) {
   require rows.come_from(checkout)
   claim times_in(rows.answered, mark)
       + times_in(rows.expired, mark)
       + times_in(rows.abandoned, mark)
     <= times_in(rows.sent, mark)
-    <= 1
 
   prove every stories: List<Story> {
     if checkout.is_told_by(stories) {
       times_in(rows.answered, mark) + times_in(rows.expired, mark) + times_in(rows.abandoned, mark)
         <= times_in(rows.sent, mark)
-        <= 1
     }
   } by {
     rows_are_told(checkout, rows, stories)
@@ -63,7 +68,7 @@ pub proof fn no_payments_overlap(checkout: Checkout, rows: Results, earlier: Siz
   require rows.come_from(checkout) and earlier < later < rows.sent.events.size
   claim rows.has_outcome_by(
     checkout,
-    rows.sent.events[earlier].mark,
+    rows.sent.events[earlier],
     checkout.clicks.place(rows.sent.events[later].at),
   )
 
@@ -71,7 +76,7 @@ pub proof fn no_payments_overlap(checkout: Checkout, rows: Results, earlier: Siz
     if checkout.is_told_by(stories) {
       rows.has_outcome_by(
         checkout,
-        rows.sent.events[earlier].mark,
+        rows.sent.events[earlier],
         checkout.clicks.place(rows.sent.events[later].at),
       )
     }
@@ -82,20 +87,52 @@ pub proof fn no_payments_overlap(checkout: Checkout, rows: Results, earlier: Siz
 }
 
 // An answer counts where its reply is drawn, and another outcome where the payment is canceled.
-spec fn Results.has_outcome_by(self, checkout: Checkout, mark: Char, now: Place) -> Bool {
+// That place tells it from the outcome of another payment with the same mark.
+spec fn Results.has_outcome_by(self, checkout: Checkout, payment: Event, now: Place) -> Bool {
   (any answer in @answered.events {
-    answer.mark == mark and not is_read_before(now, checkout.replies.place(answer.at))
+    answer.mark == payment.mark
+      and payment.at <= answer.at
+      and not is_read_before(now, checkout.replies.place(answer.at))
   })
     or any event in @expired.events + @abandoned.events {
-      event.mark == mark and event.at <= now.at and event.is_canceled_by(now)
+      event.mark == payment.mark
+        and event.canceled == payment.canceled
+        and payment.at <= event.at <= now.at
+        and event.is_canceled_by(now)
     }
 }
 
-// What's shown as expired or abandoned is given up at that moment, and so is covered by
-// `promises.no_reply_follows_a_canceled_request`.
-pub proof fn what_is_shown_is_given_up(checkout: Checkout, rows: Results) {
+// What's shown as expired or abandoned is given up at that moment, unless it's sent again. So it's
+// covered by `promises.no_reply_follows_a_canceled_request`.
+pub proof fn what_is_shown_is_given_up(checkout: Checkout, rows: Results, event: Event) {
   require rows.come_from(checkout)
-  claim every event in rows.expired.events + rows.abandoned.events {
-    event.canceled is some(stop) and stop.at == event.at and checkout.gives_up(event.mark, stop)
+  require rows.expired.events.has(event) or rows.abandoned.events.has(event)
+  claim event.canceled is some(stop)
+    and stop.at == event.at
+    and (checkout.gives_up(event.mark, stop) or rows.sends_from(checkout, event.mark, stop))
+
+  prove every stories: List<Story> {
+    if checkout.is_told_by(stories) {
+      event.canceled is some(stop)
+        and stop.at == event.at
+        and (checkout.gives_up(event.mark, stop) or rows.sends_from(checkout, event.mark, stop))
+    }
+  } by {
+    rows_are_told(checkout, rows, stories)
+    prove every i in 0..stories.size {
+      if stories[i].fate is :expired(stop) | :abandoned(stop) {
+        checkout.gives_up(stories[i].click.mark, stop)
+          or rows.sends_from(checkout, stories[i].click.mark, stop)
+      }
+    } by {
+      given_up_unless_retried(checkout, rows, stories, i)
+    }
+  }
+}
+
+// Whether a payment with this mark is sent at this place or after it.
+spec fn Results.sends_from(self, checkout: Checkout, mark: Char, place: Place) -> Bool {
+  any payment in @sent.events {
+    payment.mark == mark and not is_read_before(checkout.clicks.place(payment.at), place)
   }
 }

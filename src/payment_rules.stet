@@ -93,10 +93,20 @@ spec fn Checkout.is_first_outcome(self, click: Event, fate: Fate) -> Bool {
   }
 }
 
-// Whether the click with this mark, if it's sent, expires or is abandoned at `stop`.
-pub spec fn Checkout.gives_up(self, mark: Char, stop: Place) -> Bool {
-  any click in @clicks.stream.events {
-    click.mark == mark and not @has_answer(click) and @stops_first(click, stop)
+// Whether every payment with this mark, if any is sent, has expired or been abandoned by `signal`.
+pub spec fn Checkout.gives_up(self, mark: Char, signal: Place) -> Bool {
+  any stories: List<Story> {
+    @is_told_by(stories) and every story in stories {
+      if story.click.mark == mark { story.is_dropped_by(signal) }
+    }
+  }
+}
+
+spec fn Story.is_dropped_by(self, signal: Place) -> Bool {
+  match @fate {
+    :ignored => true
+    :unsettled | :answered(_) => false
+    :expired(stop) | :abandoned(stop) => not is_read_before(signal, stop)
   }
 }
 

@@ -27,6 +27,7 @@ pub fn Checkout.show(self, stage: Stage) -> Stream {
   claim if succeeds { @shows(result, stage) }
 
   stories = @follow_clicks()
+  proof no_other_stories(self, stories)
   @check_answers(stories)
   events = stories.filter_map(story => story.event_at(stage))
   end = @end_after(stories)
@@ -43,6 +44,7 @@ fn Checkout.follow_clicks(self) -> List<Story> {
   var stories = List<Story>(), latest: Fate? = none, paid = Set<Char>()
   for i, click in @clicks.stream.events {
     invariant stories.size == i and @begins_with(stories)
+    invariant every order: Char { paid.has(order) == is_paid(order, stories) }
     invariant if latest is some(fate) {
       any story in stories { story.fate == fate }
     }
@@ -81,7 +83,14 @@ fn Checkout.check_answers(self, stories: [Story]) {
   claim fails == @answers_a_retry(stories)
 
   var canceled = Set<Char>()
-  for story in stories {
+  for i, story in stories {
+    invariant not @answers_a_retry(stories[..i])
+    invariant every order: Char {
+      canceled.has(order) == any k in 0..i {
+        stories[k].click.mark == order and @is_called_off(stories[k])
+      }
+    }
+
     mark = story.click.mark
     match story.fate {
       :answered(reply) => if canceled.has(mark) { fail UnclearReply { mark, at: reply.at } }

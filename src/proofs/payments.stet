@@ -38,6 +38,15 @@ pub proof fn row_is_unique(checkout: Checkout, one: Stream, other: Stream, stage
   }
 }
 
+proof fn no_other_stories(checkout: Checkout, stories: [Story]) {
+  require checkout.is_told_by(stories)
+  claim every other: List<Story> {
+    if checkout.is_told_by(other) { other == stories }
+  } by {
+    stories_are_unique(checkout, other, stories)
+  }
+}
+
 proof fn stories_are_unique(checkout: Checkout, one: [Story], other: [Story]) {
   require checkout.is_told_by(one) and checkout.is_told_by(other)
   claim one == other
@@ -79,12 +88,14 @@ pub proof fn keeps_signal(
 
   prove every stories: List<Story> {
     every i in 0..stories.size {
-      if checkout.begins_with(stories)
+      if checkout.is_told_by(stories)
           and stories[i].shown_at(stage) is some(event)
           and event.mark == mark {
         event.is_canceled_by(signal)
       }
     }
+  } by {
+    if checkout.is_told_by(stories) { no_other_stories(checkout, stories) }
   }
 }
 
@@ -115,11 +126,7 @@ proof fn rows_are_told(checkout: Checkout, rows: Results, stories: [Story]) {
   require rows.come_from(checkout) and checkout.is_told_by(stories)
   claim rows.are_told_by(stories)
 
-  prove every other: List<Story> {
-    if checkout.is_told_by(other) { other == stories }
-  } by {
-    stories_are_unique(checkout, other, stories)
-  }
+  no_other_stories(checkout, stories)
 }
 
 spec fn times_shown(stories: [Story], stage: Stage, mark: Char) -> Int {
@@ -128,11 +135,8 @@ spec fn times_shown(stories: [Story], stage: Stage, mark: Char) -> Int {
 
 proof fn count_stages(checkout: Checkout, stories: [Story], mark: Char, count: Size) {
   require checkout.begins_with(stories) and count <= stories.size
-  require rules.has_distinct_marks(checkout.clicks.stream.events)
 
   spec done = stories[..count]
-  claim times_shown(done, :sent, mark) + times_shown(done, :ignored, mark)
-    == if any i in 0..count { checkout.clicks.stream.events[i].mark == mark } { 1 } else { 0 }
   claim times_shown(done, :answered, mark)
       + times_shown(done, :expired, mark)
       + times_shown(done, :abandoned, mark)
@@ -152,6 +156,34 @@ proof fn count_stages(checkout: Checkout, stories: [Story], mark: Char, count: S
   }
 }
 
+proof fn count_clicks(checkout: Checkout, stories: [Story], mark: Char, at: Instant, count: Size) {
+  require checkout.begins_with(stories) and count <= stories.size
+
+  spec done = stories[..count]
+  claim times_at(shown(done, :sent), mark, at) + times_at(shown(done, :ignored), mark, at)
+    == times_at(checkout.clicks.stream.events[..count], mark, at)
+
+  decreases count
+
+  if count > 0 { count_clicks(checkout, stories, mark, at, count - 1) }
+}
+
+proof fn count_until_failure(checkout: Checkout, stories: [Story], mark: Char, at: Instant) {
+  require checkout.is_told_by(stories)
+
+  spec clicks = checkout.clicks.stream.events
+  claim times_at(clicks[..stories.size], mark, at)
+    == if checkout.fails_before(checkout.clicks.place(at)) { 0 } else { times_at(clicks, mark, at) }
+}
+
+proof fn given_up_unless_retried(checkout: Checkout, rows: Results, stories: [Story], i: Size) {
+  require checkout.is_told_by(stories) and rows.are_told_by(stories) and i < stories.size
+  claim if stories[i].fate is :expired(stop) | :abandoned(stop) {
+    checkout.gives_up(stories[i].click.mark, stop)
+      or rows.sends_from(checkout, stories[i].click.mark, stop)
+  }
+}
+
 proof fn outcome_is_shown(
   checkout: Checkout,
   rows: Results,
@@ -161,7 +193,7 @@ proof fn outcome_is_shown(
 ) {
   require checkout.begins_with(stories) and rows.are_told_by(stories) and i < stories.size
   require stories[i].fate is not :ignored and checkout.is_over_by(stories[i].fate, now)
-  claim rows.has_outcome_by(checkout, stories[i].click.mark, now)
+  claim stories[i].shown_at(:sent) is some(payment) and rows.has_outcome_by(checkout, payment, now)
 }
 
 proof fn sent_in_turn(
@@ -175,7 +207,7 @@ proof fn sent_in_turn(
   require earlier < later < rows.sent.events.size
 
   spec now = checkout.clicks.place(rows.sent.events[later].at)
-  claim rows.has_outcome_by(checkout, rows.sent.events[earlier].mark, now)
+  claim rows.has_outcome_by(checkout, rows.sent.events[earlier], now)
 
   spec i = story_of_payment(stories, earlier)
   payments_keep_their_order(stories, earlier, later)

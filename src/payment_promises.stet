@@ -63,6 +63,51 @@ pub proof fn no_payment_ends_twice(checkout: Checkout, rows: Results, mark: Char
   }
 }
 
+// An order that's been paid is never sent again. It wasn't sent before the payment that was
+// answered either, so it has no other payment and no other outcome.
+pub proof fn no_order_is_paid_twice(checkout: Checkout, rows: Results, answer: Event) {
+  require rows.come_from(checkout) and rows.answered.events.has(answer)
+  claim rows.is_sent_once_for(checkout, answer)
+
+  prove every stories: List<Story> {
+    if checkout.is_told_by(stories) { rows.is_sent_once_for(checkout, answer) }
+  } by {
+    rows_are_told(checkout, rows, stories)
+    no_other_stories(checkout, stories)
+    prove every i in 0..stories.size {
+      if stories[i].shown_at(:answered) == answer { rows.is_sent_once_for(checkout, answer) }
+    } by {
+      paid_once(checkout, rows, stories, i, answer)
+    }
+  }
+}
+
+spec fn Results.is_sent_once_for(self, checkout: Checkout, answer: Event) -> Bool {
+  times_in(@sent, answer.mark) == 1 and every payment in @sent.events {
+    if payment.mark == answer.mark {
+      not is_read_before(checkout.replies.place(answer.at), checkout.clicks.place(payment.at))
+    }
+  }
+}
+
+// A late reply is never passed off as a retry's answer: an order that has expired or been abandoned
+// has no answer at all.
+pub proof fn no_late_reply_answers_a_retry(checkout: Checkout, rows: Results, mark: Char) {
+  require rows.come_from(checkout) and times_in(rows.answered, mark) > 0
+  claim times_in(rows.expired, mark) == 0 and times_in(rows.abandoned, mark) == 0
+
+  no_payment_ends_twice(checkout, rows, mark)
+  if rows.answered.events.first_where(answer => answer.mark == mark) is some(answer) {
+    no_order_is_paid_twice(checkout, rows, answer)
+  }
+}
+
+// Clicks that each have a mark of their own never leave a reply in doubt.
+pub proof fn only_a_repeat_is_unclear(checkout: Checkout) {
+  require rules.has_distinct_marks(checkout.clicks.stream.events)
+  claim not checkout.has_unclear_reply()
+}
+
 // Every earlier payment has had its outcome by the time that a click is sent.
 pub proof fn no_payments_overlap(checkout: Checkout, rows: Results, earlier: Size, later: Size) {
   require rows.come_from(checkout) and earlier < later < rows.sent.events.size

@@ -176,6 +176,32 @@ proof fn count_until_failure(checkout: Checkout, stories: [Story], mark: Char, a
     == if checkout.fails_before(checkout.clicks.place(at)) { 0 } else { times_at(clicks, mark, at) }
 }
 
+proof fn paid_once(checkout: Checkout, rows: Results, stories: [Story], i: Size, answer: Event) {
+  require checkout.begins_with(stories) and not checkout.answers_a_retry(stories)
+  require rows.are_told_by(stories) and i < stories.size
+  require stories[i].shown_at(:answered) == answer
+  claim rows.is_sent_once_for(checkout, answer)
+
+  prove stories[i].click.mark == answer.mark
+  prove every k in 0..stories.size {
+    if k != i and stories[k].click.mark == answer.mark { stories[k].fate is :ignored }
+  }
+
+  count_only_payment(stories, i, stories.size)
+}
+
+proof fn count_only_payment(stories: [Story], i: Size, count: Size) {
+  require i < stories.size and count <= stories.size and stories[i].fate is not :ignored
+  require every k in 0..stories.size {
+    if k != i and stories[k].click.mark == stories[i].click.mark { stories[k].fate is :ignored }
+  }
+
+  claim times_shown(stories[..count], :sent, stories[i].click.mark) == if i < count { 1 } else { 0 }
+  decreases count
+
+  if count > 0 { count_only_payment(stories, i, count - 1) }
+}
+
 proof fn given_up_unless_retried(checkout: Checkout, rows: Results, stories: [Story], i: Size) {
   require checkout.is_told_by(stories) and rows.are_told_by(stories) and i < stories.size
   claim if stories[i].fate is :expired(stop) | :abandoned(stop) {

@@ -63,6 +63,27 @@ pub proof fn no_payment_ends_twice(checkout: Checkout, rows: Results, mark: Char
   }
 }
 
+// Nor does one try of an order expire or get abandoned twice. Tries are told apart by where they're
+// canceled.
+pub proof fn no_try_ends_twice(checkout: Checkout, rows: Results, stop: Place) {
+  require rows.come_from(checkout)
+
+  spec ended =
+    times_canceled(rows.expired.events, stop) + times_canceled(rows.abandoned.events, stop)
+  claim ended <= times_canceled(rows.sent.events, stop)
+
+  prove every stories: List<Story> {
+    if checkout.is_told_by(stories) { ended <= times_canceled(rows.sent.events, stop) }
+  } by {
+    rows_are_told(checkout, rows, stories)
+    count_tries(stories, stop)
+  }
+}
+
+spec fn times_canceled(events: [Event], stop: Place) -> Int {
+  events.count(event => event.canceled == stop)
+}
+
 // An order that's been paid is never sent again. It wasn't sent before the payment that was
 // answered either, so it has no other payment and no other outcome.
 pub proof fn no_order_is_paid_twice(checkout: Checkout, rows: Results, answer: Event) {

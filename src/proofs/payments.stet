@@ -156,6 +156,16 @@ proof fn count_stages(checkout: Checkout, stories: [Story], mark: Char, count: S
   }
 }
 
+proof fn count_tries(stories: [Story], stop: Place) {
+  claim times_canceled(shown(stories, :expired), stop)
+      + times_canceled(shown(stories, :abandoned), stop)
+    <= times_canceled(shown(stories, :sent), stop)
+
+  decreases stories.size
+
+  if stories.size > 0 { count_tries(stories[..stories.size - 1], stop) }
+}
+
 proof fn count_clicks(checkout: Checkout, stories: [Story], mark: Char, at: Instant, count: Size) {
   require checkout.begins_with(stories) and count <= stories.size
 

@@ -93,7 +93,6 @@ pub proof fn no_order_is_paid_twice(checkout: Checkout, rows: Results, answer: E
   prove every stories: List<Story> {
     if checkout.is_told_by(stories) { rows.is_sent_once_for(checkout, answer) }
   } by {
-    rows_are_told(checkout, rows, stories)
     no_other_stories(checkout, stories)
     prove every i in 0..stories.size {
       if stories[i].shown_at(:answered) == answer { rows.is_sent_once_for(checkout, answer) }

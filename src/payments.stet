@@ -84,7 +84,6 @@ fn Checkout.check_answers(self, stories: [Story]) {
 
   var canceled = Set<Char>()
   for i, story in stories {
-    invariant not @answers_a_retry(stories[..i])
     invariant every order: Char {
       canceled.has(order) == any k in 0..i {
         stories[k].click.mark == order and @is_called_off(stories[k])

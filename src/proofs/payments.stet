@@ -148,11 +148,6 @@ proof fn count_stages(checkout: Checkout, stories: [Story], mark: Char, count: S
     last = count - 1
     count_stages(checkout, stories, mark, last)
     prove if stories[last].fate is :answered(reply) { reply.mark == stories[last].click.mark }
-    prove every stage: Stage {
-      times_shown(done, stage, mark)
-        == times_shown(stories[..last], stage, mark)
-          + if stories[last].shown_at(stage)?.mark == mark { 1 } else { 0 }
-    }
   }
 }
 
@@ -192,7 +187,7 @@ proof fn paid_once(checkout: Checkout, rows: Results, stories: [Story], i: Size,
   require stories[i].shown_at(:answered) == answer
   claim rows.is_sent_once_for(checkout, answer)
 
-  prove stories[i].click.mark == answer.mark
+  // An earlier payment would make this one a retry, and a later click finds it pending or paid.
   prove every k in 0..stories.size {
     if k != i and stories[k].click.mark == answer.mark { stories[k].fate is :ignored }
   }

@@ -64,16 +64,16 @@ any rows above it. If one of those is a result too, it reads what was computed f
 
 ## Payments
 
-`send` follows each payment from its click to its outcome. Here (examples/retry.txt) `b` is a double
-click, `a` times out, Back abandons `c`, and only `d` is paid:
+`send` follows each payment from its click to its outcome. Here (examples/retry.txt) `a` is clicked
+twice and times out, Back abandons `c`, and only `d` is paid:
 
-    clicks   -a-b----c----d---|
+    clicks   -a-a----c----d---|
     back     ----------x-------
     reply    ------a----c---d--
     > send clicks with reply within 4 unless back
     charges  -a------c----d---|
     > ignored charges
-    spare    ---b-------------|
+    spare    ---a-------------|
     > expired charges
     sorry    -----a-----------|
     > abandoned charges
@@ -81,10 +81,10 @@ click, `a` times out, Back abandons `c`, and only `d` is paid:
     > answered charges
     page     ---------------d-|
 
-Either clause may be left out, but `within` goes first. Each click needs a mark of its own.
+Either clause may be left out, but `within` goes first.
 
-A click is **ignored**, and never queued, if a payment is pending or the click is already canceled.
-Otherwise it's sent, and is pending until the first of these:
+A click is **ignored**, and never queued, if a payment is pending, its order is already paid or the
+click is already canceled. Otherwise it's sent, and is pending until the first of these:
 
 - It's **answered** when a reply with its mark arrives. Any other reply does nothing.
 - It has **expired** N moments after it was sent. N may be 0, and without `within` there's no deadline.
@@ -96,6 +96,34 @@ an answer keeps its reply's too.
 
 All five rows complete once CLICKS has completed and nothing is pending, whether or not REPLIES and
 TRIGGER have. If any of those three fails first, they fail there, and a pending payment gets no outcome.
+
+### Double clicks
+
+A click's mark stands for its order, so **draw a double click with the same mark twice**, side by side
+or in one stack. CLICKS may use a mark any number of times (examples/same-order.txt):
+
+    clicks   -a-a----a-|
+    reply    -----a-----
+    > send clicks with reply within 6
+    charges  -a--------|
+    > ignored charges
+    spare    ---a----a-|
+    > answered charges
+    page     -----a----|
+
+- A repeat is ignored while a payment is pending, like any other click, and doesn't move the deadline.
+- An order is **paid** once its payment is answered, and every later click with its mark is ignored.
+  Each `send` keeps its own account of what's paid.
+- A click that's ignored because another order is pending doesn't use up its mark. A later click with
+  that mark can be sent, and its deadline counts from there.
+
+An order that expired or was abandoned isn't paid, so a later click with its mark is sent as a retry.
+But a reply with that mark could be the retry's or the late one to the first try, so **the diagram is
+refused if a reply would answer the retry**. The same goes for a payment that has the mark of an earlier
+click that came already canceled. To draw a retry that's answered, give it a mark of its own.
+
+`latest` refuses two requests with one mark. To use it on a double click, put a `send` or a `debounce`
+before it that lets only one through, or give each click its own mark.
 
 ## Late replies
 
@@ -158,16 +186,19 @@ src/payment_promises.stet). Proved, of any diagram that has been read:
 - The result of `cancel` has no event that comes after one of its trigger's. The result of `latest`
   has no reply that comes after a newer request. Neither it nor `answered` has a reply that comes after
   the trigger of a `cancel` that its request went through, or after its request expired or was
-  abandoned in a `send`, whatever operations are in between. That's all that's promised about
-  [late replies](#late-replies).
+  abandoned in a `send`, whatever operations are in between. Where several requests share a mark, that's
+  proved from the point when all of them are canceled. An order that has expired or been abandoned in a
+  `send` is never answered in that `send`. That's all that's promised about [late replies](#late-replies).
 - A payment is only sent once every earlier one has had its outcome. Each click that comes before any
   failure is sent once or ignored once. A payment has one outcome at most, and an ignored click has none.
+- An order that's been paid is never sent again by the same `send`.
 - Each event in a result has the mark of one, no later than itself, in a row that the operation names,
   or for the four that follow a `send`, in a row that the `send` names.
 - Two events that `debounce` emits are more than N moments apart, unless the end released the second.
-- An operation is refused just if `latest` or `send` is given two requests with one mark, or if N
-  moments after the last thing in its row (for `send`, CLICKS) would be past moment
-  9,223,372,036,854,775,807.
+- An operation is refused just if `latest` is given two requests with one mark, if a reply would answer
+  a [retry](#double-clicks) in a `send`, or if N moments after the last thing in its row (for `send`,
+  CLICKS) would be past moment 9,223,372,036,854,775,807. Clicks that each have their own mark are
+  never taken for a retry.
 
 **The verdict** (src/check.stet, src/report.stet and src/main.stet). Proved:
 
@@ -186,4 +217,5 @@ with 2, and a report that can't be written with 101, or 141 if a pipe was closed
 pair of small rows and on random chains of operations, and read printed reports back against it. They
 make small slips at every place in a diagram, comment out its lines and change their ends, and it must
 then be refused or be read as it looks. A script runs rows of a million moments, chains of 100,000
-operations, a merge of 100,000 rows and 500 payments among a million replies.
+operations, a merge of 100,000 rows, 500 payments among a million replies and a million clicks with
+one mark.

@@ -1,11 +1,11 @@
 // The shopper double-clicks, times out, pays again and presses Back, and then pays a third time.
-clicks   -a-b----c----d---|
+clicks   -a-a----c----d---|
 back     ----------x-------
 reply    ------a----c---d--
 > send clicks with reply within 4 unless back
 charges  -a------c----d---|
 > ignored charges
-spare    ---b-------------|
+spare    ---a-------------|
 > expired charges
 sorry    -----a-----------|
 > abandoned charges

@@ -183,35 +183,42 @@ src/payment_promises.stet). Proved, of any diagram that has been read:
 - Each result has just the events and the end that the table and [Payments](#payments) give, at those
   moments and in the order above. That covers a merge of any number of rows, which of two rows is the
   upper, and that an operation reads what was computed for a row and not what was drawn.
-- The result of `cancel` has no event that comes after one of its trigger's. The result of `latest`
-  has no reply that comes after a newer request. Neither it nor `answered` has a reply that comes after
-  the trigger of a `cancel` that its request went through, or after its request expired or was
-  abandoned in a `send`, whatever operations are in between. Where several requests share a mark, that's
-  proved from the point when all of them are canceled. An order that has expired or been abandoned in a
-  `send` is never answered in that `send`. That's all that's promised about [late replies](#late-replies).
 - A payment is only sent once every earlier one has had its outcome. Each click that comes before any
   failure is sent once or ignored once. A payment has one outcome at most, and an ignored click has none.
 - An order that's been paid is never sent again by the same `send`.
-- Each event in a result has the mark of one, no later than itself, in a row that the operation names,
-  or for the four that follow a `send`, in a row that the `send` names.
+- No event is made up or moved earlier. Each comes from a row that its operation, or its `send`, reads.
 - Two events that `debounce` emits are more than N moments apart, unless the end released the second.
-- An operation is refused just if `latest` is given two requests with one mark, if a reply would answer
-  a [retry](#double-clicks) in a `send`, or if N moments after the last thing in its row (for `send`,
-  CLICKS) would be past moment 9,223,372,036,854,775,807. Clicks that each have their own mark are
-  never taken for a retry.
+- An operation is refused in these three cases, and in no other: `latest` is given two requests with
+  one mark; a reply would answer a [retry](#double-clicks) in a `send`; or N moments after the last thing
+  in its row (for `send`, CLICKS) would be past moment 9,223,372,036,854,775,807. Clicks that each have
+  their own mark are never taken for a retry.
+
+A canceled request's [late reply](#late-replies) should never appear. This much of that rule is proved:
+
+- The result of `cancel` has no event that comes after one of its trigger's.
+- The result of `latest` has no reply that comes after a newer request.
+- Neither `latest` nor `answered` shows a reply that comes after its request was canceled, expired or
+  was abandoned, whatever operations the request went through. That's proved for a request with a mark
+  of its own, and for an order once all its tries in a `send` have expired or been abandoned.
+- An order that has expired or been abandoned in a `send` is never answered in that same `send`. This
+  is checked on every `send`, and the diagram is refused if it would be.
+
+**A late reply can still be shown, with no warning, if another request with its mark is live,** such as
+a retry or the ignored half of a double click. A `latest` or a second `send` may take it for that
+request's answer, as when a `debounce` has dropped the first try. REVIEWS.md has examples.
 
 **The verdict** (src/check.stet, src/report.stet and src/main.stet). Proved:
 
-- The differences of an expected row are exactly the moments at which it isn't what was computed,
-  once each and in order. There are none just when the two rows are drawn alike, and the report has a line
-  for each.
-- Once the command line is accepted, every file is checked. The exit code is 0 just when each can be
-  read as a diagram, has an operation, and has every expected row exactly as computed. It's 2 if any
-  can't be read, has no operation or has one that's refused, and otherwise 1.
+- Every moment at which an expected row isn't what was computed is found, once and in order, and no
+  other moment is. The report has a line for each.
+- Once the command line is accepted, every file is checked. The exit code is 2 if any can't be read as
+  a diagram, has no operation or has one that's refused. Otherwise it's 0 if every expected row is
+  exactly as computed, and 1 if any differs.
 
-Only tested: the picture and its pointers, the wording of each line, the closing `ok` or `FAILED` with
-its count, and that the report is printed. Outside that proof, `--help` exits with 0, a wrong option
-with 2, and a report that can't be written with 101, or 141 if a pipe was closed.
+Only tested: the picture and its pointers, the wording of each line and which row it's under, the
+closing `ok` or `FAILED` with its count, and that the report is printed. Outside that proof, `--help`
+exits with 0, a wrong option with 2, and a report that can't be written with 101, or 141 if a pipe was
+closed.
 
 **The tests** compare whole diagrams with a separate model that goes one moment at a time, on every
 pair of small rows and on random chains of operations, and read printed reports back against it. They

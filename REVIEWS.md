@@ -63,3 +63,58 @@ Each of these does what README.md or NOTES.md says.
    then `delay` by 3, is shown by `answered` at 6, after Back.
 8. **Should there be a limit on size?** A 1 KB diagram that merges a row with its own copy 22 times takes
    0.9 GB and prints 264 MB. That matters only if it's run on strangers' diagrams.
+
+## 2027-01-08, a second look at the same code
+
+**No new bug.** The one above is still there.
+
+**Tried,** on the program from `stet release`:
+- 60,000 random diagrams with every operation. Each got the same report as from `stet build`. The 46,874
+  that the program accepted before the double-click ticket kept their output, as that ticket requires.
+- The 56,171 accepted ones again, changed in ways whose effect is known without a model. Pasting in the
+  computed rows passes, and both rows are then drawn alike. Tripling every moment and wait, or renaming
+  the marks, changes nothing else. Cutting the inputs off at any place changes nothing before it.
+- 20,000 files in one run with only 64 descriptors, a file or `-` given twice, and file names with
+  wildcards, newlines, escape codes or bytes that aren't UTF-8. Odd spellings of N, and UTF-16.
+- About 40,000 Unicode characters as marks. All that are accepted are one column wide, though a few look
+  like something else: U+01C0 like `|`, U+FF70 like a dash, and U+FFA0 like a space.
+- One very long row among many short ones, and a tall stack delayed a long way. Each took under a second,
+  but files of 120 to 160 KB printed 200 to 400 MB, which adds to question 8.
+- Payments of two steps, and results used as clicks or triggers, which gave most of the questions below.
+
+### For the owner to decide
+None of these breaks a rule in README.md or NOTES.md, but each could mislead a user.
+
+9. **Should a row that nothing checks or reads be refused?** Here `> answered charges` was forgotten, so
+   `page` is taken as an input. It shows four answers to one payment, and the diagram is `ok`.
+
+       clicks   -a-a----
+       reply    -----a--
+       > send clicks with reply
+       charges  -a------
+       page     -a-a-a-a
+
+10. **Should a newer request cancel the older one's next step?** Card `b` replaces `a` at 4, but `a`'s
+    second reply is shown at 7, and this passes. A `cancel` on `cards` would carry on to that step. If the
+    second step is a `send` at 5, it charges `a` after `b` was chosen.
+
+        cards    -a--b-----
+        token    --a-------
+        reply    -------a--
+        > latest cards with token
+        ready    --a-------
+        > latest ready with reply
+        page     -------a--
+
+11. **Should Back stop a click that's still on its way to `send`?** Take clicks `-a`, Back at 2 and
+    `debounce for 3`. Then `send calm with reply unless back` charges `a` at 4, after Back, and shows its
+    reply. `unless` only abandons what's pending, so the clicks need a `cancel` as well.
+12. **How should a fallback be drawn?** To try a second bank on a timeout, one would write
+    `send sorry with backup` on the `expired` row. Nothing is ever sent, since that row's events are all
+    canceled already. The same goes for voiding a payment from the `abandoned` row.
+13. **Should a request that arrives canceled replace a live one in `latest`?** Let `b` go out at 1, and
+    merge in an `a` that a `debounce` releases at Back, at 4. Then `latest` drops `b`'s reply at 6, though
+    `b` wasn't canceled and `a` can't be answered. A `send` ignores such a click.
+14. **Should `cancel reply on left` keep out a reply in Back's column?** With `back` above `reply`, both
+    at 4, the payment is abandoned. But `left`, its `abandoned` row, has to be drawn below `reply`, so
+    that `cancel` still shows the reply. The payment then looks both abandoned and paid.

@@ -746,3 +746,133 @@ test "a reply that may be an expired payment's isn't shown as its retry's answer
 
   run_on("retried.txt", text, result => { expect result == refusal(message) })
 }
+
+fn expect_unclear_reply(text: Str, line: Int, at: Int) {
+  run_on("late.txt", text, result => {
+    expect result.exit_code == 2 and result.stdout == ""
+    expect result.stderr.starts_with("late.txt:{line}: the reply 'a' at moment {at} could answer")
+  })
+}
+
+test "a retry stays in doubt after a debounce has dropped the first try" with scenarios {
+  text = """
+    clicks   -a---a-----
+    back     --x--------
+    reply    ----a------
+    > send clicks with reply unless back
+    charges  -a---a-----
+    > debounce charges for 4
+    calm     ---------a-
+    > delay reply by 6
+    slow     ----------a
+    > latest calm with slow
+    page     ----------a
+    """
+
+  expect_unclear_reply(text, line: 10, at: 10)
+}
+
+test "a retry stays in doubt when a second send ignores the first try" with scenarios {
+  text = """
+    other    b-------
+    clicks   -a----a-
+    silent   --------
+    reply    --b----a
+    > send clicks with silent within 3
+    charges  -a----a-
+    > merge other charges
+    all      ba----a-
+    > send all with reply
+    wire     b-----a-
+    > answered wire
+    page     --b----a
+    """
+
+  expect_unclear_reply(text, line: 9, at: 7)
+}
+
+test "the ignored half of a double click is in doubt once its payment expires" with scenarios {
+  text = """
+    clicks   -a-a----
+    reply    -------a
+    > send clicks with reply within 4
+    charges  -a------
+    > ignored charges
+    spare    ---a----
+    > latest spare with reply
+    page     -------a
+    """
+
+  expect_unclear_reply(text, line: 7, at: 7)
+}
+
+test "a reply is shown if it's in time for both requests, or if they never meet" with scenarios {
+  text = """
+    clicks   -é-é-------
+    silent   -----------
+    bank     -----é-----
+    receipt  ---------é-
+    > send clicks with silent within 4
+    first    -é---------
+    // A reply on the deadline is in time for both halves of the double click.
+    > ignored first
+    spare    ---é-------
+    > latest spare with bank
+    early    -----é-----
+    // The second bank's payment never meets the first bank's.
+    > send clicks with bank
+    second   -é---------
+    > answered first
+    one      -----------
+    > answered second
+    two      -----é-----
+    > merge one two
+    paid     -----é-----
+    > latest paid with receipt
+    page     ---------é-
+    """
+
+  drawing = """
+    (moment)    0    5    10
+    clicks      -é-é-------
+    silent      -----------
+    bank        -----é-----
+    receipt     ---------é-
+
+    > send clicks with silent within 4
+    first       -é---------
+    (computed)  -é---------
+
+    > ignored first
+    spare       ---é-------
+    (computed)  ---é-------
+
+    > latest spare with bank
+    early       -----é-----
+    (computed)  -----é-----
+
+    > send clicks with bank
+    second      -é---------
+    (computed)  -é---------
+
+    > answered first
+    one         -----------
+    (computed)  -----------
+
+    > answered second
+    two         -----é-----
+    (computed)  -----é-----
+
+    > merge one two
+    paid        -----é-----
+    (computed)  -----é-----
+
+    > latest paid with receipt
+    page        ---------é-
+    (computed)  ---------é-
+
+    no-doubt.txt: ok, 8 of 8 operations as expected
+    """
+
+  expect_report("no-doubt.txt", text, 0, drawing)
+}

@@ -98,11 +98,16 @@ fn expect_agreement(inputs: [Columns], actions: [Action]) {
   for position, row in inputs { text.add(model.write_row(position, row)) }
   for index, action in actions {
     position = inputs.size + index
+    line = text.count("\n") + 1
     text.add(model.write_action(action) + model.write_row(position, rows[position]))
     if in_doubt.has(position)
         or (action is :latest(requests, _) and repeats_a_mark(rows[requests])) {
-      expect compute(diagram.parse(text)) fails _
-      return
+      _ = compute(diagram.parse(text)) catch e {
+        expect e.line == line
+        return
+      }
+
+      panic("line {line} should be refused in\n{text}")
     }
   }
 
@@ -332,6 +337,70 @@ test "a canceled click and a fresh one with its mark agree with the model when t
         expect_agreement(inputs, actions)
       }
     }
+  }
+}
+
+// The ways in which two requests marked a can meet, or stay apart. Rows 0 and 1 have one each, row
+// 2 has Back and row 3 is silent. The last result of each has the requests that go on.
+const meetings: [List<Action>] = [
+  [:cancel(0, 2), :merge([1, 5])],
+  [:send(0, 3, 1, none), :merge([1, 5])],
+  [:merge([0, 1]), :send(5, 3, 1, none)],
+  [:merge([0, 1]), :send(5, 3, none, 2)],
+  [:merge([0, 1]), :send(5, 3, 3, 2), :follow(:ignored, 6)],
+  [:merge([0, 1]), :send(5, 3, 1, none), :delay(1, 0)],
+  // Doubt isn't catching: the second request only meets one that's in doubt.
+  [:delay(0, 1), :merge([0, 5]), :send(6, 3, 1, none), :follow(:ignored, 7), :merge([1, 8])],
+]
+
+// What may happen to the requests in `row`, which is the last so far.
+fn ways_on(row: Int) -> List<List<Action>> {
+  calm = Action.debounce(row, 3)
+  [
+    [:delay(row, 1)],
+    [calm],
+    [calm, :delay(row + 1, 1), :timeout(row + 2, 3)],
+    [calm, :cancel(row + 1, 4)],
+    [calm, :latest(row + 1, 4)],
+    [:latest(0, row), :debounce(row + 1, 3)],
+    [:send(0, row, none, none), :follow(:answered, row + 1)],
+    [:send(row, 3, 0, none), :debounce(row + 1, 3)],
+    [:send(row, 3, none, none), :follow(:ignored, row + 1)],
+    [calm, :send(row + 1, 4, none, none), :follow(:answered, row + 2)],
+  ]
+}
+
+test "a request stays in doubt on any way to a latest or a send, and no other is in doubt" {
+  meeting = meetings[each(0..meetings.size)]
+  is_sent = each(false, true)
+  for way in ways_on(4 + meeting.size) {
+    row = 4 + meeting.size + way.size
+    last: Action = if is_sent { :send(row, row + 1, none, none) } else { :latest(row, row + 1) }
+    for (first_at, second_at) in [(0, 0), (0, 1), (0, 3), (1, 0), (3, 0)] {
+      for back_at in [1, 4, 7] {
+        for reply_at in 2..8 {
+          inputs = [
+            (first_at, "a"),
+            (second_at, "a"),
+            (back_at, "x"),
+            (0, ""),
+            (reply_at, "a"),
+          ].map(((at, mark)) => lone_event(at, mark) + List.filled(6, ""))
+
+          expect_agreement(inputs, meeting + way + [Action.delay(4, 1), last])
+        }
+      }
+    }
+  }
+}
+
+test "a reply in the column of a met request's cancellation follows the usual order" {
+  (back, reply) = each((2, 3), (3, 2), (2, 2))
+  last: Action = each(:latest(6, reply), :send(6, reply, none, none))
+  for stack in ["a", "aa", "xa", "ax"] {
+    var inputs = [lone_event(0, "a"), lone_event(1, "a"), lone_event(3, "x"), lone_event(3, "x")]
+    inputs[reply] = lone_event(3, stack)
+    expect_agreement(inputs, [:cancel(0, back), :merge([1, 4]), :debounce(5, 1), last])
   }
 }
 

@@ -23,7 +23,12 @@ pub type News = ignored | answered | expired | abandoned
 // payment in the `send` that's above a row.
 type Cause = trigger(row: Int) | payment(row: Int, number: Int)
 
-data Cell { symbol: Char, causes: Set<Cause> = Set() }
+// `trail` has the results that an event has been in, and the payments' row of each `send` that it's
+// been a click of.
+data Cell { symbol: Char, causes: Set<Cause> = Set(), trail: Set<Int> = Set() }
+
+// A request that got a reply, and all that had been canceled by then.
+data Answer { request: Cell, fired: Set<Cause> }
 
 type Grid = List<List<Cell>>
 
@@ -39,12 +44,11 @@ type Machine {
   payments: Int = 0,
   stopped: Set<Cause> = Set(),  // its payments that have expired or been abandoned
   paid: Set<Char> = Set(),
-  called_off: Set<Char> = Set(),  // the marks whose replies may be late ones
-  is_retry: Bool = false,
-  is_in_doubt: Bool = false,
+  answers: List<Answer> = [],
 }
 
-// `in_doubt` has the position of each `send` in which a reply answered a retry.
+// `in_doubt` has the position of each `latest` or `send` that answered a request with a reply
+// that's late for one that it has met.
 pub data Run { rows: List<Columns>, in_doubt: List<Int> }
 
 // Returns the inputs, and then each action's result. The inputs have the same number of moments,
@@ -67,10 +71,13 @@ pub fn run(inputs: [Columns], actions: [Action]) -> Run {
       if position >= inputs.size {
         machines[position - inputs.size].check_timer(rows)
         spread_cancellations(edit machines, edit fired)
-        rows[position].push(match actions[position - inputs.size] {
+        var column = match actions[position - inputs.size] {
           :follow(news, send) => machines[send - inputs.size].column(news)
           else => machines[position - inputs.size].column(none)
-        })
+        }
+
+        for edit cell in column { cell.trail.add(position) }
+        rows[position].push(column)
       }
 
       for cell in rows[position][now] {
@@ -83,8 +90,17 @@ pub fn run(inputs: [Columns], actions: [Action]) -> Run {
 
   Run {
     rows: rows.map(row => row.map(cells => Text.from_chars(cells.map(cell => cell.symbol)))),
-    in_doubt: machines.filter(machine => machine.is_in_doubt).map(machine => machine.row),
+    in_doubt: machines
+      .filter(machine => machine.answers.any(answer => answer.may_be_late(rows)))
+      .map(machine => machine.row),
   }
+}
+
+// This waits for whole rows, since a request also meets those that come after its reply.
+fn Answer.may_be_late(self, rows: [Grid]) -> Bool {
+  @request.trail.any(row => rows[row].any(column => column.any(other => {
+    other.symbol == @request.symbol and other.causes.has_any(@fired)
+  })))
 }
 
 // A payment that's abandoned may be pending in a lower `send` too.
@@ -123,7 +139,7 @@ fn Machine.receive(edit self, from: Int, cell: Cell, fired: Set<Cause>) {
       @timer_started = @now
     }
     :cancel(source, trigger) if from == source =>
-      @emit(Cell { symbol, causes: cell.causes.union(Set.of([Cause.trigger(trigger)])) })
+      @emit(Cell { ..cell, causes: cell.causes.union(Set.of([Cause.trigger(trigger)])) })
     :cancel(_, trigger) if from == trigger and symbol != '|' =>
       @emit(Cell { symbol: if symbol == '#' { '#' } else { '|' } })
     :latest(requests, replies) if from == requests or from == replies => match symbol {
@@ -143,13 +159,12 @@ fn Machine.receive(edit self, from: Int, cell: Cell, fired: Set<Cause>) {
       } else if symbol == '|' {
         if from == clicks { @completed_rows = 1 }
       } else if from == clicks {
-        @click(cell, fired)
+        @click(Cell { ..cell, trail: cell.trail.union(Set.of([@row])) }, fired)
       } else if from == trigger {
         @stop(:abandoned)
       } else if @held?.symbol == symbol and @held.take() is some(payment) {
-        @emit(Cell { symbol, causes: cell.causes.union(payment.causes) }, :answered)
+        @emit_answer(payment, cell, fired, :answered)
         @paid.add(symbol)
-        if @is_retry { @is_in_doubt = true }
       }
 
       @complete_if_idle()
@@ -160,15 +175,11 @@ fn Machine.receive(edit self, from: Int, cell: Cell, fired: Set<Cause>) {
 
 fn Machine.click(edit self, click: Cell, fired: Set<Cause>) {
   if @has_ended { return }
-  if click.causes.has_any(fired) {
-    @called_off.add(click.symbol)
+  if click.causes.has_any(fired) or @held is not none or @paid.has(click.symbol) {
     return @emit(click, :ignored)
   }
 
-  if @held is not none or @paid.has(click.symbol) { return @emit(click, :ignored) }
-
   @payments += 1
-  @is_retry = @called_off.has(click.symbol)
   payment = Cell { ..click, causes: click.causes.union(Set.of([Cause.payment(@row, @payments)])) }
 
   @emit(payment)
@@ -180,7 +191,6 @@ fn Machine.stop(edit self, news: News) {
   payment = @held.take() else return
   @emit(payment, news)
   @stopped.add(:payment(@row, @payments))
-  @called_off.add(payment.symbol)
   @complete_if_idle()
 }
 
@@ -191,8 +201,15 @@ fn Machine.complete_if_idle(edit self) {
 fn Machine.answer(edit self, reply: Cell, fired: Set<Cause>) {
   request = @held else return
   if request.symbol == reply.symbol and not request.causes.has_any(fired) {
-    @emit(Cell { ..reply, causes: reply.causes.union(request.causes) })
+    @emit_answer(request, reply, fired, none)
   }
+}
+
+fn Machine.emit_answer(edit self, request: Cell, reply: Cell, fired: Set<Cause>, news: News?) {
+  if @has_ended { return }
+  @answers.push(Answer { request, fired })
+  causes = reply.causes.union(request.causes)
+  @emit(Cell { ..reply, causes, trail: reply.trail.union(request.trail) }, news)
 }
 
 fn Machine.check_timer(edit self, rows: [Grid]) {

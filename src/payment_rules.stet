@@ -102,6 +102,25 @@ pub spec fn Checkout.gives_up(self, mark: Char, signal: Place) -> Bool {
   }
 }
 
+// Whether some payment with this mark has expired or been abandoned by `signal`.
+pub spec fn Checkout.calls_off(self, mark: Char, signal: Place) -> Bool {
+  any stories: List<Story> {
+    @is_told_by(stories) and any story in stories {
+      story.click.mark == mark
+        and story.fate is :expired(stop) | :abandoned(stop)
+        and not is_read_before(signal, stop)
+    }
+  }
+}
+
+// Whether this click is shown at moment `at` in the row for this stage.
+pub spec fn Checkout.leads_to(self, click: Event, stage: Stage, at: Int) -> Bool {
+  any stories: List<Story> {
+    @is_told_by(stories)
+      and any story in stories { story.click == click and story.shown_at(stage)?.at == at }
+  }
+}
+
 spec fn Story.is_dropped_by(self, signal: Place) -> Bool {
   match @fate {
     :ignored => true

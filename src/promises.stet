@@ -104,6 +104,82 @@ spec fn gives_up(send: Send, above: [Stream], mark: Char, stop: Place) -> Bool {
   send.reads(above) is some(checkout) and checkout.gives_up(mark, stop)
 }
 
+// No `latest` or `answered` shows a request a reply that's read after the cancellation of that
+// request or of one that it has met, whatever operations it went through in between.
+pub proof fn no_late_reply_is_shown(
+  source: Diagram,
+  computed: [Stream],
+  row: Size,
+  request: Event,
+  reply: Event,
+  signal: Place,
+) {
+  require is_computed(computed, source.rows) and row < source.rows.size
+  require computed[row].events.has(reply) and reply.mark == request.mark
+  claim if requests_and_replies(source.rows[row]) is some((requests, replies))
+      and is_answered_at(source.rows[row], computed[..row], request, reply.at)
+      and has_met(source.rows, computed, requests, request.mark, request.at, signal) {
+    not payments.is_read_before(signal, Place { at: reply.at, row: replies })
+  }
+}
+
+// Whether a reply that this row shows at `at`, with this request's mark, is this request's.
+spec fn is_answered_at(row: Row, above: [Stream], request: Event, at: Int) -> Bool {
+  match row.step?.operation {
+    some(:latest(requests, _)) => above.get(requests) is some(sent) and sent.events.has(request)
+    some(:send(send, stage)) =>
+      send.reads(above) is some(checkout) and checkout.leads_to(request, stage, at)
+    else => false
+  }
+}
+
+// Whether each event that a row has with this mark at this moment has been canceled by `signal`, or
+// has met a request that was. It's followed back through the operations, to a `cancel`, a `send`
+// that called off its order, or a row that it shared. A reply that `latest` or `answered` let
+// through stands for its request.
+spec fn has_met(
+  rows: [Row],
+  computed: [Stream],
+  row: Int,
+  mark: Char,
+  at: Int,
+  signal: Place,
+) -> Bool {
+  decreases row
+
+  own = computed.get(row) else return false
+  if every event in own.events { event.mark != mark or event.at != at } { return true }
+  if any other in own.events { other.mark == mark and other.is_canceled_by(signal) } { return true }
+  step = rows.get(row)?.step else return false
+  if not step.operation.fits_below(row) { return false }
+  match step.operation {
+    :delay(input, wait) => has_met(rows, computed, input, mark, at - wait, signal)
+    :debounce(input, wait) =>
+      has_met(rows, computed, input, mark, held_since(computed[input], wait, at), signal)
+    :timeout(input, _) => has_met(rows, computed, input, mark, at, signal)
+    :cancel(input, on) => (on == signal.row and computed[on].events.first()?.at == signal.at)
+      or has_met(rows, computed, input, mark, at, signal)
+    :latest(requests, replies) => has_met(rows, computed, replies, mark, at, signal)
+      or every request in computed[requests].events {
+        has_met(rows, computed, requests, mark, request.at, signal)
+      }
+    :merge(inputs) => every input in inputs { has_met(rows, computed, input, mark, at, signal) }
+    :send(send, stage) => send.reads(computed[..row]) is some(checkout)
+      and (checkout.calls_off(mark, signal)
+        or (stage is :answered and has_met(rows, computed, send.replies, mark, at, signal))
+        or every click in computed[send.clicks].events {
+          if click.mark == mark and checkout.leads_to(click, stage, at) {
+            has_met(rows, computed, send.clicks, mark, click.at, signal)
+          }
+        })
+  }
+}
+
+// When the event came that a `debounce` emits at this moment.
+spec fn held_since(source: Stream, wait: Int, at: Int) -> Int {
+  if source.end?.at == at and source.events.last() is some(last) { last.at } else { at - wait }
+}
+
 // Each event of a result comes from a row that its operation reads, and is no earlier than it was
 // there. So a reply that was dropped can only come back by way of another row that still has it.
 pub proof fn no_event_is_made_up(source: Diagram, computed: [Stream], row: Size) {

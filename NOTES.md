@@ -1,16 +1,12 @@
 # Notes
 
 ## Open questions
-- **Which payment does a reply answer, once an order has been tried again?** Say `a` expires or is
-  abandoned, and a later click `a` is sent. A reply `a` may then be the retry's or the late one to the
-  first payment, and showing it could break rules 2 and 10. So the retry is sent, but the diagram is
-  refused if a reply would answer it (rule 7). That's so even if a late reply has already come, since
-  replies can repeat, and also if the earlier click reached the `send` already canceled. To be answered,
-  a retry needs a mark of its own. Should a reply be able to say which try it's for?
+None.
 
 ## Rules that must always hold
 1. A stream emits nothing after it ends.
-2. A canceled request's late reply never appears in the result.
+2. A canceled request's late reply is never shown as the answer to it, or to a request it has met,
+   whatever operations follow.
 3. Events in one column follow one order, from top to bottom, whatever the operation.
 4. Events stacked at one moment take no extra time.
 5. No operation makes up an event, or loses one that its rule keeps.
@@ -42,17 +38,24 @@ Payments:
 - `send` sends a click unless a payment is pending, its order is paid or the click is already canceled.
   The payment is pending until the first of its reply, its deadline, an event of the trigger, and its
   click's cancellation. `ignored`, `answered`, `expired` and `abandoned` show those moments.
-- A click that's ignored only because a payment is pending leaves no trace, even if it's canceled
-  later. It moves no deadline, and a later click with its mark can be sent and answered.
+- A click that's ignored only because a payment is pending moves no deadline, and a later click with its
+  mark can be sent. If it's canceled, it puts that one in doubt.
 - A late reply doesn't make its order paid.
-- A cancellation belongs to one click or payment, and not to the others with its mark. A `latest` or a
-  `send` knows only the requests that reach it, so one that a `debounce` dropped doesn't count there.
+- A cancellation belongs to one click or payment. The others with its mark are at most in doubt.
 - A payment that expires or is abandoned is canceled from there on. Every event keeps its click's
   cancellation, and an answer keeps its reply's too.
 - All five rows complete once the clicks have and nothing is pending, or fail with the first named row
   that fails before that.
 - A payment that's pending at a failure isn't canceled by its deadline or by the trigger.
 - A reply answers its payment even if the reply itself is already canceled.
+
+Doubt:
+- Requests in one row meet whichever is the earlier, even if the canceled one comes after the reply.
+- Only a canceled request puts others in doubt. One that's only in doubt doesn't pass that on to those
+  it meets.
+- A reply that's shown takes on its request's doubt and keeps its own, for when it's the request of a
+  further step. A reply's own doubt doesn't stop it from answering.
+- A diagram is refused even if the late reply has already come once, since replies can repeat.
 
 The rest:
 - A file with no operation is refused, so that an empty file can't pass as checked.

@@ -1,4 +1,5 @@
 // The operations that a diagram can name between its rows.
+import ./doubt { UnclearReply }
 import ./payments { Checkout, Input, Stage }
 import ./problem { Problem }
 import ./rules { Side, Wait }
@@ -227,7 +228,11 @@ pub spec fn Operation.emits(self, output: Stream, above: [Stream]) -> Bool {
           if requests < replies { :below } else { :above },
         )
     }
-    :merge(sources) => rules.is_merge(output, sources.map(source => above[source]))
+    :merge(sources) => any merged: Stream {
+      rules.is_merge(merged, sources.map(source => above[source]))
+        and output.end == merged.end
+        and output.events == doubt.after_meeting(merged.events, merged.events)
+    }
     :send(send, stage) => send.reads(above) is some(checkout) and checkout.shows(output, stage)
   }
 }
@@ -253,8 +258,17 @@ pub spec fn Operation.is_refused(self, above: [Stream]) -> Bool {
   match self {
     :delay(source, wait) | :debounce(source, wait) | :timeout(source, wait) =>
       above.get(source) is some(row) and row.last_moment() + wait > Int.max_value()
-    :latest(requests, _) =>
-      above.get(requests) is some(row) and not rules.has_distinct_marks(row.events)
+    :latest(requests, replies) => above.get(requests) is some(asked)
+      and above.get(replies) is some(answers)
+      and (not rules.has_distinct_marks(asked.events) or any i in 0..answers.events.size {
+        rules.is_unclear(
+          asked,
+          answers,
+          i,
+          replies,
+          if requests < replies { :below } else { :above },
+        )
+      })
     :send(send, _) => send.reads(above) is some(checkout)
       and (checkout.has_unclear_reply()
         or (send.wait is some(wait)
@@ -310,24 +324,37 @@ pub fn Operation.apply(self, above: [Stream], line: Int) -> Stream {
       rules.cancel(above[source], above[trigger], side(source, trigger), trigger)
     :latest(requests, replies) => {
       in_time = rules.drop_canceled(above[requests], above[replies], replies)
-      rules.latest(above[requests], in_time, side(replies, requests)) catch e {
+      shown = rules.latest(above[requests], in_time, side(replies, requests)) catch e {
         fail Problem {
           line,
           message: "two requests are marked '{e.mark}', so a reply could answer either",
         }
       }
+
+      rules.check_doubts(
+        above[requests],
+        above[replies],
+        replies,
+        side(replies, requests),
+      ) catch e {
+        fail unclear(e, line)
+      }
+
+      shown
     }
-    :merge(sources) => rules.merge_all(sources.map(source => above[source]))
+    :merge(sources) => doubt.within(rules.merge_all(sources.map(source => above[source])))
     :send(send, stage) => {
       if send.wait is some(wait) { check_wait(above[send.clicks], wait, line) }
-      send.checkout(above).show(stage) catch e {
-        fail Problem {
-          line,
-          message: "the reply '{e.mark}' at moment {e.at} could answer a retry or be the late one "
-            + "to a canceled click, so give the retry a mark of its own",
-        }
-      }
+      send.checkout(above).show(stage) catch e { fail unclear(e, line) }
     }
+  }
+}
+
+fn unclear(reply: UnclearReply, line: Int) -> Problem {
+  Problem {
+    line,
+    message: "the reply '{reply.mark}' at moment {reply.at} could answer a retry or be the late one "
+      + "to a canceled click, so give the retry a mark of its own",
   }
 }
 

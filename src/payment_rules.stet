@@ -5,29 +5,40 @@ part of payments
 pub spec fn Checkout.shows(self, output: Stream, stage: Stage) -> Bool {
   any stories: List<Story> {
     @is_told_by(stories)
-      and not @answers_a_retry(stories)
-      and output.events == stories.filter_map(story => story.shown_at(stage))
+      and not @has_unclear_answer(stories)
+      and output.events == events_for(stories, stage)
       and @is_end(output.end, stories)
   }
 }
 
 // Whether there are no sure rows, as an answer might be the late reply to another click.
 pub spec fn Checkout.has_unclear_reply(self) -> Bool {
-  any stories: List<Story> { @is_told_by(stories) and @answers_a_retry(stories) }
+  any stories: List<Story> { @is_told_by(stories) and @has_unclear_answer(stories) }
 }
 
-// A retry has the mark of an earlier click that expired, was abandoned or came already canceled.
-spec fn Checkout.answers_a_retry(self, stories: [Story]) -> Bool {
-  any j in 0..stories.size {
-    stories[j].fate is :answered(_) and any i in 0..j {
-      stories[i].click.mark == stories[j].click.mark and @is_called_off(stories[i])
-    }
+// Whether a payment is answered, but wouldn't be if it were canceled with a request that it has
+// met, in this `send` or above it.
+spec fn Checkout.has_unclear_answer(self, stories: [Story]) -> Bool {
+  any story in stories {
+    story.fate is :answered(_)
+      and story.click.doubted_by(doubt.first_signal(requests_in(stories), story.click.mark)).doubt
+        is some(signal)
+      and not @has_answer(story.click.canceled_by(signal))
   }
 }
 
-spec fn Checkout.is_called_off(self, story: Story) -> Bool {
-  story.fate is :expired(_) | :abandoned(_)
-    or (story.fate is :ignored and @is_already_canceled(story.click))
+// An event is in doubt if any other click with its mark is canceled.
+spec fn events_for(stories: [Story], stage: Stage) -> [Event] {
+  doubt.after_meeting(shown(stories, stage), requests_in(stories))
+}
+
+spec fn shown(stories: [Story], stage: Stage) -> [Event] {
+  stories.filter_map(story => story.shown_at(stage))
+}
+
+// Each click, as it is in the row of those that are sent or of those that are ignored.
+spec fn requests_in(stories: [Story]) -> [Event] {
+  stories.map(story => story.shown_at(:sent) else story.click)
 }
 
 // Whether there's a story for just the clicks before any failure, and each has the right fate.
@@ -174,7 +185,7 @@ spec fn Story.shown_at(self, stage: Stage) -> Event? {
     :unsettled => if stage is :sent { @click } else { none }
     :answered(reply) => match stage {
       :sent => @click
-      :answered => reply.canceled_by(@click.canceled)
+      :answered => reply.answering(@click)
       else => none
     }
     :expired(stop) | :abandoned(stop) => {
@@ -184,6 +195,7 @@ spec fn Story.shown_at(self, stage: Stage) -> Event? {
         at: if stage is :sent { @click.at } else { stop.at },
         mark: @click.mark,
         canceled: stop,
+        doubt: @click.doubt,
       }
     }
   }

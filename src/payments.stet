@@ -1,6 +1,7 @@
 // What `send` does with each click, and the five rows that show it.
 part payment_promises, payment_rules, proofs/payments
 
+import ./doubt { UnclearReply }
 import ./rules { Wait }
 import ./stream { End, Event, Instant, Place, Stream, is_canceled_in }
 
@@ -19,17 +20,20 @@ type Fate = ignored | unsettled | answered(reply: Event) | expired(Place) | aban
 
 data Story { click: Event, fate: Fate }
 
-// A reply that would answer a retry, but may be the late one to an earlier click with its mark.
-pub data UnclearReply { mark: Char, at: Instant }
-
 pub fn Checkout.show(self, stage: Stage) -> Stream {
   claim fails == @has_unclear_reply()
   claim if succeeds { @shows(result, stage) }
 
   stories = @follow_clicks()
   proof no_other_stories(self, stories)
-  @check_answers(stories)
-  events = stories.filter_map(story => story.event_at(stage))
+
+  // The clicks of one `send` meet, whichever rows they go on to.
+  signals = doubt.first_signals(stories.map(story => story.request()))
+  @check_answers(stories, signals)
+  events = stories
+    .filter_map(story => story.event_at(stage))
+    .map(event => event.doubted_by(signals.get(event.mark)))
+
   end = @end_after(stories)
   prove every story in stories { story.event_at(stage) == story.shown_at(stage) }
   proof rows_are_in_order(self, stories, stage)
@@ -78,24 +82,19 @@ fn Checkout.comes_canceled(self, click: Event) -> Bool {
   click.canceled is some(signal) and signal <= @clicks.place(click.at)
 }
 
-// A reply has only its mark to go by, and a late one must never be shown as an answer.
-fn Checkout.check_answers(self, stories: [Story]) {
-  claim fails == @answers_a_retry(stories)
+// Fails if a payment in doubt is answered too late for the request that it met.
+fn Checkout.check_answers(self, stories: [Story], signals: Map<Char, Place>) {
+  proved require every mark: Char {
+    signals.get(mark) == doubt.first_signal(requests_in(stories), mark)
+  }
 
-  var canceled = Set<Char>()
-  for i, story in stories {
-    invariant every order: Char {
-      canceled.has(order) == any k in 0..i {
-        stories[k].click.mark == order and @is_called_off(stories[k])
-      }
-    }
+  claim fails == @has_unclear_answer(stories)
 
-    mark = story.click.mark
-    match story.fate {
-      :answered(reply) => if canceled.has(mark) { fail UnclearReply { mark, at: reply.at } }
-      :expired(_) | :abandoned(_) => canceled.add(mark)
-      :ignored => if @comes_canceled(story.click) { canceled.add(mark) }
-      :unsettled => {}
+  for story in stories {
+    :answered(reply) = story.fate else continue
+    signal = story.click.doubted_by(signals.get(story.click.mark)).doubt else continue
+    if @settle(story.click.canceled_by(signal)) is not :answered(_) {
+      fail UnclearReply { mark: reply.mark, at: reply.at }
     }
   }
 }
@@ -139,13 +138,18 @@ fn Checkout.trigger_after(self, sent: Place) -> Place? {
   trigger.stream.events.get(trigger.count_before(sent)).map(event => trigger.place(event.at))
 }
 
+// The click, canceled where its payment is.
+fn Story.request(self) -> Event {
+  if @fate is :expired(stop) | :abandoned(stop) { @click.canceled_by(stop) } else { @click }
+}
+
 fn Story.event_at(self, stage: Stage) -> Event? {
   match (stage, @fate) {
-    (:ignored, :ignored) | (:sent, :unsettled | :answered(_)) => @click
-    (:sent, :expired(stop) | :abandoned(stop)) => @click.canceled_by(stop)
-    (:answered, :answered(reply)) => reply.canceled_by(@click.canceled)
+    (:ignored, :ignored) | (:sent, :unsettled | :answered(_) | :expired(_) | :abandoned(_)) =>
+      @request()
+    (:answered, :answered(reply)) => reply.answering(@click)
     (:expired, :expired(stop)) | (:abandoned, :abandoned(stop)) => Event {
-      ..@click.canceled_by(stop),
+      ..@request(),
       at: stop.at,
     }
     else => none

@@ -167,13 +167,23 @@ fn Checkout.with_second_click_canceled(self, at: Instant) -> Checkout {
   Checkout { ..self, clicks: Input { ..@clicks, stream: Stream.of(events, @clicks.stream.end) } }
 }
 
-test "canceling an ignored repeat doesn't touch the payment" {
-  paying = checkout("a-a", "----a").with_second_click_canceled(each(1, 3))
-  expect paying.show(:answered) == marbles("----a")
+test "canceling an ignored repeat doesn't cancel the payment, but puts it in doubt" {
+  paying = checkout("a-a", "----a")
+  expect paying.with_second_click_canceled(each(1, 3, 4)).show(:answered) fails UnclearReply {
+    mark: 'a',
+    at: 4,
+  }
+
+  expect paying.with_second_click_canceled(5).show(:answered).events
+    == [Event { at: 4, mark: 'a', doubt: Place { at: 5, row: 0 } }]
 }
 
-test "a click that comes canceled puts a later one's reply in doubt, unlike one that's ignored" {
+test "an ignored click puts a later one in doubt, whether it comes canceled or is canceled later" {
   paying = checkout("ba--a", "--b--a")
-  expect paying.with_second_click_canceled(1).show(:sent) fails UnclearReply { mark: 'a', at: 5 }
-  expect paying.with_second_click_canceled(3).show(:answered) == marbles("--b--a")
+  expect paying.with_second_click_canceled(each(1, 3)).show(:sent) fails UnclearReply {
+    mark: 'a',
+    at: 5,
+  }
+
+  expect paying.with_second_click_canceled(6).draws(:answered) == marbles("--b--a")
 }

@@ -1,6 +1,7 @@
 // What each operation emits.
 part proofs/rules
 
+import ./doubt { UnclearReply }
 import ./stream { End, Event, Instant, Place, Stream, events_at, is_in_order }
 
 // A number of moments.
@@ -37,6 +38,7 @@ pub spec fn is_delay(output: Stream, source: Stream, wait: Int) -> Bool {
   has_moved_events = output.events.size == source.events.size and every i, event in source.events {
     output.events[i].mark == event.mark
       and output.events[i].canceled == event.canceled
+      and output.events[i].doubt == event.doubt
       and output.events[i].at == event.at + wait
   }
 
@@ -85,6 +87,7 @@ spec fn is_debounced(output: [Event], source: Stream, count: Int, wait: Int) -> 
     original = source.events[kept[k]]
     output[k].mark == original.mark
       and output[k].canceled == original.canceled
+      and output[k].doubt == original.doubt
       and output[k].at
         == if source.end is some(end) {
           min(original.at + wait, end.at)
@@ -190,21 +193,20 @@ spec fn starts_silence(events: [Event], start: Int, wait: Int) -> Bool {
     and every event in events { not (start < event.at <= start + wait) }
 }
 
-// Drops the replies that come after their request was canceled. One that's kept takes on its
-// request's signal, as it may be the request of a further step. `row` is the replies' position.
+// Drops the replies that come after their request was canceled. `row` is their position.
 pub fn drop_canceled(requests: Stream, replies: Stream, row: Size) -> Stream {
   claim if has_distinct_marks(requests.events) { is_drop_canceled(result, requests, replies, row) }
 
-  signals = Map.of(requests.events, request => (request.mark, request.canceled))
+  by_mark = Map.of(requests.events, request => (request.mark, request))
   var events = List<Event>()
   for i, reply in replies.events {
     invariant if has_distinct_marks(requests.events) {
       events == kept_replies(requests.events, replies.events[..i], row)
     }
 
-    signal = signals.get(reply.mark) else none
-    if signal is some(stop) and is_late(replies.events, i, row, stop) { continue }
-    events.push(reply.canceled_by(signal))
+    request = by_mark.get(reply.mark)
+    if request?.canceled is some(stop) and is_late(replies.events, i, row, stop) { continue }
+    events.push(if request is some(found) { reply.answering(found) } else { reply })
   }
 
   Stream.of(events, replies.end)
@@ -223,30 +225,64 @@ pub spec fn is_drop_canceled(output: Stream, requests: Stream, replies: Stream, 
 
 spec fn kept_replies(requests: [Event], replies: [Event], row: Size) -> [Event] {
   claim every kept in result {
-    any reply in replies { kept == reply.canceled_by(signal_for(requests, reply.mark)) }
-  }
-
-  claim every kept in result {
-    if signal_for(requests, kept.mark) is some(stop) {
-      kept.at < stop.at or (kept.at == stop.at and row <= stop.row)
+    any i, reply in replies {
+      kept == as_answer(reply, requests)
+        and not comes_after(replies, i, row, request_for(requests, reply.mark)?.canceled)
     }
   }
 
   reply = replies.last() else return []
-  earlier = replies[..replies.size - 1]
-  signal = signal_for(requests, reply.mark)
-  is_dropped = signal is some(stop)
-    and if row == stop.row {
-      reply.at > stop.at or (reply.at == stop.at and earlier.last()?.at == reply.at)
-    } else {
-      not precedes(reply.at, stop.at, if row < stop.row { :above } else { :below })
-    }
-
-  kept_replies(requests, earlier, row) + if is_dropped { [] } else { [reply.canceled_by(signal)] }
+  last = replies.size - 1
+  is_dropped = comes_after(replies, last, row, request_for(requests, reply.mark)?.canceled)
+  kept_replies(requests, replies[..last], row)
+    + if is_dropped { [] } else { [as_answer(reply, requests)] }
 }
 
-spec fn signal_for(requests: [Event], mark: Char) -> Place? {
-  requests.first_where(request => request.mark == mark)?.canceled
+// Whether there's a signal, and reply `i` is read after it.
+spec fn comes_after(replies: [Event], i: Int, row: Size, signal: Place?) -> Bool {
+  (some(reply), some(stop)) = (replies.get(i), signal) else return false
+  if row == stop.row {
+    reply.at > stop.at or (reply.at == stop.at and replies.get(i - 1)?.at == reply.at)
+  } else {
+    not precedes(reply.at, stop.at, if row < stop.row { :above } else { :below })
+  }
+}
+
+spec fn as_answer(reply: Event, requests: [Event]) -> Event {
+  if request_for(requests, reply.mark) is some(request) { reply.answering(request) } else { reply }
+}
+
+spec fn request_for(requests: [Event], mark: Char) -> Event? {
+  requests.first_where(request => request.mark == mark)
+}
+
+// Fails if `latest` would answer a request in doubt with a reply that's late for the one it met.
+// `row` is the replies' position, and `side` is where they're drawn.
+pub fn check_doubts(requests: Stream, replies: Stream, row: Size, side: Side) {
+  claim if has_distinct_marks(requests.events) {
+    fails == any i in 0..replies.events.size { is_unclear(requests, replies, i, row, side) }
+  }
+
+  by_mark = Map.of(requests.events, request => (request.mark, request))
+  for i, reply in replies.events {
+    request = by_mark.get(reply.mark) else continue
+    signal = request.doubt else continue
+    if request.canceled is some(stop) and is_late(replies.events, i, row, stop) { continue }
+    if requests.failure() is some(end) and not goes_first(reply.at, end.at, side) { continue }
+    if is_late(replies.events, i, row, signal) and answers_latest(reply, requests.events, side) {
+      fail UnclearReply { mark: reply.mark, at: reply.at }
+    }
+  }
+}
+
+// Whether reply `i` is one that `latest` keeps, and is late for a request that its own has met.
+pub spec fn is_unclear(requests: Stream, replies: Stream, i: Int, row: Size, side: Side) -> Bool {
+  reply = replies.events.get(i) else return false
+  request = request_for(requests.events, reply.mark) else return false
+  is_wanted(reply, requests.events, side)
+    and not (requests.end is some(End { at, how: :failed }) and not precedes(reply.at, at, side))
+    and not comes_after(replies.events, i, row, request.canceled)
+    and comes_after(replies.events, i, row, request.doubt)
 }
 
 pub data RepeatedRequest { mark: Char }

@@ -14,11 +14,12 @@ Place is Ordered
 
 // An event keeps the place of the signal that cancels it, so that a late reply to it can still be
 // stopped further down the diagram. That isn't drawn. A signal is always at the top of its stack.
-pub data Event { at: Instant, mark: Mark, canceled: Place? = none }
+// `doubt` is the place of a signal that cancels another request with its mark, which it has met.
+pub data Event { at: Instant, mark: Mark, canceled: Place? = none, doubt: Place? = none }
 
 // Of two signals, the one that's read first counts.
 pub fn Event.canceled_by(self, signal: Place?) -> Event {
-  claim result.at == @at and result.mark == @mark
+  claim result.at == @at and result.mark == @mark and result.doubt == @doubt
   claim result.canceled == @canceled or result.canceled == signal
   claim if @canceled is some(own) { result.is_canceled_by(own) }
   claim if signal is some(added) { result.is_canceled_by(added) }
@@ -28,9 +29,36 @@ pub fn Event.canceled_by(self, signal: Place?) -> Event {
   Event { ..self, canceled: added }
 }
 
+// A signal adds no doubt if a reply after it would be late or in doubt anyway.
+pub fn Event.doubted_by(self, signal: Place?) -> Event {
+  claim result.at == @at and result.mark == @mark and result.canceled == @canceled
+  claim result.doubt
+    == if signal is some(added) and not @is_barred_by(added) { signal } else { @doubt }
+
+  added = signal else return self
+  if @canceled is some(own) and own <= added { return self }
+  if @doubt is some(known) and known <= added { return self }
+  Event { ..self, doubt: added }
+}
+
+// A reply that's shown takes on its request's signals, as it may be the request of a further step.
+pub fn Event.answering(self, request: Event) -> Event {
+  claim result == @canceled_by(request.canceled).doubted_by(request.doubt)
+
+  @canceled_by(request.canceled).doubted_by(request.doubt)
+}
+
 // Whether this signal cancels it, or one that's read earlier does.
-pub spec fn Event.is_canceled_by(self, signal: Place) -> Bool {
-  @canceled is some(own) and (own.at < signal.at or (own.at == signal.at and own.row <= signal.row))
+pub spec fn Event.is_canceled_by(self, signal: Place) -> Bool { is_by(@canceled, signal) }
+
+// Whether it's canceled or in doubt by this signal, so that no later reply may answer it.
+pub spec fn Event.is_barred_by(self, signal: Place) -> Bool {
+  is_by(@canceled, signal) or is_by(@doubt, signal)
+}
+
+// Whether there's a signal, and it's read at this place or earlier.
+pub spec fn is_by(signal: Place?, place: Place) -> Bool {
+  signal is some(own) and (own.at < place.at or (own.at == place.at and own.row <= place.row))
 }
 
 pub table Ending | symbol: Char {

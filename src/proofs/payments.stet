@@ -110,16 +110,12 @@ pub proof fn answers_in_time(checkout: Checkout, output: Stream, mark: Char, sig
   }
 }
 
-spec fn shown(stories: [Story], stage: Stage) -> [Event] {
-  stories.filter_map(story => story.shown_at(stage))
-}
-
 spec fn Results.are_told_by(self, stories: [Story]) -> Bool {
-  @sent.events == shown(stories, :sent)
-    and @ignored.events == shown(stories, :ignored)
-    and @answered.events == shown(stories, :answered)
-    and @expired.events == shown(stories, :expired)
-    and @abandoned.events == shown(stories, :abandoned)
+  @sent.events == events_for(stories, :sent)
+    and @ignored.events == events_for(stories, :ignored)
+    and @answered.events == events_for(stories, :answered)
+    and @expired.events == events_for(stories, :expired)
+    and @abandoned.events == events_for(stories, :abandoned)
 }
 
 proof fn rows_are_told(checkout: Checkout, rows: Results, stories: [Story]) {
@@ -182,7 +178,7 @@ proof fn count_until_failure(checkout: Checkout, stories: [Story], mark: Char, a
 }
 
 proof fn paid_once(checkout: Checkout, rows: Results, stories: [Story], i: Size, answer: Event) {
-  require checkout.begins_with(stories) and not checkout.answers_a_retry(stories)
+  require checkout.begins_with(stories) and not checkout.has_unclear_answer(stories)
   require rows.are_told_by(stories) and i < stories.size
   require stories[i].shown_at(:answered) == answer
   claim rows.is_sent_once_for(checkout, answer)

@@ -60,6 +60,7 @@ pub proof fn no_payment_ends_twice(checkout: Checkout, rows: Results, mark: Char
   } by {
     rows_are_told(checkout, rows, stories)
     count_stages(checkout, stories, mark, stories.size)
+    counts_are_told(rows, stories, mark)
   }
 }
 
@@ -94,8 +95,9 @@ pub proof fn no_order_is_paid_twice(checkout: Checkout, rows: Results, answer: E
     if checkout.is_told_by(stories) { rows.is_sent_once_for(checkout, answer) }
   } by {
     no_other_stories(checkout, stories)
+    rows_are_told(checkout, rows, stories)
     prove every i in 0..stories.size {
-      if stories[i].shown_at(:answered) == answer { rows.is_sent_once_for(checkout, answer) }
+      if stories[i].answers_like(answer) { rows.is_sent_once_for(checkout, answer) }
     } by {
       paid_once(checkout, rows, stories, i, answer)
     }
@@ -122,9 +124,10 @@ pub proof fn no_late_reply_answers_a_retry(checkout: Checkout, rows: Results, ma
   }
 }
 
-// Clicks that each have a mark of their own never leave a reply in doubt.
+// Clicks that each have a mark of their own never leave a reply unclear, unless one comes in doubt.
 pub proof fn only_a_repeat_is_unclear(checkout: Checkout) {
   require rules.has_distinct_marks(checkout.clicks.stream.events)
+  require every click in checkout.clicks.stream.events { click.doubt is none }
   claim not checkout.has_unclear_reply()
 }
 

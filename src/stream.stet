@@ -43,7 +43,11 @@ pub fn Event.doubted_by(self, signal: Place?) -> Event {
 
 // A reply that's shown takes on its request's signals, as it may be the request of a further step.
 pub fn Event.answering(self, request: Event) -> Event {
-  claim result == @canceled_by(request.canceled).doubted_by(request.doubt)
+  claim result.at == @at and result.mark == @mark
+  claim result.canceled == @canceled_by(request.canceled).canceled
+  claim every signal: Place {
+    result.is_barred_by(signal) == (@is_barred_by(signal) or request.is_barred_by(signal))
+  }
 
   @canceled_by(request.canceled).doubted_by(request.doubt)
 }

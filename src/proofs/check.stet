@@ -22,7 +22,14 @@ proof fn result_is_unique(asked: Operation, one: Stream, other: Stream, above: [
   claim one == other
 
   if asked is :merge(sources) {
-    rules.merge_is_unique(one, other, sources.map(source => above[source]))
+    spec rows = sources.map(source => above[source])
+    prove every first: Stream {
+      every second: Stream {
+        if rules.is_merge(first, rows) and rules.is_merge(second, rows) { first == second }
+      }
+    } by {
+      rules.merge_is_unique(first, second, rows)
+    }
   }
 
   if asked is :send(send, stage) and send.reads(above) is some(checkout) {

@@ -129,6 +129,14 @@ spec fn times_shown(stories: [Story], stage: Stage, mark: Char) -> Int {
   shown(stories, stage).count(event => event.mark == mark)
 }
 
+proof fn counts_are_told(rows: Results, stories: [Story], mark: Char) {
+  require rows.are_told_by(stories)
+  claim times_in(rows.sent, mark) == times_shown(stories, :sent, mark)
+  claim times_in(rows.answered, mark) == times_shown(stories, :answered, mark)
+  claim times_in(rows.expired, mark) == times_shown(stories, :expired, mark)
+  claim times_in(rows.abandoned, mark) == times_shown(stories, :abandoned, mark)
+}
+
 proof fn count_stages(checkout: Checkout, stories: [Story], mark: Char, count: Size) {
   require checkout.begins_with(stories) and count <= stories.size
 
@@ -177,10 +185,14 @@ proof fn count_until_failure(checkout: Checkout, stories: [Story], mark: Char, a
     == if checkout.fails_before(checkout.clicks.place(at)) { 0 } else { times_at(clicks, mark, at) }
 }
 
+spec fn Story.answers_like(self, answer: Event) -> Bool {
+  @fate is :answered(reply) and reply.at == answer.at and reply.mark == answer.mark
+}
+
 proof fn paid_once(checkout: Checkout, rows: Results, stories: [Story], i: Size, answer: Event) {
   require checkout.begins_with(stories) and not checkout.has_unclear_answer(stories)
   require rows.are_told_by(stories) and i < stories.size
-  require stories[i].shown_at(:answered) == answer
+  require stories[i].answers_like(answer)
   claim rows.is_sent_once_for(checkout, answer)
 
   // An earlier payment would make this one a retry, and a later click finds it pending or paid.
@@ -189,6 +201,7 @@ proof fn paid_once(checkout: Checkout, rows: Results, stories: [Story], i: Size,
   }
 
   count_only_payment(stories, i, stories.size)
+  counts_are_told(rows, stories, answer.mark)
 }
 
 proof fn count_only_payment(stories: [Story], i: Size, count: Size) {
@@ -221,6 +234,19 @@ proof fn outcome_is_shown(
   require checkout.begins_with(stories) and rows.are_told_by(stories) and i < stories.size
   require stories[i].fate is not :ignored and checkout.is_over_by(stories[i].fate, now)
   claim stories[i].shown_at(:sent) is some(payment) and rows.has_outcome_by(checkout, payment, now)
+
+  story_is_shown(stories, i, :answered)
+  story_is_shown(stories, i, :expired)
+  story_is_shown(stories, i, :abandoned)
+}
+
+proof fn story_is_shown(stories: [Story], i: Size, stage: Stage) {
+  require i < stories.size
+  claim if stories[i].shown_at(stage) is some(plain) {
+    any event in events_for(stories, stage) {
+      event.at == plain.at and event.mark == plain.mark and event.canceled == plain.canceled
+    }
+  }
 }
 
 proof fn sent_in_turn(

@@ -170,37 +170,21 @@ spec fn Results.has_outcome_by(self, checkout: Checkout, payment: Event, now: Pl
     }
 }
 
-// What's shown as expired or abandoned is given up at that moment, unless it's sent again. So it's
-// covered by `promises.no_reply_follows_a_canceled_request`.
-pub proof fn what_is_shown_is_given_up(checkout: Checkout, rows: Results, event: Event) {
+// What's shown as expired or abandoned is called off at that moment, even if it's sent again. So
+// it's covered by `promises.no_late_reply_is_shown`, along with every other click that has its
+// mark.
+pub proof fn what_is_shown_is_called_off(checkout: Checkout, rows: Results, event: Event) {
   require rows.come_from(checkout)
   require rows.expired.events.has(event) or rows.abandoned.events.has(event)
   claim event.canceled is some(stop)
     and stop.at == event.at
-    and (checkout.gives_up(event.mark, stop) or rows.sends_from(checkout, event.mark, stop))
+    and checkout.calls_off(event.mark, stop)
 
   prove every stories: List<Story> {
     if checkout.is_told_by(stories) {
-      event.canceled is some(stop)
-        and stop.at == event.at
-        and (checkout.gives_up(event.mark, stop) or rows.sends_from(checkout, event.mark, stop))
+      event.canceled is some(stop) and stop.at == event.at and checkout.calls_off(event.mark, stop)
     }
   } by {
     rows_are_told(checkout, rows, stories)
-    prove every i in 0..stories.size {
-      if stories[i].fate is :expired(stop) | :abandoned(stop) {
-        checkout.gives_up(stories[i].click.mark, stop)
-          or rows.sends_from(checkout, stories[i].click.mark, stop)
-      }
-    } by {
-      given_up_unless_retried(checkout, rows, stories, i)
-    }
-  }
-}
-
-// Whether a payment with this mark is sent at this place or after it.
-spec fn Results.sends_from(self, checkout: Checkout, mark: Char, place: Place) -> Bool {
-  any payment in @sent.events {
-    payment.mark == mark and not is_read_before(checkout.clicks.place(payment.at), place)
   }
 }

@@ -104,15 +104,6 @@ spec fn Checkout.is_first_outcome(self, click: Event, fate: Fate) -> Bool {
   }
 }
 
-// Whether every payment with this mark, if any is sent, has expired or been abandoned by `signal`.
-pub spec fn Checkout.gives_up(self, mark: Char, signal: Place) -> Bool {
-  any stories: List<Story> {
-    @is_told_by(stories) and every story in stories {
-      if story.click.mark == mark { story.is_dropped_by(signal) }
-    }
-  }
-}
-
 // Whether some payment with this mark has expired or been abandoned by `signal`.
 pub spec fn Checkout.calls_off(self, mark: Char, signal: Place) -> Bool {
   any stories: List<Story> {
@@ -129,14 +120,6 @@ pub spec fn Checkout.leads_to(self, click: Event, stage: Stage, at: Int) -> Bool
   any stories: List<Story> {
     @is_told_by(stories)
       and any story in stories { story.click == click and story.shown_at(stage)?.at == at }
-  }
-}
-
-spec fn Story.is_dropped_by(self, signal: Place) -> Bool {
-  match @fate {
-    :ignored => true
-    :unsettled | :answered(_) => false
-    :expired(stop) | :abandoned(stop) => not is_read_before(signal, stop)
   }
 }
 

@@ -3,7 +3,7 @@ part payment_promises, payment_rules, proofs/payments
 
 import ./doubt { UnclearReply }
 import ./rules { Wait }
-import ./stream { End, Event, Instant, Place, Stream, is_canceled_in }
+import ./stream { End, Event, Instant, Place, Stream }
 
 // A row that `send` names, and its position.
 pub data Input { row: Size, stream: Stream }

@@ -4,10 +4,10 @@ part proofs/promises
 
 import ./check { is_computed }
 import ./diagram { Diagram, Row }
-import ./operation { Operation, RowIndex, Send }
+import ./operation { Operation, RowIndex }
 import ./payments
 import ./rules
-import ./stream { Event, Place, Stream, is_canceled_in }
+import ./stream { Event, Place, Stream }
 
 // A diagram is read from left to right, and within a column from top to bottom.
 spec fn is_read_before(event: Event, row: Int, other: Event, other_row: Int) -> Bool {
@@ -38,72 +38,6 @@ pub proof fn no_reply_follows_a_newer_request(source: Diagram, computed: [Stream
   }
 }
 
-// The result of a `latest` or an `answered` has no reply that's read after its request was
-// canceled, expired or was abandoned, whatever operations the request went through in between.
-pub proof fn no_reply_follows_a_canceled_request(
-  source: Diagram,
-  computed: [Stream],
-  row: Size,
-  mark: Char,
-  signal: Place,
-) {
-  require is_computed(computed, source.rows) and row < source.rows.size
-  claim if requests_and_replies(source.rows[row]) is some((requests, replies))
-      and met_signal(source.rows, computed, requests, mark, signal) {
-    every reply in computed[row].events {
-      if reply.mark == mark {
-        not payments.is_read_before(signal, Place { at: reply.at, row: replies })
-      }
-    }
-  }
-
-  if requests_and_replies(source.rows[row]) is some((requests, _))
-      and met_signal(source.rows, computed, requests, mark, signal) {
-    stays_canceled(source.rows, computed, requests, mark, signal)
-    if source.rows[row].step?.operation is some(:send(send, _))
-        and send.reads(computed[..row]) is some(checkout) {
-      payments.answers_in_time(checkout, computed[row], mark, signal)
-    }
-  }
-}
-
-// The two rows that it pairs up, if this row shows the replies to some requests.
-spec fn requests_and_replies(row: Row) -> (RowIndex, RowIndex)? {
-  match try row.step?.operation {
-    :latest(requests, replies) => (requests, replies)
-    :send(send, :answered) => (send.clicks, send.replies)
-    else => none
-  }
-}
-
-// Whether a row's events with this mark, if it has any, have all come through a `cancel` whose
-// trigger begins at `signal`, or a `send` in which they expired or were abandoned there. A reply
-// that `latest` or `answered` let through stands for its request.
-spec fn met_signal(rows: [Row], computed: [Stream], row: Int, mark: Char, signal: Place) -> Bool {
-  decreases row
-
-  own = computed.get(row) else return false
-  if every event in own.events { event.mark != mark } { return true }
-  step = rows.get(row)?.step else return false
-  if not step.operation.fits_below(row) { return false }
-  match step.operation {
-    :delay(input, _) | :debounce(input, _) | :timeout(input, _) =>
-      met_signal(rows, computed, input, mark, signal)
-    :cancel(input, on) => (on == signal.row and computed[on].events.first()?.at == signal.at)
-      or met_signal(rows, computed, input, mark, signal)
-    :latest(requests, replies) => met_signal(rows, computed, requests, mark, signal)
-      or met_signal(rows, computed, replies, mark, signal)
-    :merge(inputs) => every input in inputs { met_signal(rows, computed, input, mark, signal) }
-    :send(send, stage) => (stage is not :ignored and gives_up(send, computed[..row], mark, signal))
-      or met_signal(rows, computed, send.clicks, mark, signal)
-      or (stage is :answered and met_signal(rows, computed, send.replies, mark, signal))
-  }
-}
-
-spec fn gives_up(send: Send, above: [Stream], mark: Char, stop: Place) -> Bool {
-  send.reads(above) is some(checkout) and checkout.gives_up(mark, stop)
-}
-
 // No `latest` or `answered` shows a request a reply that's read after the cancellation of that
 // request or of one that it has met, whatever operations it went through in between.
 pub proof fn no_late_reply_is_shown(
@@ -120,6 +54,36 @@ pub proof fn no_late_reply_is_shown(
       and is_answered_at(source.rows[row], computed[..row], request, reply.at)
       and has_met(source.rows, computed, requests, request.mark, request.at, signal) {
     not payments.is_read_before(signal, Place { at: reply.at, row: replies })
+  }
+
+  if requests_and_replies(source.rows[row]) is some((requests, replies))
+      and is_answered_at(source.rows[row], computed[..row], request, reply.at)
+      and has_met(source.rows, computed, requests, request.mark, request.at, signal) {
+    stays_barred(source.rows, computed, requests, request.mark, request.at, signal)
+    if source.rows[row].step?.operation is some(:send(send, _))
+        and send.reads(computed[..row]) is some(checkout) {
+      payments.answers_in_time(checkout, computed[row], request, reply.at, signal)
+    } else {
+      rules.replies_in_time(
+        computed[requests],
+        computed[replies],
+        computed[row],
+        replies,
+        if requests < replies { :below } else { :above },
+        request,
+        reply,
+        signal,
+      )
+    }
+  }
+}
+
+// The two rows that it pairs up, if this row shows the replies to some requests.
+spec fn requests_and_replies(row: Row) -> (RowIndex, RowIndex)? {
+  match try row.step?.operation {
+    :latest(requests, replies) => (requests, replies)
+    :send(send, :answered) => (send.clicks, send.replies)
+    else => none
   }
 }
 
@@ -149,7 +113,7 @@ spec fn has_met(
 
   own = computed.get(row) else return false
   if every event in own.events { event.mark != mark or event.at != at } { return true }
-  if any other in own.events { other.mark == mark and other.is_canceled_by(signal) } { return true }
+  if own.has_canceled(mark, signal) { return true }
   step = rows.get(row)?.step else return false
   if not step.operation.fits_below(row) { return false }
   match step.operation {
@@ -205,13 +169,7 @@ proof fn passes_events_on(asked: Operation, output: Stream, above: [Stream]) {
     any input in asked.inputs() { comes_from(event, above[input]) }
   }
 
-  if asked is :merge(sources) {
-    prove every event in output.events {
-      any input in sources { comes_from(event, above[input]) }
-    } by {
-      rules.merge_makes_nothing_up(output, sources.map(source => above[source]), event)
-    }
-  }
+  if asked is :merge(sources) { merges_its_inputs(sources, output, above) }
 
   if asked is :send(send, stage) and send.reads(above) is some(checkout) {
     payments.shows_only_clicks(checkout, output, stage)

@@ -99,10 +99,8 @@ pub spec fn Stream.has_nothing_canceled(self) -> Bool {
   every event in @events { event.canceled is none }
 }
 
-pub spec fn is_canceled_in(row: Stream, mark: Char, signal: Place) -> Bool {
-  every event in row.events {
-    if event.mark == mark { event.is_canceled_by(signal) }
-  }
+pub spec fn Stream.has_canceled(self, mark: Char, signal: Place) -> Bool {
+  any event in @events { event.mark == mark and event.is_canceled_by(signal) }
 }
 
 // What a stream's column holds, from top to bottom.

@@ -73,40 +73,124 @@ pub proof fn shows_only_clicks(checkout: Checkout, output: Stream, stage: Stage)
   }
 }
 
-pub proof fn keeps_signal(
+// Whether the signal bars what this stage's row has with this mark at this moment.
+pub spec fn Checkout.bars(self, stage: Stage, mark: Char, at: Int, signal: Place) -> Bool {
+  @calls_off(mark, signal)
+    or (stage is :answered and @replies.stream.is_barred_at(mark, at, signal))
+    or every click in @clicks.stream.events {
+      if click.mark == mark and @leads_to(click, stage, at) { click.is_barred_by(signal) }
+    }
+}
+
+pub proof fn keeps_bar(
+  checkout: Checkout,
+  output: Stream,
+  stage: Stage,
+  mark: Char,
+  at: Int,
+  signal: Place,
+) {
+  require checkout.shows(output, stage) and checkout.bars(stage, mark, at, signal)
+  claim output.is_barred_at(mark, at, signal)
+
+  prove every stories: List<Story> {
+    every i in 0..stories.size {
+      if checkout.is_told_by(stories)
+          and stories[i].shown_at(stage) is some(event)
+          and event.mark == mark
+          and event.at == at {
+        event.is_barred_by(signal) or is_met_by(stories, mark, signal)
+      }
+    }
+  } by {
+    no_other_stories(checkout, stories)
+    prove checkout.leads_to(stories[i].click, stage, at)
+    payments_are_met(checkout, stories, mark, signal)
+  }
+}
+
+spec fn is_met_by(stories: [Story], mark: Char, signal: Place) -> Bool {
+  stream.is_by(doubt.first_signal(requests_in(stories), mark), signal)
+}
+
+proof fn payments_are_met(checkout: Checkout, stories: [Story], mark: Char, signal: Place) {
+  require checkout.begins_with(stories)
+  claim every i, story in stories {
+    if story.click.mark == mark
+        and (story.click.is_canceled_by(signal)
+          or (story.fate is :expired(stop) | :abandoned(stop)
+            and not is_read_before(signal, stop))) {
+      is_met_by(stories, mark, signal)
+    }
+  } by {
+    prove requests_in(stories)[i].mark == mark and requests_in(stories)[i].is_canceled_by(signal)
+  }
+}
+
+pub proof fn rows_share(
   checkout: Checkout,
   output: Stream,
   stage: Stage,
   mark: Char,
   signal: Place,
 ) {
-  require checkout.shows(output, stage)
-  require (stage is not :ignored and checkout.gives_up(mark, signal))
-    or is_canceled_in(checkout.clicks.stream, mark, signal)
-    or (stage is :answered and is_canceled_in(checkout.replies.stream, mark, signal))
-  claim is_canceled_in(output, mark, signal)
+  require checkout.shows(output, stage) and checkout.replies.stream.shares(mark, signal)
+  claim output.shares(mark, signal)
+
+  prove every stories: List<Story> {
+    if checkout.is_told_by(stories) and output.events == events_for(stories, stage) {
+      output.shares(mark, signal)
+    }
+  } by {
+    payments_are_met(checkout, stories, mark, signal)
+    prove if output.has_canceled(mark, signal) {
+      is_met_by(stories, mark, signal)
+        or (stage is :answered and checkout.replies.stream.has_canceled(mark, signal))
+    }
+  }
+}
+
+pub proof fn answers_in_time(
+  checkout: Checkout,
+  output: Stream,
+  click: Event,
+  at: Instant,
+  signal: Place,
+) {
+  require checkout.shows(output, :answered) and checkout.leads_to(click, :answered, at)
+  require checkout.clicks.stream.is_barred_at(click.mark, click.at, signal)
+  claim not is_read_before(signal, checkout.replies.place(at))
 
   prove every stories: List<Story> {
     every i in 0..stories.size {
       if checkout.is_told_by(stories)
-          and stories[i].shown_at(stage) is some(event)
-          and event.mark == mark {
-        event.is_canceled_by(signal)
+          and stories[i].click == click
+          and stories[i].fate is :answered(reply) {
+        not is_read_before(signal, checkout.replies.place(reply.at))
       }
     }
   } by {
-    if checkout.is_told_by(stories) { no_other_stories(checkout, stories) }
+    no_other_stories(checkout, stories)
+    if stories[i].fate is :answered(reply) {
+      prove not checkout.has_unclear_answer(stories)
+      spec met = click.doubted_by(doubt.first_signal(requests_in(stories), click.mark))
+      prove met.is_barred_by(signal)
+      answer_is_in_time(checkout, click, reply, met.doubt)
+    }
   }
 }
 
-pub proof fn answers_in_time(checkout: Checkout, output: Stream, mark: Char, signal: Place) {
-  require checkout.shows(output, :answered) and is_canceled_in(checkout.clicks.stream, mark, signal)
-  claim every reply in output.events {
-    if reply.mark == mark { not is_read_before(signal, checkout.replies.place(reply.at)) }
-  }
+proof fn answer_is_in_time(checkout: Checkout, click: Event, reply: Event, signal: Place?) {
+  require checkout.is_first_outcome(click, :answered(reply))
+  require if signal is not none { checkout.has_answer(click.canceled_by(signal)) }
+  claim if click.canceled is some(own) { not is_read_before(own, checkout.replies.place(reply.at)) }
+  claim if signal is some(stop) { not is_read_before(stop, checkout.replies.place(reply.at)) }
 
-  prove every click in checkout.clicks.stream.events {
-    if click.canceled is some(own) { checkout.stops(click, own) }
+  spec both = click.canceled_by(signal)
+  prove if click.canceled is some(own) { checkout.stops(click, own) }
+  prove if both.canceled is some(own) { checkout.stops(both, own) }
+  prove every i in 0..checkout.replies.stream.events.size {
+    if checkout.answers_in_time(both, i) { checkout.answers_in_time(click, i) }
   }
 }
 
@@ -214,14 +298,6 @@ proof fn count_only_payment(stories: [Story], i: Size, count: Size) {
   decreases count
 
   if count > 0 { count_only_payment(stories, i, count - 1) }
-}
-
-proof fn given_up_unless_retried(checkout: Checkout, rows: Results, stories: [Story], i: Size) {
-  require checkout.is_told_by(stories) and rows.are_told_by(stories) and i < stories.size
-  claim if stories[i].fate is :expired(stop) | :abandoned(stop) {
-    checkout.gives_up(stories[i].click.mark, stop)
-      or rows.sends_from(checkout, stories[i].click.mark, stop)
-  }
 }
 
 proof fn outcome_is_shown(

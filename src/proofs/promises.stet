@@ -1,26 +1,116 @@
-// Why a request that has been canceled still is when it reaches `latest` or `send`.
+// Why a request that has been canceled, or has met one that was, is still barred from a late reply
+// when it reaches `latest` or `send`.
 part of promises
 
-proof fn stays_canceled(rows: [Row], computed: [Stream], row: Size, mark: Char, signal: Place) {
+proof fn stays_barred(
+  rows: [Row],
+  computed: [Stream],
+  row: Size,
+  mark: Char,
+  at: Int,
+  signal: Place,
+) {
   require is_computed(computed, rows) and row < rows.size
-  require met_signal(rows, computed, row, mark, signal)
-  claim is_canceled_in(computed[row], mark, signal)
+  require every each_row in rows { each_row.drawn.has_nothing_canceled() }
+  require has_met(rows, computed, row, mark, at, signal)
+  claim computed[row].is_barred_at(mark, at, signal)
   decreases row
 
-  if rows[row].step is some(step) and any event in computed[row].events { event.mark == mark } {
+  every_row_shares(rows, computed, row, mark, signal)
+  if rows[row].step is some(step)
+      and (any event in computed[row].events { event.mark == mark and event.at == at })
+      and not computed[row].has_canceled(mark, signal) {
     prove every input in step.operation.inputs() {
-      if met_signal(rows, computed, input, mark, signal) {
-        is_canceled_in(computed[input], mark, signal)
+      every moment: Int {
+        if has_met(rows, computed, input, mark, moment, signal) {
+          computed[input].is_barred_at(mark, moment, signal)
+        }
       }
     } by {
-      stays_canceled(rows, computed, input, mark, signal)
+      stays_barred(rows, computed, input, mark, moment, signal)
     }
 
-    passes_signal_on(step.operation, computed[row], computed[..row], mark, signal)
+    passes_bar_on(step.operation, computed[row], computed[..row], mark, at, signal)
   }
 }
 
-proof fn passes_signal_on(
+proof fn passes_bar_on(
+  asked: Operation,
+  output: Stream,
+  above: [Stream],
+  mark: Char,
+  at: Int,
+  signal: Place,
+) {
+  require asked.emits(output, above)
+  require match asked {
+    :delay(input, wait) => above[input].is_barred_at(mark, at - wait, signal)
+    :debounce(input, wait) =>
+      above[input].is_barred_at(mark, held_since(above[input], wait, at), signal)
+    :timeout(input, _) => above[input].is_barred_at(mark, at, signal)
+    :cancel(input, on) => (on == signal.row and above[on].events.first()?.at == signal.at)
+      or above[input].is_barred_at(mark, at, signal)
+    :latest(requests, replies) => above[replies].is_barred_at(mark, at, signal)
+      or every request in above[requests].events {
+        above[requests].is_barred_at(mark, request.at, signal)
+      }
+    :merge(inputs) => every input in inputs { above[input].is_barred_at(mark, at, signal) }
+    :send(send, stage) =>
+      send.reads(above) is some(checkout) and checkout.bars(stage, mark, at, signal)
+  }
+
+  claim output.is_barred_at(mark, at, signal)
+
+  match asked {
+    :delay(_, _) => prove output.is_barred_at(mark, at, signal)
+    :debounce(_, _) => prove output.is_barred_at(mark, at, signal)
+    :timeout(_, _) => prove output.is_barred_at(mark, at, signal)
+    :cancel(_, _) => prove output.is_barred_at(mark, at, signal)
+    :latest(_, _) => prove output.is_barred_at(mark, at, signal)
+    :send(send, stage) => if send.reads(above) is some(checkout) {
+      payments.keeps_bar(checkout, output, stage, mark, at, signal)
+    }
+    :merge(sources) => merges_its_inputs(sources, output, above)
+  }
+}
+
+proof fn merges_its_inputs(sources: List<RowIndex>, output: Stream, above: [Stream]) {
+  require Operation.merge(sources).emits(output, above)
+  claim every event in output.events {
+    any input in sources {
+      any original in above[input].events { event == original.doubted_by(event.doubt) }
+    }
+  }
+
+  spec rows = sources.map(source => above[source])
+  prove every merged: Stream {
+    every event in merged.events {
+      if rules.is_merge(merged, rows) {
+        any input in sources { above[input].events.has(event) }
+      }
+    }
+  } by {
+    rules.merge_makes_nothing_up(merged, rows, event)
+  }
+}
+
+// Only a merge and a `send` put requests in doubt, but no other operation brings new ones together.
+proof fn every_row_shares(rows: [Row], computed: [Stream], row: Size, mark: Char, signal: Place) {
+  require is_computed(computed, rows) and row < rows.size
+  require every each_row in rows { each_row.drawn.has_nothing_canceled() }
+  claim computed[row].shares(mark, signal)
+  decreases row
+
+  if rows[row].step is some(step) {
+    prove every input in step.operation.inputs() { computed[input].shares(mark, signal) } by {
+      every_row_shares(rows, computed, input, mark, signal)
+    }
+
+    result_shares(step.operation, computed[row], computed[..row], mark, signal)
+  }
+}
+
+proof fn result_shares(
   asked: Operation,
   output: Stream,
   above: [Stream],
@@ -28,34 +118,18 @@ proof fn passes_signal_on(
   signal: Place,
 ) {
   require asked.emits(output, above)
-  require match asked {
-    :delay(input, _) | :debounce(input, _) | :timeout(input, _) =>
-      is_canceled_in(above[input], mark, signal)
-    :cancel(input, on) => (on == signal.row and above[on].events.first()?.at == signal.at)
-      or is_canceled_in(above[input], mark, signal)
-    :latest(requests, replies) =>
-      is_canceled_in(above[requests], mark, signal) or is_canceled_in(above[replies], mark, signal)
-    :merge(inputs) => every input in inputs { is_canceled_in(above[input], mark, signal) }
-    :send(send, stage) => (stage is not :ignored and gives_up(send, above, mark, signal))
-      or is_canceled_in(above[send.clicks], mark, signal)
-      or (stage is :answered and is_canceled_in(above[send.replies], mark, signal))
-  }
-
-  claim is_canceled_in(output, mark, signal)
+  require every input in asked.inputs() { above[input].shares(mark, signal) }
+  claim output.shares(mark, signal)
 
   match asked {
-    :delay(_, _) => prove is_canceled_in(output, mark, signal)
-    :debounce(_, _) => prove is_canceled_in(output, mark, signal)
-    :timeout(_, _) => prove is_canceled_in(output, mark, signal)
-    :cancel(_, _) => prove is_canceled_in(output, mark, signal)
-    :latest(_, _) => prove is_canceled_in(output, mark, signal)
+    :delay(_, _) => prove output.shares(mark, signal)
+    :debounce(_, _) => prove output.shares(mark, signal)
+    :timeout(_, _) => prove output.shares(mark, signal)
+    :cancel(_, _) => prove output.shares(mark, signal)
+    :latest(_, _) => prove output.shares(mark, signal)
+    :merge(_) => prove output.shares(mark, signal)
     :send(send, stage) => if send.reads(above) is some(checkout) {
-      payments.keeps_signal(checkout, output, stage, mark, signal)
-    }
-    :merge(sources) => prove every event in output.events {
-      any input in sources { above[input].events.has(event) }
-    } by {
-      rules.merge_makes_nothing_up(output, sources.map(source => above[source]), event)
+      payments.rows_share(checkout, output, stage, mark, signal)
     }
   }
 }

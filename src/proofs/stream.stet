@@ -65,3 +65,16 @@ pub proof fn same_events(one: [Event], other: [Event]) {
     same_events(one[..one.size - 1], other[..other.size - 1])
   }
 }
+
+pub spec fn Stream.is_barred_at(self, mark: Char, at: Int, signal: Place) -> Bool {
+  every event in @events {
+    if event.mark == mark and event.at == at { event.is_barred_by(signal) }
+  }
+}
+
+// Whether the signal bars all the events with this mark, if it cancels any.
+pub spec fn Stream.shares(self, mark: Char, signal: Place) -> Bool {
+  not @has_canceled(mark, signal) or every event in @events {
+    if event.mark == mark { event.is_barred_by(signal) }
+  }
+}

@@ -876,3 +876,17 @@ test "a reply is shown if it's in time for both requests, or if they never meet"
 
   expect_report("no-doubt.txt", text, 0, drawing)
 }
+
+test "a row that nothing checks or reads is refused, as its operation was forgotten"
+    with scenarios {
+  text = """
+    clicks   -a-a----
+    reply    -----a--
+    > send clicks with reply
+    charges  -a------
+    page     -a-a-a-a
+    """
+
+  message = "forgotten.txt:5: no operation names the row 'page', so a '>' line may be missing"
+  run_on("forgotten.txt", text, result => { expect result == refusal(message) })
+}

@@ -54,6 +54,12 @@ pub spec fn is_drawn_as(computed: [Stream], rows: [Row]) -> Bool {
   computed.size == rows.size and every i, row in rows { are_drawn_alike(row.drawn, computed[i]) }
 }
 
+pub spec fn is_checked_or_read(rows: [Row], i: Int) -> Bool {
+  rows.get(i)?.step is not none or any row in rows {
+    row.step is some(step) and any input in step.operation.inputs() { input == i }
+  }
+}
+
 // The number of rows that aren't drawn as they were computed.
 pub fn count_wrong_rows(source: Diagram, computed: [Stream]) -> Size {
   require computed.size == source.rows.size

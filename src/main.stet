@@ -92,6 +92,11 @@ spec fn verdict_on(source: Diagram) -> Verdict {
 fn check_diagram(name: Str, source: Diagram) -> Verdict {
   claim verdict_on(source) == if succeeds { result } else { :unchecked }
 
+  // No row of a diagram that passes is just taken on trust.
+  claim if succeeds and result is :matches {
+    every i in 0..source.rows.size { check.is_checked_or_read(source.rows, i) }
+  }
+
   proof check.refused_is_not_right(source.rows)
   steps = source.rows.count(row => row.step is not none)
   if steps == 0 {

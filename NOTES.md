@@ -18,6 +18,7 @@ None.
 10. The late reply to an expired or abandoned payment is never shown as its answer, whatever
     operations the payment goes through afterwards.
 11. An order that's been paid is never sent again by the same `send`.
+12. In a diagram that passes, every row is either checked or read by an operation.
 
 ## Other rules
 The owner has settled these six:
@@ -59,6 +60,7 @@ Doubt:
 
 The rest:
 - A file with no operation is refused, so that an empty file can't pass as checked.
+- An input that no operation names is refused even if a result differs. Any other refusal goes first.
 - A row's name is letters, digits, `_` and `-`, begins with a letter or a digit, and is used once.
 - Names and marks are one column wide for each character, and a row has no tabs. Digits are 0 to 9.
 - A stacked symbol is directly under another symbol, with no blank line or comment between.

@@ -54,8 +54,34 @@ pub spec fn is_drawn_as(computed: [Stream], rows: [Row]) -> Bool {
   computed.size == rows.size and every i, row in rows { are_drawn_alike(row.drawn, computed[i]) }
 }
 
+// The first input that no operation reads, which may be the expected row of a forgotten one.
+pub fn find_unread_row(source: Diagram) -> Size? {
+  claim if result is some(i) {
+    i < source.rows.size and not is_checked_or_read(source.rows, i)
+  }
+
+  claim every i in 0..(result else source.rows.size) { is_checked_or_read(source.rows, i) }
+
+  var inputs = Set<Size>()
+  for i, row in source.rows {
+    invariant every input: Size { inputs.has(input) == is_read_by(source.rows[..i], input) }
+
+    if row.step is some(step) { inputs.extend(step.operation.rows_read()) }
+  }
+
+  for i, row in source.rows {
+    if row.step is none and not inputs.has(i) { return i }
+  }
+
+  none
+}
+
 pub spec fn is_checked_or_read(rows: [Row], i: Int) -> Bool {
-  rows.get(i)?.step is not none or any row in rows {
+  rows.get(i)?.step is not none or is_read_by(rows, i)
+}
+
+spec fn is_read_by(rows: [Row], i: Int) -> Bool {
+  any row in rows {
     row.step is some(step) and any input in step.operation.inputs() { input == i }
   }
 }

@@ -16,7 +16,7 @@ pub type Diagram { pub readonly rows: List<Row>, pub readonly width: Size }
   }
 
 // A row with a step is what that step is expected to emit, and any other row is an input.
-pub data Row { name: Text, step: Step?, drawn: Stream }
+pub data Row { line: Int, name: Text, step: Step?, drawn: Stream }
 
 pub data Step { line: Int, words: List<Text>, operation: Operation }
 
@@ -47,7 +47,7 @@ spec fn is_as_written(step: Step?, above: [Row]) -> Bool {
 data Margins { name: Size, timeline: Size }
 
 // The latest row, which may still get lines of stacked events.
-data OpenRow { name: Text, step: Step?, strips: List<Strip> }
+data OpenRow { line: Int, name: Text, step: Step?, strips: List<Strip> }
 
 type Reader {
   rows: List<Row> = [],
@@ -170,6 +170,7 @@ fn Reader.read_row(edit self, cells: [Char], indent: Size, line: Int) {
   @margins = margins
   @width = max(@width, cells.size - start)
   @open_row = OpenRow {
+    line,
     name,
     step: @waiting_step.take(),
     strips: [Strip { line, cells: cells[start..] }],
@@ -194,7 +195,7 @@ fn Reader.close_row(edit self) {
   drawn = timeline.read(row.strips)
   @positions[row.name] = @rows.size
   @sends.push(row.step?.operation.as_send())
-  @rows.push(Row { name: row.name, step: row.step, drawn })
+  @rows.push(Row { line: row.line, name: row.name, step: row.step, drawn })
 }
 
 fn check_aligned(part: Str, column: Size, first_rows_column: Size, line: Int) {

@@ -17,8 +17,8 @@ test "an operation belongs to the row below it" {
   }
 
   expect diagram.rows == [
-    Row { name: "clicks", step: none, drawn: marbles("-a-b|\n c") },
-    Row { name: "sent", step, drawn: marbles("---a-b|") },
+    Row { line: 2, name: "clicks", step: none, drawn: marbles("-a-b|\n c") },
+    Row { line: 6, name: "sent", step, drawn: marbles("---a-b|") },
   ]
   expect diagram.width == 9
 }

@@ -85,6 +85,10 @@ fn check_file(file: cli.FileOrDash) -> Verdict {
 // The verdict that a diagram deserves.
 spec fn verdict_on(source: Diagram) -> Verdict {
   if every row in source.rows { row.step is none } { return :unchecked }
+  if any i in 0..source.rows.size { not check.is_checked_or_read(source.rows, i) } {
+    return :unchecked
+  }
+
   if check.is_drawn_right(source.rows) { return :matches }
   if check.is_refused(source.rows) { :unchecked } else { :differs }
 }
@@ -105,6 +109,14 @@ fn check_diagram(name: Str, source: Diagram) -> Verdict {
 
   computed = check.compute(source)
   proof check.computed_rows_decide(computed, source.rows)
+  if check.find_unread_row(source) is some(i) {
+    row = source.rows[i]
+    fail Problem {
+      line: row.line,
+      message: "no operation names the row '{row.name}', so a '>' line may be missing",
+    }
+  }
+
   wrong = check.count_wrong_rows(source, computed)
   verdict: Verdict = if wrong == 0 { :matches } else { :differs }
   tally =

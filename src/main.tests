@@ -43,7 +43,7 @@ test "a difference exits with 1" with scenarios {
 
 test "one wrong row fails the diagram, wherever it is, and is the only one counted" with scenarios {
   wrong = each(1..=3)
-  var input = "in  -\nr0  x\n"
+  var input = "r0  x\n"
   for row in 1..=3 {
     input.add("> delay r{row - 1} by 0\nr{row}  {if row == wrong { "y" } else { "x" }}\n")
   }
@@ -889,4 +889,34 @@ test "a row that nothing checks or reads is refused, as its operation was forgot
 
   message = "forgotten.txt:5: no operation names the row 'page', so a '>' line may be missing"
   run_on("forgotten.txt", text, result => { expect result == refusal(message) })
+}
+
+test "the first unread row is given, unless something else is refused" with scenarios {
+  unread = "a  xx\n// A note\nb  -x\n    y\nc  -\n"
+  with_tool(() => {
+    // That goes for a diagram whose result differs too.
+    for result in ["xx", "--"] {
+      expect run_command("-", input: "{unread}> delay a by 0\nd  {result}")
+        == refusal("standard input:3: no operation names the row 'b', so a '>' line may be missing")
+    }
+
+    expect run_command("-", input: "{unread}> latest a with c\nd  -")
+      == refusal("standard input:6: two requests are marked 'x', so a reply could answer either")
+    expect run_command("-", input: "{unread}> delay z by 0\nd  -")
+      == refusal("standard input:6: no row above is named 'z'")
+  })
+}
+
+test "a row is read in any place of an operation, but not by being named like its words"
+    with scenarios {
+  rows = "a  -\nby -\n1  -\n"
+  with_tool(() => {
+    for words in ["merge 1 a by", "send a with by unless 1"] {
+      expect run_command("-", input: "{rows}> {words}\nd  -").exit_code == 0
+    }
+
+    expect run_command("-", input: "{rows}> delay a by 1\nd  -").stderr.contains("row 'by'")
+    expect run_command("-", input: "{rows}> send a with by within 1\nd  -").stderr
+      .contains("row '1'")
+  })
 }

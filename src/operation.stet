@@ -358,6 +358,19 @@ fn unclear(reply: UnclearReply, line: Int) -> Problem {
   }
 }
 
+// The rows that `apply` reads.
+pub fn Operation.rows_read(self) -> List<RowIndex> {
+  claim result == @inputs()
+
+  match self {
+    :delay(source, _) | :debounce(source, _) | :timeout(source, _) => [source]
+    :cancel(first, second) | :latest(first, second) => [first, second]
+    :merge(sources) => sources
+    :send(Send { clicks, replies, trigger: some(trigger), .. }, _) => [clicks, replies, trigger]
+    :send(Send { clicks, replies, .. }, _) => [clicks, replies]
+  }
+}
+
 fn Send.checkout(self, above: [Stream]) -> Checkout {
   Checkout {
     clicks: Input { row: @clicks, stream: above[@clicks] },

@@ -920,3 +920,16 @@ test "a row is read in any place of an operation, but not by being named like it
       .contains("row '1'")
   })
 }
+
+test "the advice for a retry covers the order's later clicks" with scenarios {
+  text = """
+    clicks   -a----a----a
+    reply    --------a---
+    > send clicks with reply within 3
+    charges  -a----a-----
+    """
+
+  run_on("advice.txt", text, result => {
+    expect result.exit_code == 2 and result.stdout == "" and result.stderr.contains("later clicks")
+  })
+}

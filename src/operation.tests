@@ -1,4 +1,5 @@
 import ./helpers { as_drawn, marbles }
+import ./stream { Event }
 
 // Runs an operation on rows that are named a, b and c, from the top.
 fn run(text: Str, drawings: [Str]) -> Stream {
@@ -97,6 +98,27 @@ expect run("send a with b", ["xx", "---x"]) == marbles("x")
 expect refusal("send a with b within 1", ["x-x", "---x"])
   == "the reply 'x' at moment 3 could answer a retry or be the late one to a canceled click, "
     + "so give the retry a mark of its own"
+
+test "whoever follows the advice for a retry has the order paid, and never charged again" {
+  text = "send a with b within {each(0..3)}"
+  for number in 0..256 {
+    clicks = List.filled_by(8, at => if ((number >> at) & 1) == 1 { 'x' } else { '-' })
+    for reply_at in 0..8 {
+      advice = refusal(text, [Text.from_chars(clicks), "-".repeat(reply_at) + "x"])
+      if advice == "accepted" { continue }
+
+      tries = run(text, [Text.from_chars(clicks), "-"]).events.map(event => event.at)
+      retry = tries.last_where(at => at <= reply_at) else panic("a reply needs a payment")
+      var redrawn = copy clicks
+      for at in retry..(if advice.contains("later clicks") { 8 } else { retry + 1 }) {
+        if clicks[at] == 'x' { redrawn[at] = 'y' }
+      }
+
+      charges = run(text, [Text.from_chars(redrawn), "-".repeat(reply_at) + "y"])
+      expect charges.events.last() == Event { at: retry, mark: 'y' }
+    }
+  }
+}
 
 test "an outcome is asked of one row, which is the result of a send" {
   verb = each("ignored", "answered", "expired", "abandoned")

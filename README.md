@@ -120,10 +120,13 @@ or in one stack. CLICKS may use a mark any number of times (examples/same-order.
 An order that expired or was abandoned isn't paid, so a later click with its mark is sent as a retry.
 But a reply with that mark could be the retry's or the late one to the first try, so **the diagram is
 refused if a reply would answer the retry**. The same goes for a payment that has the mark of an earlier
-click that came already canceled. To draw a retry that's answered, give it a mark of its own.
+click that came already canceled. To draw a retry that's answered, give it a mark of its own, and **give
+the order's later clicks the new mark too**. With the old mark they'd be taken for an unpaid order, and
+charged again.
 
 `latest` refuses two requests with one mark. To use it on a double click, put a `send` or a `debounce`
-before it that lets only one through, or give each click its own mark.
+before it that lets only one through. You can also give each click its own mark, but a `send` then takes
+them for different orders.
 
 ## Late replies
 

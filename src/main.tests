@@ -742,7 +742,8 @@ test "a reply that may be an expired payment's isn't shown as its retry's answer
     """
 
   message = "retried.txt:3: the reply 'a' at moment 7 could answer a retry or be the late one "
-    + "to a canceled click, so give the retry a mark of its own"
+    + "to a canceled click, so give the retry a mark of its own, "
+    + "and give the order's later clicks that mark too"
 
   run_on("retried.txt", text, result => { expect result == refusal(message) })
 }

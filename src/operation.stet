@@ -354,7 +354,8 @@ fn unclear(reply: UnclearReply, line: Int) -> Problem {
   Problem {
     line,
     message: "the reply '{reply.mark}' at moment {reply.at} could answer a retry or be the late one "
-      + "to a canceled click, so give the retry a mark of its own",
+      + "to a canceled click, so give the retry a mark of its own, "
+      + "and give the order's later clicks that mark too",
   }
 }
 

@@ -97,7 +97,8 @@ expect run("send a with b", ["xx", "---x"]) == marbles("x")
 
 expect refusal("send a with b within 1", ["x-x", "---x"])
   == "the reply 'x' at moment 3 could answer a retry or be the late one to a canceled click, "
-    + "so give the retry a mark of its own"
+    + "so give the retry a mark of its own, "
+    + "and give the order's later clicks that mark too"
 
 test "whoever follows the advice for a retry has the order paid, and never charged again" {
   text = "send a with b within {each(0..3)}"

@@ -934,3 +934,12 @@ test "the advice for a retry covers the order's later clicks" with scenarios {
     expect result.exit_code == 2 and result.stdout == "" and result.stderr.contains("later clicks")
   })
 }
+
+test "a refusal shows an escape character by its code point" with scenarios {
+  with_tool(() => {
+    expect run_command("-", input: "clicks   -a--\n> delay \u{1b}[31mz by 1\nslow     --a-\n")
+      == refusal("standard input:2: no row above is named '<U+001B>[31mz'")
+    expect run_command("-", input: "a  -a--\n> delay a by \u{1b}[31m1\nb  --a-\n").stderr
+      .starts_with("standard input:2: '<U+001B>[31m1' isn't a number of moments")
+  })
+}

@@ -78,3 +78,6 @@ The rest:
   difference is still listed. Comments aren't printed.
 - With several files, each is checked even if an earlier one is refused, and the highest exit code
   is the command's. Refusals go to standard error, as `FILE:LINE: reason` where there's a line.
+- In a word that a refusal quotes, a control or invisible character is shown like `<U+001B>`. That
+  includes a blank letter in a row's name, any space but the plain one, and private or unassigned
+  characters. A combining accent is shown as it is.

@@ -77,9 +77,7 @@ fn check_file(file: cli.FileOrDash) -> Verdict {
 
   bytes = io.reader_or_stdin(file.path()).read_all() catch e { return refuse(e.unquoted()) }
   text = bytes.utf8() else return refuse("{name}: it isn't UTF-8 text")
-  check_diagram(name, diagram.parse(text)) catch Problem { line, message } {
-    refuse("{name}:{line}: {message}")
-  }
+  check_diagram(name, diagram.parse(text)) catch Problem(e) { refuse(e.in_file(name)) }
 }
 
 // The verdict that a diagram deserves.

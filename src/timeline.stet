@@ -121,7 +121,7 @@ fn why_not_a_symbol(c: Char) -> Text {
 }
 
 pub fn describe(c: Char) -> Text {
-  if c is '!'..='~' { "'{c}'" } else { "U+{Int(c).hex(4).upper_ascii()}" }
+  if c is '!'..='~' { "'{c}'" } else { problem.code_point(c) }
 }
 
 fn problem_at(line: Int, at: Instant, message: Str) -> Problem {

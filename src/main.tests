@@ -982,3 +982,11 @@ test "a refusal quotes what can be seen as it is" with scenarios {
       == refusal("standard input:2: no row above is named 'reçu-Ж買e\u{301}€'")
   })
 }
+
+test "a letter that looks like a blank, an end or a dash isn't a mark" with scenarios {
+  (c, code) = each(('\u{ffa0}', "U+FFA0"), ('\u{1c0}', "U+01C0"), ('\u{ff70}', "U+FF70"))
+  run_on("look-alike.txt", "clicks   -a-{c}\n> delay clicks by 1\nslow     --a-{c}\n", result => {
+    expect result.exit_code == 2 and result.stdout == ""
+    expect result.stderr.starts_with("look-alike.txt:1: at moment 3, {code} isn't a mark")
+  })
+}

@@ -33,6 +33,10 @@ test "columns are counted in characters and not in bytes" {
   expect parse("reçu  -é-x\n         y\npaid  -").rows[0].drawn == marbles("-é-x\n   y")
 }
 
+test "a name may have letters that can't be marks" {
+  expect parse("\u{1c0}\u{5d0}\u{ff70}  -Ж").rows[0].name == "\u{1c0}\u{5d0}\u{ff70}"
+}
+
 fn refusal(text: Str) -> Text {
   _ = parse(text) catch e { return "{e.line}: {e.message}" }
   "accepted"

@@ -36,6 +36,32 @@ expect refusal("-買").starts_with("1: at moment 1, U+8CB7 isn't a mark")
 expect refusal("e\u{301}").starts_with("1: at moment 1, U+0301 isn't a mark")
 expect refusal("-\u{1161}").starts_with("1: at moment 1, U+1161 isn't a mark")  // it has no width
 
+// The characters in one of Unicode's general categories.
+fn chars_in(category: Str) -> List<Char> {
+  var chars = List<Char>()
+  for range in (unicode.category_ranges(category) else panic("it's a category")).chunks(2) {
+    for code in range[0]..=range[1] {
+      chars.push(Char.of(u32(code)) else panic("it's not a surrogate"))
+    }
+  }
+
+  chars
+}
+
+test "the marks are just 0 to 9 and the narrow uppercase and lowercase letters" {
+  letters = (chars_in("Lu") + chars_in("Ll")).filter(c => unicode.char_width(c) == 1)
+  marks = Set.of(letters + "0123456789".char_list())
+  for c in chars_in(each("L", "M", "N", "P", "S", "Z", "Cc", "Cf")) {
+    if marks.has(c) {
+      expect marbles("-{c}\n {c}").events == [Event { at: 1, mark: c }, Event { at: 1, mark: c }]
+    } else if Int(c) > 127 {
+      reason = "at moment 1, U+{Int(c).hex(4).upper_ascii()} isn't a mark"
+      expect refusal("-{c}").starts_with("1: {reason}")
+      expect refusal("-a\n {c}").starts_with("2: {reason}")
+    }
+  }
+}
+
 expect draw(marbles("-a"), 4) == ["-a--"]
 expect draw(marbles("-a|---"), 6) == ["-a|"]
 expect draw(marbles("a-b\nc |\nd"), 6) == ["a-b", "c |", "d"]

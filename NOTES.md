@@ -63,6 +63,7 @@ The rest:
 - An input that no operation names is refused even if a result differs. Any other refusal goes first.
 - A row's name is letters, digits, `_` and `-`, begins with a letter or a digit, and is used once.
 - Names and marks are one column wide for each character, and a row has no tabs. Digits are 0 to 9.
+- An uppercase or lowercase letter is one in Unicode's category Lu or Ll, so `ª`, `ʰ` and `ǅ` aren't marks.
 - A stacked symbol is directly under another symbol, with no blank line or comment between.
 - The whole diagram may be indented.
 - Lines end with LF or CR LF. A lone CR, U+0085, U+2028 or U+2029 is refused, even in a comment.

@@ -36,9 +36,12 @@ up with spaces. Each character is one moment, counted from 0. `//` begins a comm
 | Character | Means |
 |-|-|
 | `-` | nothing happens |
-| a letter or a digit | an event with that mark |
+| a mark | an event with that mark |
 | `\|` | the stream completes |
 | `#` | the stream fails |
+
+A mark is a digit from 0 to 9, or an uppercase or lowercase letter that's one column wide, such as `a`,
+`é` or `Ж`.
 
 Only dashes may follow an end. A row with no end stays open and silent for ever.
 

@@ -103,9 +103,13 @@ pub fn is_narrow_letter_or_digit(c: Char) -> Bool {
   (unicode.is_letter(c) or c.is_digit()) and unicode.char_width(c) == 1
 }
 
-fn is_symbol(c: Char) -> Bool {
-  is_narrow_letter_or_digit(c) or Ending.all.any(how => how.symbol == c)
+// Some letters that have no case are blank, or look like an end or a dash.
+fn is_mark(c: Char) -> Bool {
+  is_narrow_letter_or_digit(c)
+    and (c.is_digit() or unicode.category(c) is :uppercase_letter | :lowercase_letter)
 }
+
+fn is_symbol(c: Char) -> Bool { is_mark(c) or Ending.all.any(how => how.symbol == c) }
 
 fn has_symbol_at(strip: Strip, at: Instant) -> Bool {
   strip.cells.get(at) is some(cell) and is_symbol(cell)
@@ -116,7 +120,8 @@ fn why_not_a_symbol(c: Char) -> Text {
     '(' | ')' => "brackets would take up moments, so stack simultaneous events on the lines below"
     ' ' => "the dashed line has a gap"
     '-' => "a line of stacked events has spaces between them, and not dashes"
-    else => "{describe(c)} isn't a mark: use a letter or a digit that's one column wide, | or #"
+    else => "{describe(c)} isn't a mark: use 0 to 9, an uppercase or lowercase letter "
+      + "that's one column wide, | or #"
   }
 }
 

@@ -55,11 +55,15 @@ awk 'BEGIN {
 }' > many
 expect_exit 0 "$PROGRAM" many
 
-# 500 payments among a million replies that answer none of them. The marks are letters from U+1401.
+# 500 payments among a million replies that answer none of them. The marks are 250 Latin letters
+# from U+1E00, and 125 Cyrillic ones from each of U+0400 and U+0490.
 LC_ALL=C awk 'BEGIN {
   printf "clicks  "
-  for (n = 1; n <= 500; n++) {
-    printf "%c%c%c", 225, 144 + int(n / 64), 128 + n % 64
+  for (n = 0; n < 500; n++) {
+    code = n < 250 ? 7680 + n : n < 375 ? 1024 + n - 250 : 1168 + n - 375
+    if (code < 2048) printf "%c", 192 + int(code / 64)
+    else printf "%c%c", 224 + int(code / 4096), 128 + int(code / 64) % 64
+    printf "%c", 128 + code % 64
     for (k = 1; k < 2000; k++) printf "-"
   }
   print "|"

@@ -92,6 +92,19 @@ expect_exit 0 "$PROGRAM" busy
 expect_exit 0 "$PROGRAM" eager
 expect_last_line 'eager: ok, 4 of 4 operations as expected'
 
+# A million clicks are merged with their 500,000 tries. The last click is in doubt when it's the only
+# one left, and the million replies that follow it are late for the first try.
+{
+  echo "clicks  $(repeat a 1000000)"
+  echo 'silent  -'
+  printf '> send clicks with silent within 1\ntried   -\n'
+  printf '> merge clicks tried\nall     -\n> debounce all for 1\nlast    -\n'
+  echo "reply   $(repeat a 2000000)"
+  printf '> latest last with reply\npage    -\n'
+} > doubtful
+expect_exit 2 "$PROGRAM" doubtful
+grep -q "^doubtful:10: the reply 'a' at moment 1000000 could answer a retry" err
+
 # A chain of 50,000 sends, each of the answer to the one above.
 awk 'BEGIN {
   print "r0      -a|"

@@ -54,6 +54,8 @@ Doubt:
 - Requests in one row meet whichever is the earlier, even if the canceled one comes after the reply.
 - Only a canceled request puts others in doubt. One that's only in doubt doesn't pass that on to those
   it meets.
+- A newer request in `latest` only keeps the older one's replies out of that result. It doesn't cancel
+  the older one's next step, or put anything in doubt.
 - A reply that's shown takes on its request's doubt and keeps its own, for when it's the request of a
   further step. A reply's own doubt doesn't stop it from answering.
 - A diagram is refused even if the late reply has already come once, since replies can repeat.

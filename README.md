@@ -54,6 +54,10 @@ there are no brackets. Here `a` and `b` are at moment 1, and `c` and the end are
 A line that begins with `>` is an operation, and the row below it is its expected result. It can name
 any rows above it. If one of those is a result too, it reads what was computed for that row.
 
+Any other row is an input, and **the diagram is refused if no operation names it**, since it may be an
+expected row whose `>` line was forgotten. That slip can't be caught when a later operation reads the
+row. A result needn't be named by anything.
+
 | Operation | What it emits |
 |-|-|
 | `delay ROW by N` | Everything N moments later, including the end. |
@@ -121,11 +125,10 @@ or in one stack. CLICKS may use a mark any number of times (examples/same-order.
   that mark can be sent, and its deadline counts from there.
 
 An order that expired or was abandoned isn't paid, so a later click with its mark is sent as a retry.
-But a reply with that mark could be the retry's or the late one to the first try, so **the diagram is
-refused if a reply would answer the retry**. The same goes for a payment that has the mark of an earlier
-click that came already canceled. To draw a retry that's answered, give it a mark of its own, and **give
-the order's later clicks the new mark too**. With the old mark they'd be taken for an unpaid order, and
-charged again.
+But a reply with that mark could be the retry's or the late one to the first try, so the retry is
+[in doubt](#requests-in-doubt), and **the diagram is refused if a reply would answer it**. To draw a retry
+that's answered, give it a mark of its own, and **give the order's later clicks the new mark too**. With
+the old mark they'd be taken for an unpaid order, and charged again.
 
 `latest` refuses two requests with one mark. To use it on a double click, put a `send` or a `debounce`
 before it that lets only one through. You can also give each click its own mark, but a `send` then takes
@@ -151,6 +154,31 @@ that's merged in from another row isn't canceled.
 
 **Only `latest` and `send` tie a reply to its request.** Any other operation that names the original
 row of replies sees all of them, as `merge live reply` would here.
+
+### Requests in doubt
+
+A reply can't say which try it's for. Requests with one mark **meet** when they share a row, or are
+clicks of one `send`. If one of them is canceled there, the others are **in doubt**. Expiring and being
+abandoned count as canceled. Doubt is kept through later operations just as cancellation is, even if the
+canceled request is dropped.
+
+**If a `latest` or a `send` would answer a request in doubt with a reply that's late for the canceled one,
+the diagram is refused** at that operation's line. Here the payment expires at 5, so `latest` is refused:
+
+    clicks   -a-a----
+    reply    -------a
+    > send clicks with reply within 4
+    charges  -a------
+    > ignored charges
+    spare    ---a----
+    > latest spare with reply
+    page     -------a
+
+Doubt does nothing else. A reply that's in time for both is shown, and one that's kept out stays out.
+
+**Requests that never meet stay unrelated,** even with one mark. If the same clicks go to two `send`s,
+a reply that's late for one's payment can still answer the other's. A cancellation only counts where they
+meet, so the same goes for a request that's canceled after they've parted.
 
 ## The order within a moment
 
@@ -183,8 +211,8 @@ that's accepted:
 The rest of reading is only tested: which lines make up a row, where its moment 0 is, that the rows
 keep the file's order and each operation gets the row below it, and which texts are refused.
 
-**Computing its rows** (src/rules.stet, src/payment_rules.stet, src/check.stet, src/promises.stet and
-src/payment_promises.stet). Proved, of any diagram that has been read:
+**Computing its rows** (src/rules.stet, src/doubt.stet, src/payment_rules.stet, src/check.stet,
+src/promises.stet and src/payment_promises.stet). Proved, of any diagram that has been read:
 
 - Each result has just the events and the end that the table and [Payments](#payments) give, at those
   moments and in the order above. That covers a merge of any number of rows, which of two rows is the
@@ -195,40 +223,44 @@ src/payment_promises.stet). Proved, of any diagram that has been read:
 - No event is made up or moved earlier. Each comes from a row that its operation, or its `send`, reads.
 - Two events that `debounce` emits are more than N moments apart, unless the end released the second.
 - An operation is refused in these three cases, and in no other: `latest` is given two requests with
-  one mark; a reply would answer a [retry](#double-clicks) in a `send`; or N moments after the last thing
-  in its row (for `send`, CLICKS) would be past moment 9,223,372,036,854,775,807. Clicks that each have
-  their own mark are never taken for a retry.
+  one mark; a `latest` or a `send` would answer a request [in doubt](#requests-in-doubt) with a reply
+  that's late for the canceled one; or N moments after the last thing in its row (for `send`, CLICKS)
+  would be past moment 9,223,372,036,854,775,807. Clicks that each have their own mark are never taken
+  for a retry, unless one was in doubt already.
 
-A canceled request's [late reply](#late-replies) should never appear. This much of that rule is proved:
+A canceled request's [late reply](#late-replies) is never shown as the answer to it, or to a request it
+has met. Proved:
 
 - The result of `cancel` has no event that comes after one of its trigger's.
 - The result of `latest` has no reply that comes after a newer request.
 - Neither `latest` nor `answered` shows a reply that comes after its request was canceled, expired or
-  was abandoned, whatever operations the request went through. That's proved for a request with a mark
-  of its own, and for an order once all its tries in a `send` have expired or been abandoned.
-- An order that has expired or been abandoned in a `send` is never answered in that same `send`. This
-  is checked on every `send`, and the diagram is refused if it would be.
+  was abandoned, whatever operations the request went through.
+- Nor do they show one that comes after that happened to a request that it has met, and an order that
+  has expired or been abandoned in a `send` is never answered in that same `send`. These are checked on
+  every `latest` and `send`, and the diagram is refused if such a reply would be shown.
 
-**A late reply can still be shown, with no warning, if another request with its mark is live,** such as
-a retry or the ignored half of a double click. A `latest` or a second `send` may take it for that
-request's answer, as when a `debounce` has dropped the first try. REVIEWS.md has examples.
+The proof about doubt follows a request back by its mark and its moment. Where one stack has a mark twice
+and only one of the two is in doubt, just this much is proved: each operation keeps each event's doubt,
+and `latest` and `send` refuse a reply that's late by it.
 
 **The verdict** (src/check.stet, src/report.stet and src/main.stet). Proved:
 
 - Every moment at which an expected row isn't what was computed is found, once and in order, and no
   other moment is. The report has a line for each.
 - Once the command line is accepted, every file is checked. The exit code is 2 if any can't be read as
-  a diagram, has no operation or has one that's refused. Otherwise it's 0 if every expected row is
-  exactly as computed, and 1 if any differs.
+  a diagram, has no operation, has one that's refused or has an input that no operation names. Otherwise
+  it's 0 if every expected row is exactly as computed, and 1 if any differs.
+- In a diagram that passes, every row is either checked or read by an operation.
 
 Only tested: the picture and its pointers, the wording of each line and which row it's under, the
-closing `ok` or `FAILED` with its count, and that the report is printed. Outside that proof, `--help`
-exits with 0, a wrong option with 2, and a report that can't be written with 101, or 141 if a pipe was
-closed.
+closing `ok` or `FAILED` with its count, and that the report is printed. So are a refusal's line and
+wording, and that it shows the diagram's control and invisible characters by their code points. Outside
+that proof, `--help` exits with 0, a wrong option with 2, and a report that can't be written with 101, or
+141 if a pipe was closed.
 
 **The tests** compare whole diagrams with a separate model that goes one moment at a time, on every
 pair of small rows and on random chains of operations, and read printed reports back against it. They
 make small slips at every place in a diagram, comment out its lines and change their ends, and it must
-then be refused or be read as it looks. A script runs rows of a million moments, chains of 100,000
-operations, a merge of 100,000 rows, 500 payments among a million replies and a million clicks with
-one mark.
+then be refused or be read as it looks. Every letter is tried as a mark. A script runs rows of a million
+moments, chains of 100,000 operations, a merge of 100,000 rows, 500 payments among a million replies and
+a million clicks with one mark.

@@ -1,5 +1,8 @@
 # Reviews
 
+Nothing below is still open. The bug and questions 1, 2, 3 and 9 were mended, as were the marks that look
+like something else, and the owner has settled the other questions as built.
+
 ## 2027-01-08, after "Let a double click keep its mark"
 
 **Tried,** on the built program:

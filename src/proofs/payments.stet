@@ -172,9 +172,7 @@ pub proof fn answers_in_time(
   } by {
     no_other_stories(checkout, stories)
     if stories[i].fate is :answered(reply) {
-      prove not checkout.has_unclear_answer(stories)
       spec met = click.doubted_by(doubt.first_signal(requests_in(stories), click.mark))
-      prove met.is_barred_by(signal)
       answer_is_in_time(checkout, click, reply, met.doubt)
     }
   }
@@ -185,13 +183,6 @@ proof fn answer_is_in_time(checkout: Checkout, click: Event, reply: Event, signa
   require if signal is not none { checkout.has_answer(click.canceled_by(signal)) }
   claim if click.canceled is some(own) { not is_read_before(own, checkout.replies.place(reply.at)) }
   claim if signal is some(stop) { not is_read_before(stop, checkout.replies.place(reply.at)) }
-
-  spec both = click.canceled_by(signal)
-  prove if click.canceled is some(own) { checkout.stops(click, own) }
-  prove if both.canceled is some(own) { checkout.stops(both, own) }
-  prove every i in 0..checkout.replies.stream.events.size {
-    if checkout.answers_in_time(both, i) { checkout.answers_in_time(click, i) }
-  }
 }
 
 spec fn Results.are_told_by(self, stories: [Story]) -> Bool {
@@ -312,8 +303,6 @@ proof fn outcome_is_shown(
   claim stories[i].shown_at(:sent) is some(payment) and rows.has_outcome_by(checkout, payment, now)
 
   story_is_shown(stories, i, :answered)
-  story_is_shown(stories, i, :expired)
-  story_is_shown(stories, i, :abandoned)
 }
 
 proof fn story_is_shown(stories: [Story], i: Size, stage: Stage) {

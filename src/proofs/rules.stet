@@ -120,9 +120,7 @@ pub proof fn replies_in_time(
   require output.events.has(reply) and reply.mark == request.mark
   claim reply.at < signal.at or (reply.at == signal.at and row <= signal.row)
 
-  prove request_for(requests.events, reply.mark) == request
   prove kept_replies(requests.events, replies.events, row).has(reply)
-  prove is_wanted(reply, requests.events, side)
   prove every i, original in replies.events {
     if original.at == reply.at and original.mark == reply.mark {
       not is_unclear(requests, replies, i, row, side) and is_wanted(original, requests.events, side)

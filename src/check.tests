@@ -404,6 +404,42 @@ test "a reply in the column of a met request's cancellation follows the usual or
   }
 }
 
+test "a send's timer is above its row, so a payment that expires at once is late as a reply" {
+  source = diagram.parse("""
+    clicks   -a
+    early    a-
+    > send clicks with early within 0
+    charges  -a
+    > merge early charges
+    all      aa
+    > send all with charges
+    wire     a-
+    """)
+
+  expect compute(source) fails _
+}
+
+test "a send's own rows agree with the model as replies and as triggers" {
+  // Row 3 has the payments. A request from row 1 meets one of them, or is canceled by it.
+  first = Action.send(0, 2, each(0, 1), none)
+  ways: [List<Action>] = [
+    [:merge([1, 3]), :timeout(4, 3)],
+    [:delay(1, 0), :cancel(4, 3)],
+    [:cancel(1, 3), :merge([1, 4])],
+  ]
+
+  for way in ways {
+    for last in [Action.latest(5, 3), Action.send(5, 3, none, none)] {
+      for number in 0..256 {
+        for other_at in 0..3 {
+          inputs = [row_of_orders(number) + [""], lone_event(other_at, "a"), lone_event(0, "")]
+          expect_agreement(inputs, [first] + way + [last])
+        }
+      }
+    }
+  }
+}
+
 type Plan = List<(Action, u8, u8)> where it.size <= 5
 
 test "chains of operations agree with the model" (sketches: [Sketch; 3], plan: Plan) {

@@ -3,7 +3,7 @@ import ./doubt { UnclearReply }
 import ./payments { Checkout, Input, Stage }
 import ./problem { Problem }
 import ./rules { Side, Wait }
-import ./stream { Stream }
+import ./stream { Stream, row_level, timer_level }
 
 // A row's position in its diagram, counted from the top.
 pub type RowIndex = Size
@@ -217,10 +217,10 @@ pub spec fn Operation.emits(self, output: Stream, above: [Stream]) -> Bool {
       above[source],
       above[trigger],
       if trigger < source { :below } else { :above },
-      trigger,
+      row_level(trigger),
     )
     :latest(requests, replies) => any in_time: Stream {
-      rules.is_drop_canceled(in_time, above[requests], above[replies], replies)
+      rules.is_drop_canceled(in_time, above[requests], above[replies], row_level(replies))
         and rules.is_latest(
           output,
           above[requests],
@@ -244,12 +244,12 @@ pub spec fn Send.reads(self, above: [Stream]) -> Checkout? {
     replies: try input_at(@replies, above),
     wait: @wait,
     trigger: if @trigger is some(row) { some(try input_at(row, above)) } else { none },
-    row: @row,
+    level: timer_level(@row),
   }
 }
 
 spec fn input_at(row: RowIndex, above: [Stream]) -> Input? {
-  Input { row, stream: try above.get(row) }
+  Input { level: row_level(row), stream: try above.get(row) }
 }
 
 // Whether there's no sure result, as a wait would go past the last moment or a reply could be to
@@ -265,7 +265,7 @@ pub spec fn Operation.is_refused(self, above: [Stream]) -> Bool {
           asked,
           answers,
           i,
-          replies,
+          row_level(replies),
           if requests < replies { :below } else { :above },
         )
       })
@@ -321,9 +321,9 @@ pub fn Operation.apply(self, above: [Stream], line: Int) -> Stream {
       rules.timeout(above[source], wait)
     }
     :cancel(source, trigger) =>
-      rules.cancel(above[source], above[trigger], side(source, trigger), trigger)
+      rules.cancel(above[source], above[trigger], side(source, trigger), row_level(trigger))
     :latest(requests, replies) => {
-      in_time = rules.drop_canceled(above[requests], above[replies], replies)
+      in_time = rules.drop_canceled(above[requests], above[replies], row_level(replies))
       shown = rules.latest(above[requests], in_time, side(replies, requests)) catch e {
         fail Problem {
           line,
@@ -334,7 +334,7 @@ pub fn Operation.apply(self, above: [Stream], line: Int) -> Stream {
       rules.check_doubts(
         above[requests],
         above[replies],
-        replies,
+        row_level(replies),
         side(replies, requests),
       ) catch e {
         fail unclear(e, line)
@@ -374,11 +374,11 @@ pub fn Operation.rows_read(self) -> List<RowIndex> {
 
 fn Send.checkout(self, above: [Stream]) -> Checkout {
   Checkout {
-    clicks: Input { row: @clicks, stream: above[@clicks] },
-    replies: Input { row: @replies, stream: above[@replies] },
+    clicks: Input { level: row_level(@clicks), stream: above[@clicks] },
+    replies: Input { level: row_level(@replies), stream: above[@replies] },
     wait: @wait,
-    trigger: @trigger.map(row => Input { row, stream: above[row] }),
-    row: @row,
+    trigger: @trigger.map(row => Input { level: row_level(row), stream: above[row] }),
+    level: timer_level(@row),
   }
 }
 

@@ -153,13 +153,13 @@ spec fn Checkout.stops(self, click: Event, stop: Place) -> Bool {
   @is_deadline(click, stop)
     or click.canceled == stop
     or (@trigger is some(trigger)
-      and stop.row == trigger.row
+      and stop.level == trigger.level
       and not is_read_before(stop, @clicks.place(click.at))
       and any event in trigger.stream.events { event.at == stop.at })
 }
 
 spec fn Checkout.is_deadline(self, click: Event, stop: Place) -> Bool {
-  @wait is some(wait) and stop.at == click.at + wait and stop.row == @row
+  @wait is some(wait) and stop.at == click.at + wait and stop.level == @level
 }
 
 spec fn Story.shown_at(self, stage: Stage) -> Event? {
@@ -195,7 +195,7 @@ spec fn Checkout.is_end(self, end: End?, stories: [Story]) -> Bool {
   } else if end is some(End { at: first, how }) {
     how is :failed
       and (any input in @inputs() { input.stream.end == end })
-      and not @fails_before(Place { at: first, row: 0 })
+      and not @fails_before(Place { at: first, level: 0 })
   } else {
     every input in @inputs() { input.stream.end?.how != :failed }
   }
@@ -220,10 +220,11 @@ pub spec fn Checkout.fails_before(self, place: Place) -> Bool {
 }
 
 spec fn Input.fails_before(self, place: Place) -> Bool {
-  @stream.end is some(End { at, how: :failed }) and is_read_before(Place { at, row: @row }, place)
+  @stream.end is some(End { at, how: :failed })
+    and is_read_before(Place { at, level: @level }, place)
 }
 
 // From left to right, and within a column from top to bottom.
 pub spec fn is_read_before(one: Place, other: Place) -> Bool {
-  one.at < other.at or (one.at == other.at and one.row < other.row)
+  one.at < other.at or (one.at == other.at and one.level < other.level)
 }

@@ -3,14 +3,13 @@ part payment_promises, payment_rules, proofs/payments
 
 import ./doubt { UnclearReply }
 import ./rules { Wait }
-import ./stream { End, Event, Instant, Place, Stream }
+import ./stream { End, Event, Instant, Level, Place, Stream }
 
-// A row that `send` names, and its position.
-pub data Input { row: Size, stream: Stream }
+// A row that `send` names, and where it's drawn.
+pub data Input { level: Level, stream: Stream }
 
-// All that one `send` reads. `row` is the position of its result, which its timer shares, being
-// just above it.
-pub data Checkout { clicks: Input, replies: Input, wait: Wait?, trigger: Input?, row: Size }
+// All that one `send` reads. `level` is its timer's.
+pub data Checkout { clicks: Input, replies: Input, wait: Wait?, trigger: Input?, level: Level }
 
 // Each of the five rows shows the clicks that reach one stage.
 pub type Stage = sent | ignored | answered | expired | abandoned
@@ -117,14 +116,14 @@ fn Checkout.settle(self, click: Event) -> Fate {
 
   sent = @clicks.place(click.at)
   failure = @first_failure()
-  deadline = @wait.map(wait => Place { at: click.at + wait, row: @row })
+  deadline = @wait.map(wait => Place { at: click.at + wait, level: @level })
   stop = earliest(deadline, earliest(click.canceled, @trigger_after(sent)))
 
   // This stops where the payment does, so no reply is read again for each later payment.
   replies = @replies.stream.events
   for i in @replies.count_before(sent)..replies.size {
     if is_before(failure, @replies.place(replies[i].at)) { break }
-    if stop is some(place) and rules.is_late(replies, i, @replies.row, place) { break }
+    if stop is some(place) and rules.is_late(replies, i, @replies.level, place) { break }
     if replies[i].mark == click.mark { return :answered(replies[i]) }
   }
 
@@ -180,9 +179,9 @@ fn Checkout.first_failure(self) -> Place? {
 }
 
 fn Input.place(self, at: Instant) -> Place {
-  claim result.at == at and result.row == @row
+  claim result.at == at and result.level == @level
 
-  Place { at, row: @row }
+  Place { at, level: @level }
 }
 
 fn Input.failure(self) -> Place? { @stream.failure().map(end => @place(end.at)) }

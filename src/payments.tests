@@ -3,16 +3,16 @@ import ./helpers { as_drawn, marbles }
 // The clicks are drawn above the replies, and those above the trigger.
 fn checkout(clicks: Str, replies: Str, wait: Wait? = none, trigger: Str? = none) -> Checkout {
   Checkout {
-    clicks: Input { row: 1, stream: marbles(clicks) },
-    replies: Input { row: 2, stream: marbles(replies) },
+    clicks: Input { level: 1, stream: marbles(clicks) },
+    replies: Input { level: 2, stream: marbles(replies) },
     wait,
-    trigger: trigger.map(drawing => Input { row: 3, stream: marbles(drawing) }),
-    row: 4,
+    trigger: trigger.map(drawing => Input { level: 3, stream: marbles(drawing) }),
+    level: 4,
   }
 }
 
 fn Checkout.with_replies_on_top(self) -> Checkout {
-  Checkout { ..self, replies: Input { ..@replies, row: 0 } }
+  Checkout { ..self, replies: Input { ..@replies, level: 0 } }
 }
 
 fn Checkout.draws(self, stage: Stage) -> Stream { as_drawn(@show(stage)) }
@@ -80,7 +80,7 @@ fn Checkout.with_clicks_canceled(self, signal: Place) -> Checkout {
 }
 
 test "a click's cancellation abandons its payment, and has it ignored if it's not yet sent" {
-  paying = checkout("a-bc", "--a").with_clicks_canceled(Place { at: 2, row: 0 })
+  paying = checkout("a-bc", "--a").with_clicks_canceled(Place { at: 2, level: 0 })
   expect paying.draws(:abandoned) == marbles("--a")
   expect paying.draws(:ignored) == marbles("--bc")
 }
@@ -90,9 +90,9 @@ fn Checkout.signals(self, stage: Stage) -> List<Place?> {
 }
 
 test "a payment is canceled where it expires or is abandoned, and otherwise with its click" {
-  later = Place { at: 20, row: 0 }
-  deadline = Place { at: 2, row: 4 }
-  back = Place { at: 5, row: 3 }
+  later = Place { at: 20, level: 0 }
+  deadline = Place { at: 2, level: 4 }
+  back = Place { at: 5, level: 3 }
   paying =
     checkout("ab--c-d", "-------d", wait: 2, trigger: "-----x--x").with_clicks_canceled(later)
 
@@ -102,17 +102,17 @@ test "a payment is canceled where it expires or is abandoned, and otherwise with
 }
 
 test "an answer keeps its reply's cancellation or its click's, whichever is first" {
-  of_click = Place { at: 6, row: 0 }
-  of_reply = Place { at: each(1, 5, 7), row: 0 }
+  of_click = Place { at: 6, level: 0 }
+  of_reply = Place { at: each(1, 5, 7), level: 0 }
   paying = Checkout {
     ..checkout("a", "-").with_clicks_canceled(of_click),
     replies: Input {
-      row: 2,
+      level: 2,
       stream: Stream.of([Event { at: 2, mark: 'a', canceled: of_reply }], none),
     },
   }
 
-  expect paying.signals(:answered) == [Place { at: min(of_reply.at, 6), row: 0 }]
+  expect paying.signals(:answered) == [Place { at: min(of_reply.at, 6), level: 0 }]
   expect paying.signals(:sent) == [of_click]
 }
 
@@ -163,7 +163,7 @@ test "a reply isn't in doubt if it comes before the retry, or after a failure" {
 // As when a canceled row is merged with one that isn't.
 fn Checkout.with_second_click_canceled(self, at: Instant) -> Checkout {
   var events = @clicks.stream.events
-  events[1] = events[1].canceled_by(Place { at, row: 0 })
+  events[1] = events[1].canceled_by(Place { at, level: 0 })
   Checkout { ..self, clicks: Input { ..@clicks, stream: Stream.of(events, @clicks.stream.end) } }
 }
 
@@ -175,7 +175,7 @@ test "canceling an ignored repeat doesn't cancel the payment, but puts it in dou
   }
 
   expect paying.with_second_click_canceled(5).show(:answered).events
-    == [Event { at: 4, mark: 'a', doubt: Place { at: 5, row: 0 } }]
+    == [Event { at: 4, mark: 'a', doubt: Place { at: 5, level: 0 } }]
 }
 
 test "an ignored click puts a later one in doubt, whether it comes canceled or is canceled later" {

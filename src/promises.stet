@@ -7,7 +7,7 @@ import ./diagram { Diagram, Row }
 import ./operation { Operation, RowIndex }
 import ./payments
 import ./rules
-import ./stream { Event, Place, Stream }
+import ./stream { Event, Place, Stream, row_level }
 
 // A diagram is read from left to right, and within a column from top to bottom.
 spec fn is_read_before(event: Event, row: Int, other: Event, other_row: Int) -> Bool {
@@ -53,7 +53,7 @@ pub proof fn no_late_reply_is_shown(
   claim if requests_and_replies(source.rows[row]) is some((requests, replies))
       and is_answered_at(source.rows[row], computed[..row], request, reply.at)
       and has_met(source.rows, computed, requests, request.mark, request.at, signal) {
-    not payments.is_read_before(signal, Place { at: reply.at, row: replies })
+    not payments.is_read_before(signal, Place { at: reply.at, level: row_level(replies) })
   }
 
   if requests_and_replies(source.rows[row]) is some((requests, replies))
@@ -68,7 +68,7 @@ pub proof fn no_late_reply_is_shown(
         computed[requests],
         computed[replies],
         computed[row],
-        replies,
+        row_level(replies),
         if requests < replies { :below } else { :above },
         request,
         reply,
@@ -121,7 +121,8 @@ spec fn has_met(
     :debounce(input, wait) =>
       has_met(rows, computed, input, mark, held_since(computed[input], wait, at), signal)
     :timeout(input, _) => has_met(rows, computed, input, mark, at, signal)
-    :cancel(input, on) => (on == signal.row and computed[on].events.first()?.at == signal.at)
+    :cancel(input, on) => (row_level(on) == signal.level
+        and computed[on].events.first()?.at == signal.at)
       or has_met(rows, computed, input, mark, at, signal)
     :latest(requests, replies) => has_met(rows, computed, replies, mark, at, signal)
       or every request in computed[requests].events {

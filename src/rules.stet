@@ -2,7 +2,7 @@
 part proofs/rules
 
 import ./doubt { UnclearReply }
-import ./stream { End, Event, Instant, Place, Stream, events_at, is_in_order }
+import ./stream { End, Event, Instant, Level, Place, Stream, events_at, is_in_order }
 
 // A number of moments.
 pub type Wait = Int where it >= 0
@@ -105,15 +105,15 @@ spec fn is_left_in_quiet(source: Stream, i: Int, wait: Int) -> Bool {
 }
 
 // Passes on the source until the trigger's first event, and completes there. If the trigger fails
-// before it has an event, so does the result. `side` is where the source is drawn, and `row` is
-// the trigger's position.
-pub fn cancel(source: Stream, trigger: Stream, side: Side, row: Size) -> Stream {
+// before it has an event, so does the result. `side` is where the source is drawn, and `level` is
+// the trigger's.
+pub fn cancel(source: Stream, trigger: Stream, side: Side, level: Level) -> Stream {
   // A late reply never appears.
   claim every event in result.events {
     every signal in trigger.events { precedes(event.at, signal.at, side) }
   }
 
-  claim is_cancel(result, source, trigger, side, row)
+  claim is_cancel(result, source, trigger, side, level)
 
   first = trigger.events.first() else {
     failure = trigger.failure() else return source
@@ -121,7 +121,10 @@ pub fn cancel(source: Stream, trigger: Stream, side: Side, row: Size) -> Stream 
   }
 
   passed = cut(source, End { at: first.at, how: :completed }, side)
-  Stream.of(passed.events.map(event => event.canceled_by(Place { at: first.at, row })), passed.end)
+  Stream.of(
+    passed.events.map(event => event.canceled_by(Place { at: first.at, level })),
+    passed.end,
+  )
 }
 
 pub spec fn is_cancel(
@@ -129,13 +132,13 @@ pub spec fn is_cancel(
   source: Stream,
   trigger: Stream,
   side: Side,
-  row: Size,
+  level: Level,
 ) -> Bool {
   match (trigger.events.first(), trigger.end) {
     (some(Event { at, .. }), _) => any passed: Stream {
       is_cut(passed, source, End { at, how: :completed }, side)
         and output.end == passed.end
-        and output.events == passed.events.map(event => event.canceled_by(Place { at, row }))
+        and output.events == passed.events.map(event => event.canceled_by(Place { at, level }))
     }
     (none, some(end)) if end.how is :failed => is_cut(output, source, end, side)
     else => output == source
@@ -193,19 +196,21 @@ spec fn starts_silence(events: [Event], start: Int, wait: Int) -> Bool {
     and every event in events { not (start < event.at <= start + wait) }
 }
 
-// Drops the replies that come after their request was canceled. `row` is their position.
-pub fn drop_canceled(requests: Stream, replies: Stream, row: Size) -> Stream {
-  claim if has_distinct_marks(requests.events) { is_drop_canceled(result, requests, replies, row) }
+// Drops the replies that come after their request was canceled. `level` is the replies'.
+pub fn drop_canceled(requests: Stream, replies: Stream, level: Level) -> Stream {
+  claim if has_distinct_marks(requests.events) {
+    is_drop_canceled(result, requests, replies, level)
+  }
 
   by_mark = Map.of(requests.events, request => (request.mark, request))
   var events = List<Event>()
   for i, reply in replies.events {
     invariant if has_distinct_marks(requests.events) {
-      events == kept_replies(requests.events, replies.events[..i], row)
+      events == kept_replies(requests.events, replies.events[..i], level)
     }
 
     request = by_mark.get(reply.mark)
-    if request?.canceled is some(stop) and is_late(replies.events, i, row, stop) { continue }
+    if request?.canceled is some(stop) and is_late(replies.events, i, level, stop) { continue }
     events.push(if request is some(found) { reply.answering(found) } else { reply })
   }
 
@@ -214,37 +219,43 @@ pub fn drop_canceled(requests: Stream, replies: Stream, row: Size) -> Stream {
 
 // Whether reply `i` comes after `stop`. A row of replies may itself have the signal, and then only
 // the top of that stack is in time.
-pub fn is_late(replies: [Event], i: Size, row: Size, stop: Place) -> Bool {
-  place = Place { at: replies[i].at, row }
+pub fn is_late(replies: [Event], i: Size, level: Level, stop: Place) -> Bool {
+  place = Place { at: replies[i].at, level }
   place > stop or (place == stop and i > 0 and replies[i - 1].at == stop.at)
 }
 
-pub spec fn is_drop_canceled(output: Stream, requests: Stream, replies: Stream, row: Size) -> Bool {
-  output.end == replies.end and output.events == kept_replies(requests.events, replies.events, row)
+pub spec fn is_drop_canceled(
+  output: Stream,
+  requests: Stream,
+  replies: Stream,
+  level: Level,
+) -> Bool {
+  output.end == replies.end
+    and output.events == kept_replies(requests.events, replies.events, level)
 }
 
-spec fn kept_replies(requests: [Event], replies: [Event], row: Size) -> [Event] {
+spec fn kept_replies(requests: [Event], replies: [Event], level: Level) -> [Event] {
   claim every kept in result {
     any i, reply in replies {
       kept == as_answer(reply, requests)
-        and not comes_after(replies, i, row, request_for(requests, reply.mark)?.canceled)
+        and not comes_after(replies, i, level, request_for(requests, reply.mark)?.canceled)
     }
   }
 
   reply = replies.last() else return []
   last = replies.size - 1
-  is_dropped = comes_after(replies, last, row, request_for(requests, reply.mark)?.canceled)
-  kept_replies(requests, replies[..last], row)
+  is_dropped = comes_after(replies, last, level, request_for(requests, reply.mark)?.canceled)
+  kept_replies(requests, replies[..last], level)
     + if is_dropped { [] } else { [as_answer(reply, requests)] }
 }
 
 // Whether there's a signal, and reply `i` is read after it.
-spec fn comes_after(replies: [Event], i: Int, row: Size, signal: Place?) -> Bool {
+spec fn comes_after(replies: [Event], i: Int, level: Level, signal: Place?) -> Bool {
   (some(reply), some(stop)) = (replies.get(i), signal) else return false
-  if row == stop.row {
+  if level == stop.level {
     reply.at > stop.at or (reply.at == stop.at and replies.get(i - 1)?.at == reply.at)
   } else {
-    not precedes(reply.at, stop.at, if row < stop.row { :above } else { :below })
+    not precedes(reply.at, stop.at, if level < stop.level { :above } else { :below })
   }
 }
 
@@ -257,32 +268,38 @@ spec fn request_for(requests: [Event], mark: Char) -> Event? {
 }
 
 // Fails if `latest` would answer a request in doubt with a reply that's late for the one it met.
-// `row` is the replies' position, and `side` is where they're drawn.
-pub fn check_doubts(requests: Stream, replies: Stream, row: Size, side: Side) {
+// `level` and `side` say where the replies are drawn.
+pub fn check_doubts(requests: Stream, replies: Stream, level: Level, side: Side) {
   claim if has_distinct_marks(requests.events) {
-    fails == any i in 0..replies.events.size { is_unclear(requests, replies, i, row, side) }
+    fails == any i in 0..replies.events.size { is_unclear(requests, replies, i, level, side) }
   }
 
   by_mark = Map.of(requests.events, request => (request.mark, request))
   for i, reply in replies.events {
     request = by_mark.get(reply.mark) else continue
     signal = request.doubt else continue
-    if request.canceled is some(stop) and is_late(replies.events, i, row, stop) { continue }
+    if request.canceled is some(stop) and is_late(replies.events, i, level, stop) { continue }
     if requests.failure() is some(end) and not goes_first(reply.at, end.at, side) { continue }
-    if is_late(replies.events, i, row, signal) and answers_latest(reply, requests.events, side) {
+    if is_late(replies.events, i, level, signal) and answers_latest(reply, requests.events, side) {
       fail UnclearReply { mark: reply.mark, at: reply.at }
     }
   }
 }
 
 // Whether reply `i` is one that `latest` keeps, and is late for a request that its own has met.
-pub spec fn is_unclear(requests: Stream, replies: Stream, i: Int, row: Size, side: Side) -> Bool {
+pub spec fn is_unclear(
+  requests: Stream,
+  replies: Stream,
+  i: Int,
+  level: Level,
+  side: Side,
+) -> Bool {
   reply = replies.events.get(i) else return false
   request = request_for(requests.events, reply.mark) else return false
   is_wanted(reply, requests.events, side)
     and not (requests.end is some(End { at, how: :failed }) and not precedes(reply.at, at, side))
-    and not comes_after(replies.events, i, row, request.canceled)
-    and comes_after(replies.events, i, row, request.doubt)
+    and not comes_after(replies.events, i, level, request.canceled)
+    and comes_after(replies.events, i, level, request.doubt)
 }
 
 pub data RepeatedRequest { mark: Char }

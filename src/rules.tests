@@ -9,7 +9,7 @@ test "a delayed stack stays at one moment" {
 }
 
 fn canceled(source: Str, trigger: Str, side: Side) -> Stream {
-  as_drawn(cancel(marbles(source), marbles(trigger), side, row: 1))
+  as_drawn(cancel(marbles(source), marbles(trigger), side, level: 1))
 }
 
 expect canceled("-a---b|", "---x-x", each(Side.all)) == marbles("-a-|")
@@ -83,7 +83,7 @@ test "in the column of a new request, the upper row goes first" {
 }
 
 test "a reply that cancels its own request is in time, wherever it is in its row" {
-  requests = Stream.of([Event { at: 0, mark: 'a', canceled: Place { at: 3, row: 1 } }], none)
-  expect as_drawn(drop_canceled(requests, marbles("-x-aa\n   a"), row: 1)) == marbles("-x-a")
-  expect as_drawn(drop_canceled(requests, marbles("-x-x\n   a"), row: 1)) == marbles("-x-x")
+  requests = Stream.of([Event { at: 0, mark: 'a', canceled: Place { at: 3, level: 1 } }], none)
+  expect as_drawn(drop_canceled(requests, marbles("-x-aa\n   a"), level: 1)) == marbles("-x-a")
+  expect as_drawn(drop_canceled(requests, marbles("-x-x\n   a"), level: 1)) == marbles("-x-x")
 }

@@ -7,8 +7,21 @@ pub type Instant = Int where it >= 0
 // An event can't look like an end, so a drawing can only be read in one way.
 pub type Mark = Char where it != '|' and it != '#'
 
-// Where something is drawn. Rows are counted from the top, and places are ordered as they're read.
-pub data Place { at: Instant, row: Size }
+// How far down something is drawn. Each row has a level, and so has the timer on the line above it.
+pub type Level = Int where it >= 0
+
+pub fn timer_level(row: Size) -> Level { 2 * row }
+
+pub fn row_level(row: Size) -> Level {
+  claim timer_level(row) < result and every lower: Size {
+    if row < lower { result < timer_level(lower) }
+  }
+
+  2 * row + 1
+}
+
+// Where something is drawn. Places are ordered as they're read.
+pub data Place { at: Instant, level: Level }
 
 Place is Ordered
 
@@ -62,7 +75,7 @@ pub spec fn Event.is_barred_by(self, signal: Place) -> Bool {
 
 // Whether there's a signal, and it's read at this place or earlier.
 pub spec fn is_by(signal: Place?, place: Place) -> Bool {
-  signal is some(own) and (own.at < place.at or (own.at == place.at and own.row <= place.row))
+  signal is some(own) and (own.at < place.at or (own.at == place.at and own.level <= place.level))
 }
 
 pub table Ending | symbol: Char {

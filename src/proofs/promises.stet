@@ -48,7 +48,8 @@ proof fn passes_bar_on(
     :debounce(input, wait) =>
       above[input].is_barred_at(mark, held_since(above[input], wait, at), signal)
     :timeout(input, _) => above[input].is_barred_at(mark, at, signal)
-    :cancel(input, on) => (on == signal.row and above[on].events.first()?.at == signal.at)
+    :cancel(input, on) => (row_level(on) == signal.level
+        and above[on].events.first()?.at == signal.at)
       or above[input].is_barred_at(mark, at, signal)
     :latest(requests, replies) => above[replies].is_barred_at(mark, at, signal)
       or every request in above[requests].events {

@@ -104,7 +104,6 @@ pub proof fn keeps_bar(
     }
   } by {
     no_other_stories(checkout, stories)
-    prove checkout.leads_to(stories[i].click, stage, at)
     payments_are_met(checkout, stories, mark, signal)
   }
 }

@@ -95,6 +95,47 @@ test "the reports on several files are set apart by a blank line" with scenarios
   })
 }
 
+test "a file that's refused leaves an empty report between the others" with scenarios {
+  files: [(Str, [u8])] = [
+    ("wrong.txt", "reply  ---a|\n> timeout reply after 2\npage   ---a|\n"),
+    ("broken.txt", "reply  -a|-b\n> delay reply by 1\nslow   --a|\n"),
+    ("right.txt", "reply  --a|\n> timeout reply after 2\npage   --a|\n"),
+  ]
+
+  drawing = """
+    (moment)    0
+    reply       ---a|
+
+    > timeout reply after 2
+    page        ---a|
+    (computed)  --#
+    (differs)     ^^^
+      moment 2: expected nothing, computed #
+      moment 3: expected a, computed nothing
+      moment 4: expected |, computed nothing
+
+    wrong.txt: FAILED, 0 of 1 operation as expected
+
+
+    (moment)    0
+    reply       --a|
+
+    > timeout reply after 2
+    page        --a|
+    (computed)  --a|
+
+    right.txt: ok, 1 of 1 operation as expected
+    """
+
+  scenarios.run(main, autostart: false, files: files, () => {
+    expect run_command("wrong.txt broken.txt right.txt") == CommandResult {
+      exit_code: 2,
+      stdout: "{drawing}\n",
+      stderr: "broken.txt:1: at moment 4, 'b' comes after the stream has ended\n",
+    }
+  })
+}
+
 test "a file's name can't send control characters to the terminal" with scenarios {
   files: [(Str, [u8])] = [("a\u{1b}c", right)]
   scenarios.run(main, autostart: false, files: files, () => {
@@ -124,6 +165,162 @@ fn expect_report(name: Str, text: Str, exit_code: u8, drawing: Str) {
   run_on(name, text, result => {
     expect result == CommandResult { exit_code, stdout: "{drawing}\n" }
   })
+}
+
+// Expects every result to be just as it's drawn.
+fn expect_passes(text: Str) {
+  count = text.lines().count(line => line.starts_with(">"))
+  tally = "{count} of {count.with_noun("operation", "operations")} as expected"
+  run_on("right.txt", text, result => {
+    expect result.exit_code == 0 and result.stderr == ""
+    expect result.stdout.ends_with("\n\nright.txt: ok, {tally}\n")
+  })
+}
+
+test "a stack keeps its order through a merge, a delay and a timeout" with scenarios {
+  text = """
+    redirect  --r|
+    webhook   --w-----p|
+    > merge webhook redirect
+    news      --r-----p|
+                w
+    > delay news by 2
+    heard     ----r-----p|
+                  w
+    > timeout heard after 4
+    page      ----r---#
+                  w
+    """
+
+  drawing = """
+    (moment)    0    5    10
+    redirect    --r|
+    webhook     --w-----p|
+
+    > merge webhook redirect
+    news        --r-----p|
+                  w
+    (computed)  --r-----p|
+                  w
+
+    > delay news by 2
+    heard       ----r-----p|
+                    w
+    (computed)  ----r-----p|
+                    w
+
+    > timeout heard after 4
+    page        ----r---#
+                    w
+    (computed)  ----r---#
+                    w
+
+    bank.txt: ok, 3 of 3 operations as expected
+    """
+
+  expect_report("bank.txt", text, 0, drawing)
+}
+
+test "a failure drops a debounce's waiting click, and a trigger's failure ends a cancel"
+    with scenarios {
+  expect_passes("""
+    clicks   -a--b-#
+    back     -----#
+    > debounce clicks for 2
+    calm     ---a--#
+    > cancel clicks on back
+    live     -a--b#
+    """)
+}
+
+test "an indented diagram with Windows line ends is drawn plainly" with scenarios {
+  lines = [
+    "// The upper row goes first.",
+    "tap    -a-|",
+    "key    -b--|",
+    "> merge key tap",
+    "both   -b--|  // the wrong way up",
+    "        a",
+  ]
+
+  drawing = """
+    (moment)    0
+    tap         -a-|
+    key         -b--|
+
+    > merge key tap
+    both        -b--|
+                 a
+    (computed)  -a--|
+                 b
+    (differs)    ^
+      moment 1: expected b then a, computed a then b
+
+    standard input: FAILED, 0 of 1 operation as expected
+    """
+
+  with_tool(() => {
+    expect run_command("-", input: lines.map(line => "  {line}\r\n").join(""))
+      == CommandResult { exit_code: 1, stdout: "{drawing}\n" }
+  })
+}
+
+test "what's far past the drawing is a difference, and is only listed" with scenarios {
+  text = """
+    reply  -a|
+    > delay reply by 100
+    slow   ---
+    """
+
+  drawing = """
+    (moment)    0    5    10   15   20   25   30   35   40
+    reply       -a|
+
+    > delay reply by 100
+    slow        -------------------------------------------
+    (computed)  -------------------------------------------...
+    (differs)                                              ^
+      moment 101: expected nothing, computed a
+      moment 102: expected nothing, computed |
+
+    far.txt: FAILED, 0 of 1 operation as expected
+    """
+
+  expect_report("far.txt", text, 1, drawing)
+}
+
+test "a newer request doesn't cancel an older one's next step" with scenarios {
+  expect_passes("""
+    cards    -a--b-----
+    token    --a-------
+    reply    -------a--
+    > latest cards with token
+    ready    --a-------
+    > latest ready with reply
+    page     -------a--
+    """)
+}
+
+test "unless doesn't stop a click on its way, and an expired click is never sent" with scenarios {
+  expect_passes("""
+    clicks   -a-------
+    back     --x------
+    reply    --------a
+    > debounce clicks for 3
+    calm     ----a----
+    > send calm with reply within 2 unless back
+    charges  ----a----
+    > cancel calm on back
+    live     --|
+    > send live with reply within 2 unless back
+    safe     --|
+    > expired charges
+    sorry    ------a--
+    > send sorry with reply
+    backup   ---------
+    > ignored backup
+    spare    ------a--
+    """)
 }
 
 test "a shopper can pay again after a timeout" with scenarios {
@@ -905,6 +1102,21 @@ test "the first unread row is given, unless something else is refused" with scen
       == refusal("standard input:6: two requests are marked 'x', so a reply could answer either")
     expect run_command("-", input: "{unread}> delay z by 0\nd  -")
       == refusal("standard input:6: no row above is named 'z'")
+  })
+}
+
+test "an operation's refusal goes before that of an unread row above it" with scenarios {
+  text = """
+    clicks   -a-a---
+    reply    -----a-
+    stray    ---b---
+    > latest clicks with reply
+    page     -----a-
+    """
+
+  run_on("two-slips.txt", text, result => {
+    expect result
+      == refusal("two-slips.txt:4: two requests are marked 'a', so a reply could answer either")
   })
 }
 

@@ -1,6 +1,7 @@
 // A reply has only its mark to go by. So when requests with one mark meet, and one of them is
 // canceled, a reply that's late for that one can't be taken for another's.
-import ./stream { Event, Instant, Place, Stream }
+import ./places { Place }
+import ./stream { Event, Instant, Stream }
 
 // A reply that would answer a request in doubt, but is late for one that it has met.
 pub data UnclearReply { mark: Char, at: Instant }

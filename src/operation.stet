@@ -1,9 +1,10 @@
 // The operations that a diagram can name between its rows.
 import ./doubt { UnclearReply }
-import ./payments { Checkout, Input, Stage }
+import ./payments { Checkout, Stage }
+import ./places { Input, row_level, timer_level }
 import ./problem { Problem }
 import ./rules { Side, Wait }
-import ./stream { Stream, row_level, timer_level }
+import ./stream { Stream }
 
 // A row's position in its diagram, counted from the top.
 pub type RowIndex = Size

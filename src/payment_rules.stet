@@ -218,13 +218,3 @@ pub spec fn Checkout.fails_before(self, place: Place) -> Bool {
     or @replies.fails_before(place)
     or (@trigger is some(trigger) and trigger.fails_before(place))
 }
-
-spec fn Input.fails_before(self, place: Place) -> Bool {
-  @stream.end is some(End { at, how: :failed })
-    and is_read_before(Place { at, level: @level }, place)
-}
-
-// From left to right, and within a column from top to bottom.
-pub spec fn is_read_before(one: Place, other: Place) -> Bool {
-  one.at < other.at or (one.at == other.at and one.level < other.level)
-}

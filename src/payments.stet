@@ -2,11 +2,9 @@
 part payment_promises, payment_rules, proofs/payments
 
 import ./doubt { UnclearReply }
+import ./places { Input, Level, Place, earliest, is_before, is_read_before }
 import ./rules { Wait }
-import ./stream { End, Event, Instant, Level, Place, Stream }
-
-// A row that `send` names, and where it's drawn.
-pub data Input { level: Level, stream: Stream }
+import ./stream { End, Event, Instant, Stream }
 
 // All that one `send` reads. `level` is its timer's.
 pub data Checkout { clicks: Input, replies: Input, wait: Wait?, trigger: Input?, level: Level }
@@ -123,7 +121,7 @@ fn Checkout.settle(self, click: Event) -> Fate {
   replies = @replies.stream.events
   for i in @replies.count_before(sent)..replies.size {
     if is_before(failure, @replies.place(replies[i].at)) { break }
-    if stop is some(place) and rules.is_late(replies, i, @replies.level, place) { break }
+    if @replies.is_late(i, stop) { break }
     if replies[i].mark == click.mark { return :answered(replies[i]) }
   }
 
@@ -173,27 +171,6 @@ fn Checkout.end_after(self, stories: [Story]) -> End? {
   failure.map(place => End { at: place.at, how: :failed })
 }
 
-// A failure is at the bottom of its stack, so all else that has its place comes before it.
 fn Checkout.first_failure(self) -> Place? {
   earliest(earliest(@clicks.failure(), @replies.failure()), @trigger?.failure())
-}
-
-fn Input.place(self, at: Instant) -> Place {
-  claim result.at == at and result.level == @level
-
-  Place { at, level: @level }
-}
-
-fn Input.failure(self) -> Place? { @stream.failure().map(end => @place(end.at)) }
-
-// How many of its events are read before a place in another row.
-fn Input.count_before(self, place: Place) -> Size {
-  @stream.events.partition_point(event => @place(event.at) < place)
-}
-
-// What never happens is before nothing.
-fn is_before(one: Place?, other: Place) -> Bool { one is some(place) and place < other }
-
-fn earliest(one: Place?, other: Place?) -> Place? {
-  if other is some(place) and not is_before(one, place) { other } else { one }
 }

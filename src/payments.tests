@@ -1,21 +1,37 @@
 import ./helpers { as_drawn, marbles }
 
-// The clicks are drawn above the replies, and those above the trigger.
-fn checkout(clicks: Str, replies: Str, wait: Wait? = none, trigger: Str? = none) -> Checkout {
-  Checkout {
-    clicks: Input { level: 1, stream: marbles(clicks) },
-    replies: Input { level: 2, stream: marbles(replies) },
+// Owns the rows that a Checkout borrows. The clicks are drawn above the replies, unless those are
+// moved to the top, and both are above the trigger.
+data Rows {
+  clicks: Stream,
+  replies: Stream,
+  replies_level: Level = 2,
+  wait: Wait?,
+  trigger: Stream?,
+}
+
+fn checkout(clicks: Str, replies: Str, wait: Wait? = none, trigger: Str? = none) -> Rows {
+  Rows {
+    clicks: marbles(clicks),
+    replies: marbles(replies),
     wait,
-    trigger: trigger.map(drawing => Input { level: 3, stream: marbles(drawing) }),
-    level: 4,
+    trigger: trigger.map(drawing => marbles(drawing)),
   }
 }
 
-fn Checkout.with_replies_on_top(self) -> Checkout {
-  Checkout { ..self, replies: Input { ..@replies, level: 0 } }
+fn Rows.with_replies_on_top(self) -> Rows { Rows { ..self, replies_level: 0 } }
+
+fn Rows.show(self, stage: Stage) -> Stream {
+  Checkout {
+    clicks: Input { level: 1, stream: @clicks },
+    replies: Input { level: @replies_level, stream: @replies },
+    wait: @wait,
+    trigger: if @trigger is some(row) { Input { level: 3, stream: row } } else { none },
+    level: 4,
+  }.show(stage)
 }
 
-fn Checkout.draws(self, stage: Stage) -> Stream { as_drawn(@show(stage)) }
+fn Rows.draws(self, stage: Stage) -> Stream { as_drawn(@show(stage)) }
 
 test "a click is ignored while a payment is pending, and isn't queued" {
   paying = checkout("-a-b---c", "-----a---c")
@@ -74,9 +90,9 @@ test "every event of the trigger counts, unless nothing is pending" {
 expect checkout("a|", "---a", trigger: "--#").draws(:answered) == marbles("--#")
 expect checkout("a|", "---a", trigger: "--|").draws(:answered) == marbles("---a\n   |")
 
-fn Checkout.with_clicks_canceled(self, signal: Place) -> Checkout {
-  events = @clicks.stream.events.map(click => click.canceled_by(signal))
-  Checkout { ..self, clicks: Input { ..@clicks, stream: Stream.of(events, @clicks.stream.end) } }
+fn Rows.with_clicks_canceled(self, signal: Place) -> Rows {
+  events = @clicks.events.map(click => click.canceled_by(signal))
+  Rows { ..self, clicks: Stream.of(events, @clicks.end) }
 }
 
 test "a click's cancellation abandons its payment, and has it ignored if it's not yet sent" {
@@ -85,7 +101,7 @@ test "a click's cancellation abandons its payment, and has it ignored if it's no
   expect paying.draws(:ignored) == marbles("--bc")
 }
 
-fn Checkout.signals(self, stage: Stage) -> List<Place?> {
+fn Rows.signals(self, stage: Stage) -> List<Place?> {
   @show(stage).events.map(event => event.canceled)
 }
 
@@ -104,12 +120,9 @@ test "a payment is canceled where it expires or is abandoned, and otherwise with
 test "an answer keeps its reply's cancellation or its click's, whichever is first" {
   of_click = Place { at: 6, level: 0 }
   of_reply = Place { at: each(1, 5, 7), level: 0 }
-  paying = Checkout {
+  paying = Rows {
     ..checkout("a", "-").with_clicks_canceled(of_click),
-    replies: Input {
-      level: 2,
-      stream: Stream.of([Event { at: 2, mark: 'a', canceled: of_reply }], none),
-    },
+    replies: Stream.of([Event { at: 2, mark: 'a', canceled: of_reply }], none),
   }
 
   expect paying.signals(:answered) == [Place { at: min(of_reply.at, 6), level: 0 }]
@@ -161,10 +174,10 @@ test "a reply isn't in doubt if it comes before the retry, or after a failure" {
 }
 
 // As when a canceled row is merged with one that isn't.
-fn Checkout.with_second_click_canceled(self, at: Instant) -> Checkout {
-  var events = @clicks.stream.events
+fn Rows.with_second_click_canceled(self, at: Instant) -> Rows {
+  var events = @clicks.events
   events[1] = events[1].canceled_by(Place { at, level: 0 })
-  Checkout { ..self, clicks: Input { ..@clicks, stream: Stream.of(events, @clicks.stream.end) } }
+  Rows { ..self, clicks: Stream.of(events, @clicks.end) }
 }
 
 test "canceling an ignored repeat doesn't cancel the payment, but puts it in doubt" {

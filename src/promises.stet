@@ -6,12 +6,12 @@ import ./check { is_computed }
 import ./diagram { Diagram, Row }
 import ./operation { Operation, RowIndex }
 import ./payments
+import ./places { Place, is_read_before, row_level }
 import ./rules
-import ./stream { Event, Place, Stream, row_level }
+import ./stream { Event, Stream }
 
-// A diagram is read from left to right, and within a column from top to bottom.
-spec fn is_read_before(event: Event, row: Int, other: Event, other_row: Int) -> Bool {
-  event.at < other.at or (event.at == other.at and row < other_row)
+spec fn place_of(event: Event, row: RowIndex) -> Place {
+  Place { at: event.at, level: row_level(row) }
 }
 
 // The result of a `cancel` has nothing that's read after an event of its trigger.
@@ -19,7 +19,9 @@ pub proof fn nothing_follows_a_cancel(source: Diagram, computed: [Stream], row: 
   require is_computed(computed, source.rows) and row < source.rows.size
   claim if source.rows[row].step?.operation is some(:cancel(replies, trigger)) {
     every reply in computed[row].events {
-      every signal in computed[trigger].events { is_read_before(reply, replies, signal, trigger) }
+      every signal in computed[trigger].events {
+        is_read_before(place_of(reply, replies), place_of(signal, trigger))
+      }
     }
   }
 }
@@ -31,7 +33,9 @@ pub proof fn no_reply_follows_a_newer_request(source: Diagram, computed: [Stream
     every reply in computed[row].events {
       every i, request in computed[requests].events {
         every newer in computed[requests].events[i + 1..] {
-          if reply.mark == request.mark { is_read_before(reply, replies, newer, requests) }
+          if reply.mark == request.mark {
+            is_read_before(place_of(reply, replies), place_of(newer, requests))
+          }
         }
       }
     }
@@ -53,7 +57,7 @@ pub proof fn no_late_reply_is_shown(
   claim if requests_and_replies(source.rows[row]) is some((requests, replies))
       and is_answered_at(source.rows[row], computed[..row], request, reply.at)
       and has_met(source.rows, computed, requests, request.mark, request.at, signal) {
-    not payments.is_read_before(signal, Place { at: reply.at, level: row_level(replies) })
+    not is_read_before(signal, place_of(reply, replies))
   }
 
   if requests_and_replies(source.rows[row]) is some((requests, replies))

@@ -2,7 +2,8 @@
 part proofs/rules
 
 import ./doubt { UnclearReply }
-import ./stream { End, Event, Instant, Level, Place, Stream, events_at, is_in_order }
+import ./places { Input, Level, Place }
+import ./stream { End, Event, Instant, Stream, events_at, is_in_order }
 
 // A number of moments.
 pub type Wait = Int where it >= 0
@@ -210,18 +211,14 @@ pub fn drop_canceled(requests: Stream, replies: Stream, level: Level) -> Stream 
     }
 
     request = by_mark.get(reply.mark)
-    if request?.canceled is some(stop) and is_late(replies.events, i, level, stop) { continue }
+    if request?.canceled is some(stop) and Input { level, stream: replies }.is_late(i, stop) {
+      continue
+    }
+
     events.push(if request is some(found) { reply.answering(found) } else { reply })
   }
 
   Stream.of(events, replies.end)
-}
-
-// Whether reply `i` comes after `stop`. A row of replies may itself have the signal, and then only
-// the top of that stack is in time.
-pub fn is_late(replies: [Event], i: Size, level: Level, stop: Place) -> Bool {
-  place = Place { at: replies[i].at, level }
-  place > stop or (place == stop and i > 0 and replies[i - 1].at == stop.at)
 }
 
 pub spec fn is_drop_canceled(
@@ -278,9 +275,13 @@ pub fn check_doubts(requests: Stream, replies: Stream, level: Level, side: Side)
   for i, reply in replies.events {
     request = by_mark.get(reply.mark) else continue
     signal = request.doubt else continue
-    if request.canceled is some(stop) and is_late(replies.events, i, level, stop) { continue }
+    if request.canceled is some(stop) and Input { level, stream: replies }.is_late(i, stop) {
+      continue
+    }
+
     if requests.failure() is some(end) and not goes_first(reply.at, end.at, side) { continue }
-    if is_late(replies.events, i, level, signal) and answers_latest(reply, requests.events, side) {
+    if Input { level, stream: replies }.is_late(i, signal)
+        and answers_latest(reply, requests.events, side) {
       fail UnclearReply { mark: reply.mark, at: reply.at }
     }
   }

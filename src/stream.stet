@@ -1,29 +1,13 @@
 // A stream is what one row of a diagram means: some events in order, and perhaps an end.
 part proofs/stream
 
+import ./places { Place }
+
 // A column of the diagram, counted from 0.
 pub type Instant = Int where it >= 0
 
 // An event can't look like an end, so a drawing can only be read in one way.
 pub type Mark = Char where it != '|' and it != '#'
-
-// How far down something is drawn. Each row has a level, and so has the timer on the line above it.
-pub type Level = Int where it >= 0
-
-pub fn timer_level(row: Size) -> Level { 2 * row }
-
-pub fn row_level(row: Size) -> Level {
-  claim timer_level(row) < result and every lower: Size {
-    if row < lower { result < timer_level(lower) }
-  }
-
-  2 * row + 1
-}
-
-// Where something is drawn. Places are ordered as they're read.
-pub data Place { at: Instant, level: Level }
-
-Place is Ordered
 
 // An event keeps the place of the signal that cancels it, so that a late reply to it can still be
 // stopped further down the diagram. That isn't drawn. A signal is always at the top of its stack.

@@ -1,5 +1,6 @@
 // The operations that a diagram can name between its rows.
 import ./doubt { UnclearReply }
+import ./latest { RepeatedRequest }
 import ./payments { Checkout, Stage }
 import ./places { Input, row_level, timer_level }
 import ./problem { Problem }
@@ -220,15 +221,9 @@ pub spec fn Operation.emits(self, output: Stream, above: [Stream]) -> Bool {
       if trigger < source { :below } else { :above },
       row_level(trigger),
     )
-    :latest(requests, replies) => any in_time: Stream {
-      rules.is_drop_canceled(in_time, above[requests], above[replies], row_level(replies))
-        and rules.is_latest(
-          output,
-          above[requests],
-          in_time,
-          if requests < replies { :below } else { :above },
-        )
-    }
+    :latest(requests, replies) => input_at(requests, above) is some(asked)
+      and input_at(replies, above) is some(answers)
+      and latest.is_latest(output, asked, answers)
     :merge(sources) => any merged: Stream {
       rules.is_merge(merged, sources.map(source => above[source]))
         and output.end == merged.end
@@ -259,17 +254,9 @@ pub spec fn Operation.is_refused(self, above: [Stream]) -> Bool {
   match self {
     :delay(source, wait) | :debounce(source, wait) | :timeout(source, wait) =>
       above.get(source) is some(row) and row.last_moment() + wait > Int.max_value()
-    :latest(requests, replies) => above.get(requests) is some(asked)
-      and above.get(replies) is some(answers)
-      and (not rules.has_distinct_marks(asked.events) or any i in 0..answers.events.size {
-        rules.is_unclear(
-          asked,
-          answers,
-          i,
-          row_level(replies),
-          if requests < replies { :below } else { :above },
-        )
-      })
+    :latest(requests, replies) => input_at(requests, above) is some(asked)
+      and input_at(replies, above) is some(answers)
+      and latest.is_refused(asked, answers)
     :send(send, _) => send.reads(above) is some(checkout)
       and (checkout.has_unclear_reply()
         or (send.wait is some(wait)
@@ -323,25 +310,17 @@ pub fn Operation.apply(self, above: [Stream], line: Int) -> Stream {
     }
     :cancel(source, trigger) =>
       rules.cancel(above[source], above[trigger], side(source, trigger), row_level(trigger))
-    :latest(requests, replies) => {
-      in_time = rules.drop_canceled(above[requests], above[replies], row_level(replies))
-      shown = rules.latest(above[requests], in_time, side(replies, requests)) catch e {
-        fail Problem {
+    :latest(requests, replies) => latest.answers(
+      input(requests, above),
+      input(replies, above),
+    ) catch e {
+      match e {
+        RepeatedRequest(request) => fail Problem {
           line,
-          message: "two requests are marked '{e.mark}', so a reply could answer either",
+          message: "two requests are marked '{request.mark}', so a reply could answer either",
         }
+        UnclearReply(reply) => fail unclear(reply, line)
       }
-
-      rules.check_doubts(
-        above[requests],
-        above[replies],
-        row_level(replies),
-        side(replies, requests),
-      ) catch e {
-        fail unclear(e, line)
-      }
-
-      shown
     }
     :merge(sources) => doubt.within(rules.merge_all(sources.map(source => above[source])))
     :send(send, stage) => {
@@ -375,12 +354,16 @@ pub fn Operation.rows_read(self) -> List<RowIndex> {
 
 fn Send.checkout(self, above: [Stream]) -> Checkout {
   Checkout {
-    clicks: Input { level: row_level(@clicks), stream: above[@clicks] },
-    replies: Input { level: row_level(@replies), stream: above[@replies] },
+    clicks: input(@clicks, above),
+    replies: input(@replies, above),
     wait: @wait,
-    trigger: @trigger.map(row => Input { level: row_level(row), stream: above[row] }),
+    trigger: @trigger.map(row => input(row, above)),
     level: timer_level(@row),
   }
+}
+
+fn input(row: RowIndex, above: [Stream]) -> Input {
+  Input { level: row_level(row), stream: above[row] }
 }
 
 fn side(row: RowIndex, other: RowIndex) -> Side {

@@ -126,7 +126,7 @@ pub proof fn no_late_reply_answers_a_retry(checkout: Checkout, rows: Results, ma
 
 // Clicks that each have a mark of their own never leave a reply unclear, unless one comes in doubt.
 pub proof fn only_a_repeat_is_unclear(checkout: Checkout) {
-  require rules.has_distinct_marks(checkout.clicks.stream.events)
+  require stream.has_distinct_marks(checkout.clicks.stream.events)
   require every click in checkout.clicks.stream.events { click.doubt is none }
   claim not checkout.has_unclear_reply()
 }

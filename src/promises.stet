@@ -4,9 +4,10 @@ part proofs/promises
 
 import ./check { is_computed }
 import ./diagram { Diagram, Row }
+import ./latest
 import ./operation { Operation, RowIndex }
 import ./payments
-import ./places { Place, is_read_before, row_level }
+import ./places { Input, Place, is_read_before, row_level }
 import ./rules
 import ./stream { Event, Stream }
 
@@ -68,12 +69,10 @@ pub proof fn no_late_reply_is_shown(
         and send.reads(computed[..row]) is some(checkout) {
       payments.answers_in_time(checkout, computed[row], request, reply.at, signal)
     } else {
-      rules.replies_in_time(
-        computed[requests],
-        computed[replies],
+      latest.replies_in_time(
+        Input { level: row_level(requests), stream: computed[requests] },
+        Input { level: row_level(replies), stream: computed[replies] },
         computed[row],
-        row_level(replies),
-        if requests < replies { :below } else { :above },
         request,
         reply,
         signal,

@@ -1,8 +1,7 @@
-// What each operation emits.
+// What `delay`, `debounce`, `cancel`, `timeout` and `merge` emit.
 part proofs/rules
 
-import ./doubt { UnclearReply }
-import ./places { Input, Level, Place }
+import ./places { Level, Place }
 import ./stream { End, Event, Instant, Stream, events_at, is_in_order }
 
 // A number of moments.
@@ -197,182 +196,6 @@ spec fn starts_silence(events: [Event], start: Int, wait: Int) -> Bool {
     and every event in events { not (start < event.at <= start + wait) }
 }
 
-// Drops the replies that come after their request was canceled. `level` is the replies'.
-pub fn drop_canceled(requests: Stream, replies: Stream, level: Level) -> Stream {
-  claim if has_distinct_marks(requests.events) {
-    is_drop_canceled(result, requests, replies, level)
-  }
-
-  by_mark = Map.of(requests.events, request => (request.mark, request))
-  var events = List<Event>()
-  for i, reply in replies.events {
-    invariant if has_distinct_marks(requests.events) {
-      events == kept_replies(requests.events, replies.events[..i], level)
-    }
-
-    request = by_mark.get(reply.mark)
-    if request?.canceled is some(stop) and Input { level, stream: replies }.is_late(i, stop) {
-      continue
-    }
-
-    events.push(if request is some(found) { reply.answering(found) } else { reply })
-  }
-
-  Stream.of(events, replies.end)
-}
-
-pub spec fn is_drop_canceled(
-  output: Stream,
-  requests: Stream,
-  replies: Stream,
-  level: Level,
-) -> Bool {
-  output.end == replies.end
-    and output.events == kept_replies(requests.events, replies.events, level)
-}
-
-spec fn kept_replies(requests: [Event], replies: [Event], level: Level) -> [Event] {
-  claim every kept in result {
-    any i, reply in replies {
-      kept == as_answer(reply, requests)
-        and not comes_after(replies, i, level, request_for(requests, reply.mark)?.canceled)
-    }
-  }
-
-  reply = replies.last() else return []
-  last = replies.size - 1
-  is_dropped = comes_after(replies, last, level, request_for(requests, reply.mark)?.canceled)
-  kept_replies(requests, replies[..last], level)
-    + if is_dropped { [] } else { [as_answer(reply, requests)] }
-}
-
-// Whether there's a signal, and reply `i` is read after it.
-spec fn comes_after(replies: [Event], i: Int, level: Level, signal: Place?) -> Bool {
-  (some(reply), some(stop)) = (replies.get(i), signal) else return false
-  if level == stop.level {
-    reply.at > stop.at or (reply.at == stop.at and replies.get(i - 1)?.at == reply.at)
-  } else {
-    not precedes(reply.at, stop.at, if level < stop.level { :above } else { :below })
-  }
-}
-
-spec fn as_answer(reply: Event, requests: [Event]) -> Event {
-  if request_for(requests, reply.mark) is some(request) { reply.answering(request) } else { reply }
-}
-
-spec fn request_for(requests: [Event], mark: Char) -> Event? {
-  requests.first_where(request => request.mark == mark)
-}
-
-// Fails if `latest` would answer a request in doubt with a reply that's late for the one it met.
-// `level` and `side` say where the replies are drawn.
-pub fn check_doubts(requests: Stream, replies: Stream, level: Level, side: Side) {
-  claim if has_distinct_marks(requests.events) {
-    fails == any i in 0..replies.events.size { is_unclear(requests, replies, i, level, side) }
-  }
-
-  by_mark = Map.of(requests.events, request => (request.mark, request))
-  for i, reply in replies.events {
-    request = by_mark.get(reply.mark) else continue
-    signal = request.doubt else continue
-    if request.canceled is some(stop) and Input { level, stream: replies }.is_late(i, stop) {
-      continue
-    }
-
-    if requests.failure() is some(end) and not goes_first(reply.at, end.at, side) { continue }
-    if Input { level, stream: replies }.is_late(i, signal)
-        and answers_latest(reply, requests.events, side) {
-      fail UnclearReply { mark: reply.mark, at: reply.at }
-    }
-  }
-}
-
-// Whether reply `i` is one that `latest` keeps, and is late for a request that its own has met.
-pub spec fn is_unclear(
-  requests: Stream,
-  replies: Stream,
-  i: Int,
-  level: Level,
-  side: Side,
-) -> Bool {
-  reply = replies.events.get(i) else return false
-  request = request_for(requests.events, reply.mark) else return false
-  is_wanted(reply, requests.events, side)
-    and not (requests.end is some(End { at, how: :failed }) and not precedes(reply.at, at, side))
-    and not comes_after(replies.events, i, level, request.canceled)
-    and comes_after(replies.events, i, level, request.doubt)
-}
-
-pub data RepeatedRequest { mark: Char }
-
-// Keeps only the replies to the latest request, since each request cancels the one before it. A
-// reply has the mark of its request, so no two requests may share one. `side` is where the replies
-// are drawn.
-pub fn latest(requests: Stream, replies: Stream, side: Side) -> Stream {
-  claim succeeds == has_distinct_marks(requests.events)
-  claim if succeeds { is_latest(result, requests, replies, side) }
-
-  // No reply to a request appears after a later request has been sent.
-  claim if succeeds {
-    every reply in result.events {
-      every i, request in requests.events {
-        every j in i + 1..requests.events.size {
-          if reply.mark == request.mark { precedes(reply.at, requests.events[j].at, side) }
-        }
-      }
-    }
-  }
-
-  check_distinct_marks(requests.events)
-  events = before_failure(replies, requests, side)
-    .filter(reply => answers_latest(reply, requests.events, side))
-  Stream.of(events, joint_end(requests, replies))
-}
-
-pub spec fn is_latest(output: Stream, requests: Stream, replies: Stream, side: Side) -> Bool {
-  has_distinct_marks(requests.events)
-    and is_joint_end(output.end, requests, replies)
-    and output.events == until_failure(replies, requests, side)
-      .filter(reply => is_wanted(reply, requests.events, side))
-}
-
-fn check_distinct_marks(requests: [Event]) {
-  claim succeeds == has_distinct_marks(requests)
-
-  var seen = Set<Char>()
-  for i, request in requests {
-    invariant every mark: Char {
-      seen.has(mark) == any k in 0..i { requests[k].mark == mark }
-    }
-
-    if seen.has(request.mark) { fail RepeatedRequest { mark: request.mark } }
-    seen.add(request.mark)
-  }
-}
-
-fn answers_latest(reply: Event, requests: [Event], side: Side) -> Bool {
-  proved require is_in_order(requests)
-  claim result == is_wanted(reply, requests, side)
-
-  sent = requests.partition_point(request => not goes_first(reply.at, request.at, side))
-  sent > 0 and requests[sent - 1].mark == reply.mark
-}
-
-pub spec fn has_distinct_marks(events: [Event]) -> Bool {
-  every j in 0..events.size {
-    every i in 0..j { events[i].mark != events[j].mark }
-  }
-}
-
-// Whether a reply comes after its own request and before the next one.
-spec fn is_wanted(reply: Event, requests: [Event], side: Side) -> Bool {
-  any i in 0..requests.size {
-    requests[i].mark == reply.mark
-      and not precedes(reply.at, requests[i].at, side)
-      and (i + 1 == requests.size or precedes(reply.at, requests[i + 1].at, side))
-  }
-}
-
 // Emits the events of all the rows, until one fails or all have completed. They're given from the
 // top.
 pub fn merge_all(rows: [Stream]) -> Stream {
@@ -490,7 +313,7 @@ fn before_failure(source: Stream, other: Stream, side: Side) -> List<Event> {
 }
 
 // Two rows that feed one result fail with the first failure, and complete once both have.
-fn joint_end(one: Stream, other: Stream) -> End? {
+pub fn joint_end(one: Stream, other: Stream) -> End? {
   claim is_joint_end(result, one, other)
 
   match (one.failure(), other.failure()) {
@@ -508,7 +331,7 @@ spec fn until_failure(source: Stream, other: Stream, side: Side) -> [Event] {
   }
 }
 
-spec fn is_joint_end(end: End?, one: Stream, other: Stream) -> Bool {
+pub spec fn is_joint_end(end: End?, one: Stream, other: Stream) -> Bool {
   match (one.end, other.end) {
     (some(a), some(b)) if a.how == b.how => end
       == if (a.at < b.at) == (a.how is :failed) { a } else { b }

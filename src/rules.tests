@@ -64,26 +64,3 @@ test "a completion releases the waiting event, and a failure drops it" {
   expect debounce(marbles("a--#"), 3) == marbles("---#")
   expect debounce(marbles("a---#"), 3) == marbles("---a#")
 }
-
-test "a canceled request's reply is dropped, whether it comes before the next reply or after" {
-  expect latest(marbles("a-b|"), marbles(each("---ab--|", "----ba-|")), each(Side.all))
-    == marbles("----b--|")
-}
-
-expect latest(marbles("a---b"), marbles("-aa---b"), :below) == marbles("-aa---b")
-expect latest(marbles("--a"), marbles("a--z"), :below) == marbles("----")
-expect latest(marbles("a-#"), marbles("-a-a|"), :below) == marbles("-a#")
-expect latest(marbles("a"), marbles("-a#"), :below) == marbles("-a#")
-expect latest(marbles("a\nb"), marbles("-ab"), :below) == marbles("--b")
-expect latest(marbles("a-b-a"), marbles("-----a"), :below) fails RepeatedRequest { mark: 'a' }
-
-test "in the column of a new request, the upper row goes first" {
-  expect latest(marbles("a-b"), marbles("--a\n  b"), :below) == marbles("--b")
-  expect latest(marbles("a-b"), marbles("--a\n  b"), :above) == marbles("--a")
-}
-
-test "a reply that cancels its own request is in time, wherever it is in its row" {
-  requests = Stream.of([Event { at: 0, mark: 'a', canceled: Place { at: 3, level: 1 } }], none)
-  expect as_drawn(drop_canceled(requests, marbles("-x-aa\n   a"), level: 1)) == marbles("-x-a")
-  expect as_drawn(drop_canceled(requests, marbles("-x-x\n   a"), level: 1)) == marbles("-x-x")
-}

@@ -88,6 +88,12 @@ pub spec fn has_nothing_after(events: [Event], end: End?) -> Bool {
   }
 }
 
+pub spec fn has_distinct_marks(events: [Event]) -> Bool {
+  every j in 0..events.size {
+    every i in 0..j { events[i].mark != events[j].mark }
+  }
+}
+
 pub spec fn events_at(events: [Event], at: Int) -> [Event] {
   events.filter(event => event.at == at)
 }

@@ -100,32 +100,3 @@ pub proof fn merge_is_unique(one: Stream, other: Stream, rows: [Stream]) {
 
   stream.same_events(one.events, other.events)
 }
-
-pub proof fn replies_in_time(
-  requests: Stream,
-  replies: Stream,
-  output: Stream,
-  level: Level,
-  side: Side,
-  request: Event,
-  reply: Event,
-  signal: Place,
-) {
-  require any in_time: Stream {
-    is_drop_canceled(in_time, requests, replies, level)
-      and is_latest(output, requests, in_time, side)
-  }
-
-  require every i in 0..replies.events.size { not is_unclear(requests, replies, i, level, side) }
-  require requests.events.has(request) and request.is_barred_by(signal)
-  require output.events.has(reply) and reply.mark == request.mark
-  claim reply.at < signal.at or (reply.at == signal.at and level <= signal.level)
-
-  prove kept_replies(requests.events, replies.events, level).has(reply)
-  prove every i, original in replies.events {
-    if original.at == reply.at and original.mark == reply.mark {
-      not is_unclear(requests, replies, i, level, side)
-        and is_wanted(original, requests.events, side)
-    }
-  }
-}

@@ -4,7 +4,7 @@ import ./latest { RepeatedRequest }
 import ./payments { Checkout, Stage }
 import ./places { Input, row_level, timer_level }
 import ./problem { Problem }
-import ./rules { Side, Wait }
+import ./rules { Wait }
 import ./stream { Stream }
 
 // A row's position in its diagram, counted from the top.
@@ -214,13 +214,9 @@ pub spec fn Operation.emits(self, output: Stream, above: [Stream]) -> Bool {
     :delay(source, wait) => rules.is_delay(output, above[source], wait)
     :debounce(source, wait) => rules.is_debounce(output, above[source], wait)
     :timeout(source, wait) => rules.is_timeout(output, above[source], wait)
-    :cancel(source, trigger) => rules.is_cancel(
-      output,
-      above[source],
-      above[trigger],
-      if trigger < source { :below } else { :above },
-      row_level(trigger),
-    )
+    :cancel(source, trigger) => input_at(source, above) is some(passing)
+      and input_at(trigger, above) is some(canceling)
+      and rules.is_cancel(output, passing, canceling)
     :latest(requests, replies) => input_at(requests, above) is some(asked)
       and input_at(replies, above) is some(answers)
       and latest.is_latest(output, asked, answers)
@@ -302,14 +298,13 @@ pub fn Operation.apply(self, above: [Stream], line: Int) -> Stream {
     }
     :debounce(source, wait) => {
       check_wait(above[source], wait, line)
-      rules.debounce(above[source], wait)
+      rules.debounce(input(source, above), wait, timer_level(above.size))
     }
     :timeout(source, wait) => {
       check_wait(above[source], wait, line)
-      rules.timeout(above[source], wait)
+      rules.timeout(input(source, above), wait, timer_level(above.size))
     }
-    :cancel(source, trigger) =>
-      rules.cancel(above[source], above[trigger], side(source, trigger), row_level(trigger))
+    :cancel(source, trigger) => rules.cancel(input(source, above), input(trigger, above))
     :latest(requests, replies) => latest.answers(
       input(requests, above),
       input(replies, above),
@@ -364,10 +359,6 @@ fn Send.checkout(self, above: [Stream]) -> Checkout {
 
 fn input(row: RowIndex, above: [Stream]) -> Input {
   Input { level: row_level(row), stream: above[row] }
-}
-
-fn side(row: RowIndex, other: RowIndex) -> Side {
-  if row < other { :above } else { :below }
 }
 
 fn check_wait(source: Stream, wait: Wait, line: Int) {

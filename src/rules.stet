@@ -1,28 +1,11 @@
 // What `delay`, `debounce`, `cancel`, `timeout` and `merge` emit.
 part proofs/rules
 
-import ./places { Level, Place }
-import ./stream { End, Event, Instant, Stream, events_at, is_in_order }
+import ./places { Input, Level, Place, is_read_before, row_level }
+import ./stream { End, Ending, Event, Instant, Stream, events_at, is_in_order }
 
 // A number of moments.
 pub type Wait = Int where it >= 0
-
-// Where a row is drawn, compared with another row or with an operation's timer.
-pub type Side = above | below
-
-// The one order of events: from left to right, and within a column from top to bottom. `side` is
-// where the row with the first moment is drawn.
-fn goes_first(at: Instant, other: Instant, side: Side) -> Bool {
-  at < other or (at == other and side is :above)
-}
-
-// The same order, stated apart from the code for the claims.
-spec fn precedes(at: Int, other: Int, side: Side) -> Bool {
-  match side {
-    :above => at <= other
-    :below => at < other
-  }
-}
 
 // Moves everything later, including the end.
 pub fn delay(source: Stream, wait: Wait) -> Stream {
@@ -51,29 +34,31 @@ pub spec fn is_delay(output: Stream, source: Stream, wait: Int) -> Bool {
 // Emits an event once `wait` moments have passed with no other. If the source ends before that, a
 // completion releases the waiting event at once, and a failure drops it. The timer is below the
 // source, so what comes exactly as it runs out still interrupts it.
-pub fn debounce(source: Stream, wait: Wait) -> Stream {
-  claim is_debounce(result, source, wait)
+pub fn debounce(source: Input, wait: Wait, timer: Level) -> Stream {
+  proved require source.level < timer
+  claim is_debounce(result, source.stream, wait)
 
   // A double click never gets through twice, unless the end released the second one early.
   claim every i in 1..result.events.size {
-    result.events[i].at - result.events[i - 1].at > wait or result.events[i].at == source.end?.at
+    result.events[i].at - result.events[i - 1].at > wait
+      or result.events[i].at == source.stream.end?.at
   }
 
   var events = List<Event>()
-  for i, event in source.events {
-    invariant is_debounced(events, source, i, wait)
+  for i, event in source.stream.events {
+    invariant is_debounced(events, source.stream, i, wait)
 
-    due = event.at + wait
-    if source.events.get(i + 1) is some(next) and goes_first(next.at, due, :above) { continue }
+    due = Place { at: event.at + wait, level: timer }
+    if source.stream.events.get(i + 1) is some(next) and source.place(next.at) < due { continue }
 
-    if source.end is some(end) and goes_first(end.at, due, :above) {
+    if source.stream.end is some(end) and source.place(end.at) < due {
       if end.how is :completed { events.push(Event { ..event, at: end.at }) }
     } else {
-      events.push(Event { ..event, at: due })
+      events.push(Event { ..event, at: due.at })
     }
   }
 
-  Stream.of(events, source.end)
+  Stream.of(events, source.stream.end)
 }
 
 pub spec fn is_debounce(output: Stream, source: Stream, wait: Int) -> Bool {
@@ -105,85 +90,92 @@ spec fn is_left_in_quiet(source: Stream, i: Int, wait: Int) -> Bool {
 }
 
 // Passes on the source until the trigger's first event, and completes there. If the trigger fails
-// before it has an event, so does the result. `side` is where the source is drawn, and `level` is
-// the trigger's.
-pub fn cancel(source: Stream, trigger: Stream, side: Side, level: Level) -> Stream {
+// before it has an event, so does the result.
+pub fn cancel(source: Input, trigger: Input) -> Stream {
   // A late reply never appears.
   claim every event in result.events {
-    every signal in trigger.events { precedes(event.at, signal.at, side) }
-  }
-
-  claim is_cancel(result, source, trigger, side, level)
-
-  first = trigger.events.first() else {
-    failure = trigger.failure() else return source
-    return cut(source, failure, side)
-  }
-
-  passed = cut(source, End { at: first.at, how: :completed }, side)
-  Stream.of(
-    passed.events.map(event => event.canceled_by(Place { at: first.at, level })),
-    passed.end,
-  )
-}
-
-pub spec fn is_cancel(
-  output: Stream,
-  source: Stream,
-  trigger: Stream,
-  side: Side,
-  level: Level,
-) -> Bool {
-  match (trigger.events.first(), trigger.end) {
-    (some(Event { at, .. }), _) => any passed: Stream {
-      is_cut(passed, source, End { at, how: :completed }, side)
-        and output.end == passed.end
-        and output.events == passed.events.map(event => event.canceled_by(Place { at, level }))
+    every signal in trigger.stream.events {
+      is_read_before(source.place(event.at), trigger.place(signal.at))
     }
-    (none, some(end)) if end.how is :failed => is_cut(output, source, end, side)
-    else => output == source
+  }
+
+  claim is_cancel(result, source, trigger)
+
+  first = trigger.stream.events.first() else {
+    failure = trigger.failure() else return source.stream
+    return cut(source, failure, :failed)
+  }
+
+  signal = trigger.place(first.at)
+  passed = cut(source, signal, :completed)
+  Stream.of(passed.events.map(event => event.canceled_by(signal)), passed.end)
+}
+
+pub spec fn is_cancel(output: Stream, source: Input, trigger: Input) -> Bool {
+  match (trigger.stream.events.first(), trigger.stream.end) {
+    (some(Event { at, .. }), _) => any passed: Stream {
+      is_cut(passed, source, trigger.place(at), :completed)
+        and output.end == passed.end
+        and output.events == passed.events.map(event => event.canceled_by(trigger.place(at)))
+    }
+    (none, some(End { at, how: :failed })) => is_cut(output, source, trigger.place(at), :failed)
+    else => output == source.stream
   }
 }
 
-// Ends a stream at `stop`, unless it has ended by then.
-fn cut(source: Stream, stop: End, side: Side) -> Stream {
-  claim is_cut(result, source, stop, side)
+// Ends a row at a place in another, unless it has ended by then.
+fn cut(source: Input, place: Place, how: Ending) -> Stream {
+  claim is_cut(result, source, place, how)
 
-  end = if source.end is some(own) and goes_first(own.at, stop.at, side) { own } else { stop }
-  Stream.of(source.events.filter(event => goes_first(event.at, stop.at, side)), end)
+  end = if source.stream.end is some(own) and source.place(own.at) < place {
+    own
+  } else {
+    End { at: place.at, how }
+  }
+
+  Stream.of(source.stream.events.filter(event => source.place(event.at) < place), end)
 }
 
-spec fn is_cut(output: Stream, source: Stream, stop: End, side: Side) -> Bool {
-  ends_first = source.end is some(own) and precedes(own.at, stop.at, side)
-  output.events == source.events.filter(event => precedes(event.at, stop.at, side))
-    and output.end == if ends_first { source.end } else { stop }
+spec fn is_cut(output: Stream, source: Input, place: Place, how: Ending) -> Bool {
+  ends_first = source.stream.end is some(own) and is_read_before(source.place(own.at), place)
+  output.events == events_before(source, place)
+    and output.end == if ends_first { source.stream.end } else { End { at: place.at, how } }
+}
+
+spec fn events_before(source: Input, place: Place) -> [Event] {
+  source.stream.events.filter(event => is_read_before(source.place(event.at), place))
 }
 
 // Fails once `wait` moments pass with no event or end, counted from moment 0 and from each event.
 // The timer is below the source, so an event that's exactly on the deadline is in time.
-pub fn timeout(source: Stream, wait: Wait) -> Stream {
-  claim is_timeout(result, source, wait)
+pub fn timeout(source: Input, wait: Wait, timer: Level) -> Stream {
+  proved require source.level < timer
+  claim is_timeout(result, source.stream, wait)
 
-  cut(source, End { at: deadline(source, wait), how: :failed }, :above)
+  cut(source, deadline(source, wait, timer), :failed)
 }
 
 pub spec fn is_timeout(output: Stream, source: Stream, wait: Int) -> Bool {
   any at: Instant {
-    is_deadline(at, source, wait) and is_cut(output, source, End { at, how: :failed }, :above)
+    is_deadline(at, source, wait)
+      and output.events == source.events.filter(event => event.at <= at)
+      and output.end
+        == if source.end is some(own) and own.at <= at { own } else { End { at, how: :failed } }
   }
 }
 
 // The end of the first silence that lasts for `wait` moments.
-fn deadline(source: Stream, wait: Wait) -> Instant {
-  claim is_deadline(result, source, wait)
+fn deadline(source: Input, wait: Wait, timer: Level) -> Place {
+  proved require source.level < timer
+  claim is_deadline(result.at, source.stream, wait) and result.level == timer
 
-  var started: Instant = 0
-  for event in source.events {
-    if not goes_first(event.at, started + wait, :above) { break }
-    started = event.at
+  var due = Place { at: wait, level: timer }
+  for event in source.stream.events {
+    if due < source.place(event.at) { break }
+    due.at = event.at + wait
   }
 
-  started + wait
+  due
 }
 
 spec fn is_deadline(at: Int, source: Stream, wait: Int) -> Bool {
@@ -204,10 +196,13 @@ pub fn merge_all(rows: [Stream]) -> Stream {
 
   if rows.size == 1 { return rows[0] }
 
-  // Going by halves, an event is copied once for each level and not once for each row.
+  // Going by halves, an event is copied once for each halving and not once for each row. Each
+  // half stands where its top row does among these.
   half = rows.size / 2
-  upper = merge_all(rows[..half])
-  lower = merge_all(rows[half..])
+  upper_half = merge_all(rows[..half])
+  lower_half = merge_all(rows[half..])
+  upper = Input { level: row_level(0), stream: upper_half }
+  lower = Input { level: row_level(half), stream: lower_half }
   merged = merge(upper, lower)
   proof two_halves(rows, half, upper, lower, merged)
   merged
@@ -250,28 +245,36 @@ spec fn is_end_of_all(joint: End?, rows: [Stream]) -> Bool {
 }
 
 // Emits the events of both rows, until either fails or both have completed.
-fn merge(upper: Stream, lower: Stream) -> Stream {
-  claim is_joint_end(result.end, upper, lower)
+fn merge(upper: Input, lower: Input) -> Stream {
+  proved require upper.level < lower.level
+  claim is_merge_of_two(result, upper, lower)
 
-  // Each moment has the upper row's events and then the lower row's, unless a failure came first.
-  claim every at: Int {
-    events_at(result.events, at)
-      == events_at(until_failure(upper, lower, :above), at)
-        + events_at(until_failure(lower, upper, :below), at)
-  }
-
-  events = interleave(before_failure(upper, lower, :above), before_failure(lower, upper, :below))
-  Stream.of(events, joint_end(upper, lower))
+  Stream.of(interleave(upper, lower), joint_end(upper.stream, lower.stream))
 }
 
-fn interleave(upper: [Event], lower: [Event]) -> List<Event> {
-  proved require is_in_order(upper) and is_in_order(lower)
+// Each moment has the upper row's events and then the lower row's, unless a failure came first.
+spec fn is_merge_of_two(output: Stream, upper: Input, lower: Input) -> Bool {
+  is_joint_end(output.end, upper.stream, lower.stream) and every at: Int {
+    events_at(output.events, at)
+      == events_at(until_failure(upper, lower), at) + events_at(until_failure(lower, upper), at)
+  }
+}
+
+fn interleave(upper_row: Input, lower_row: Input) -> List<Event> {
+  proved require upper_row.level < lower_row.level
   claim is_in_order(result)
-  claim every event in result { upper.has(event) or lower.has(event) }
-  claim every at: Int {
-    events_at(result, at) == events_at(upper, at) + events_at(lower, at)
+  claim every event in result {
+    until_failure(upper_row, lower_row).has(event) or until_failure(lower_row, upper_row).has(event)
   }
 
+  claim every at: Int {
+    events_at(result, at)
+      == events_at(until_failure(upper_row, lower_row), at)
+        + events_at(until_failure(lower_row, upper_row), at)
+  }
+
+  upper = before_failure(upper_row, lower_row)
+  lower = before_failure(lower_row, upper_row)
   var events = List<Event>(), i = 0, j = 0
   while i < upper.size or j < lower.size {
     invariant 0 <= i <= upper.size and 0 <= j <= lower.size
@@ -291,7 +294,8 @@ fn interleave(upper: [Event], lower: [Event]) -> List<Event> {
       events_at(events, at) == events_at(upper[..i], at) + events_at(lower[..j], at)
     }
 
-    if j == lower.size or (i < upper.size and goes_first(upper[i].at, lower[j].at, :above)) {
+    if j == lower.size
+        or (i < upper.size and upper_row.place(upper[i].at) < lower_row.place(lower[j].at)) {
       prove events_at(lower[..j], upper[i].at).size == 0
       events.push(upper[i])
       i += 1
@@ -305,11 +309,11 @@ fn interleave(upper: [Event], lower: [Event]) -> List<Event> {
 }
 
 // The source's events that come before any failure of the other row.
-fn before_failure(source: Stream, other: Stream, side: Side) -> List<Event> {
-  claim result == until_failure(source, other, side)
+fn before_failure(source: Input, other: Input) -> List<Event> {
+  claim result == until_failure(source, other)
 
-  failure = other.failure() else return source.events
-  source.events.filter(event => goes_first(event.at, failure.at, side))
+  failure = other.failure() else return source.stream.events
+  source.stream.events.filter(event => source.place(event.at) < failure)
 }
 
 // Two rows that feed one result fail with the first failure, and complete once both have.
@@ -323,11 +327,11 @@ pub fn joint_end(one: Stream, other: Stream) -> End? {
   }
 }
 
-spec fn until_failure(source: Stream, other: Stream, side: Side) -> [Event] {
-  if other.end is some(End { at, how: :failed }) {
-    source.events.filter(event => precedes(event.at, at, side))
+spec fn until_failure(source: Input, other: Input) -> [Event] {
+  if other.stream.end is some(End { at, how: :failed }) {
+    events_before(source, other.place(at))
   } else {
-    source.events
+    source.stream.events
   }
 }
 

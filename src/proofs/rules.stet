@@ -1,22 +1,16 @@
 // Why merging two halves gives the merge of all their rows, and what follows from that rule.
 part of rules
 
-proof fn two_halves(rows: [Stream], half: Size, upper: Stream, lower: Stream, output: Stream) {
-  require 0 < half < rows.size
-  require is_merge(upper, rows[..half]) and is_merge(lower, rows[half..])
-  require is_joint_end(output.end, upper, lower)
-  require every at: Int {
-    events_at(output.events, at)
-      == events_at(until_failure(upper, lower, :above), at)
-        + events_at(until_failure(lower, upper, :below), at)
-  }
-
+proof fn two_halves(rows: [Stream], half: Size, upper: Input, lower: Input, output: Stream) {
+  require 0 < half < rows.size and upper.level < lower.level
+  require is_merge(upper.stream, rows[..half]) and is_merge(lower.stream, rows[half..])
+  require is_merge_of_two(output, upper, lower)
   claim is_merge(output, rows)
 
   prove every at: Int { events_at(output.events, at) == merged_at(rows, at) } by {
     halves_at(rows, half, at)
-    until_failure_at(upper, lower, :above, at)
-    until_failure_at(lower, upper, :below, at)
+    until_failure_at(upper, lower, at)
+    until_failure_at(lower, upper, at)
   }
 }
 
@@ -28,20 +22,14 @@ spec fn has_failed_before(row: Stream, at: Int) -> Bool {
   row.end is some(end) and end.how is :failed and end.at < at
 }
 
-proof fn until_failure_at(source: Stream, other: Stream, side: Side, at: Int) {
-  claim events_at(until_failure(source, other, side), at)
-    == if other.end is some(end) and end.how is :failed and not precedes(at, end.at, side) {
+proof fn until_failure_at(source: Input, other: Input, at: Int) {
+  require source.level != other.level
+  claim events_at(until_failure(source, other), at)
+    == if at >= 0 and other.fails_before(Place { at, level: source.level }) {
       []
     } else {
-      events_at(source.events, at)
+      events_at(source.stream.events, at)
     }
-
-  if other.end is some(end) { cut_at(source.events, end.at, side, at) }
-}
-
-proof fn cut_at(events: [Event], stop: Int, side: Side, at: Int) {
-  claim events_at(events.filter(event => precedes(event.at, stop, side)), at)
-    == if precedes(at, stop, side) { events_at(events, at) } else { [] }
 }
 
 proof fn halves_at(rows: [Stream], half: Size, at: Int) {

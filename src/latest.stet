@@ -68,7 +68,7 @@ fn request_answered_by(requests: Input, replies: Input, i: Size) -> Event? {
   if is_before(requests.failure(), place) { return none }
 
   request = try requests.stream.events.get(requests.count_before(place) - 1)
-  if request.mark != reply.mark or replies.is_late(i, request.canceled) { return none }
+  if request.mark != reply.mark or replies.is_late(i, request.cancellation) { return none }
   request
 }
 
@@ -115,7 +115,7 @@ spec fn answered_request(requests: Input, replies: Input, i: Int) -> Event? {
   place = replies.place(reply.at)
   is_shown = is_wanted(requests, reply.mark, place)
     and not requests.fails_before(place)
-    and not comes_after(replies, i, request.canceled)
+    and not comes_after(replies, i, request.cancellation)
 
   if is_shown { request } else { none }
 }
@@ -130,13 +130,13 @@ spec fn is_wanted(requests: Input, mark: Char, place: Place) -> Bool {
   }
 }
 
-// Whether there's a signal, and reply `i` is read after it.
-spec fn comes_after(replies: Input, i: Int, signal: Place?) -> Bool {
+// Whether there's a cancellation, and reply `i` is read after it.
+spec fn comes_after(replies: Input, i: Int, cancellation: Place?) -> Bool {
   events = replies.stream.events
-  (some(reply), some(stop)) = (events.get(i), signal) else return false
-  if replies.level == stop.level {
-    reply.at > stop.at or (reply.at == stop.at and events.get(i - 1)?.at == reply.at)
+  (some(reply), some(place)) = (events.get(i), cancellation) else return false
+  if replies.level == place.level {
+    reply.at > place.at or (reply.at == place.at and events.get(i - 1)?.at == reply.at)
   } else {
-    is_read_before(stop, replies.place(reply.at))
+    is_read_before(place, replies.place(reply.at))
   }
 }

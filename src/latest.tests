@@ -29,7 +29,7 @@ test "in the column of a new request, the upper row goes first" {
 
 test "a reply that cancels its own request is in time, wherever it is in its row" {
   (drawing, expected) = each(("-x-aa\n   a", "---a"), ("-x-x\n   a", "-"))
-  requests = Stream.of([Event { at: 0, mark: 'a', canceled: Place { at: 3, level: 1 } }], none)
+  requests = Stream.of([Event { at: 0, mark: 'a', cancellation: Place { at: 3, level: 1 } }], none)
   replies = marbles(drawing)
   expect as_drawn(
     answers(Input { level: 0, stream: requests }, Input { level: 1, stream: replies })

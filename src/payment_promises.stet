@@ -66,23 +66,23 @@ pub proof fn no_payment_ends_twice(checkout: Checkout, rows: Results, mark: Char
 
 // Nor does one try of an order expire or get abandoned twice. Tries are told apart by where they're
 // canceled.
-pub proof fn no_try_ends_twice(checkout: Checkout, rows: Results, stop: Place) {
+pub proof fn no_try_ends_twice(checkout: Checkout, rows: Results, cancellation: Place) {
   require rows.come_from(checkout)
 
-  spec ended =
-    times_canceled(rows.expired.events, stop) + times_canceled(rows.abandoned.events, stop)
-  claim ended <= times_canceled(rows.sent.events, stop)
+  spec ended = times_canceled(rows.expired.events, cancellation)
+    + times_canceled(rows.abandoned.events, cancellation)
+  claim ended <= times_canceled(rows.sent.events, cancellation)
 
   prove every stories: List<Story> {
-    if checkout.is_told_by(stories) { ended <= times_canceled(rows.sent.events, stop) }
+    if checkout.is_told_by(stories) { ended <= times_canceled(rows.sent.events, cancellation) }
   } by {
     rows_are_told(checkout, rows, stories)
-    count_tries(stories, stop)
+    count_tries(stories, cancellation)
   }
 }
 
-spec fn times_canceled(events: [Event], stop: Place) -> Int {
-  events.count(event => event.canceled == stop)
+spec fn times_canceled(events: [Event], cancellation: Place) -> Int {
+  events.count(event => event.cancellation == cancellation)
 }
 
 // An order that's been paid is never sent again. It wasn't sent before the payment that was
@@ -164,7 +164,7 @@ spec fn Results.has_outcome_by(self, checkout: Checkout, payment: Event, now: Pl
   })
     or any event in @expired.events + @abandoned.events {
       event.mark == payment.mark
-        and event.canceled == payment.canceled
+        and event.cancellation == payment.cancellation
         and payment.at <= event.at <= now.at
         and event.is_canceled_by(now)
     }
@@ -176,13 +176,15 @@ spec fn Results.has_outcome_by(self, checkout: Checkout, payment: Event, now: Pl
 pub proof fn what_is_shown_is_called_off(checkout: Checkout, rows: Results, event: Event) {
   require rows.come_from(checkout)
   require rows.expired.events.has(event) or rows.abandoned.events.has(event)
-  claim event.canceled is some(stop)
-    and stop.at == event.at
-    and checkout.calls_off(event.mark, stop)
+  claim event.cancellation is some(cancellation)
+    and cancellation.at == event.at
+    and checkout.calls_off(event.mark, cancellation)
 
   prove every stories: List<Story> {
     if checkout.is_told_by(stories) {
-      event.canceled is some(stop) and stop.at == event.at and checkout.calls_off(event.mark, stop)
+      event.cancellation is some(cancellation)
+        and cancellation.at == event.at
+        and checkout.calls_off(event.mark, cancellation)
     }
   } by {
     rows_are_told(checkout, rows, stories)

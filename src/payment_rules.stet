@@ -21,9 +21,10 @@ pub spec fn Checkout.has_unclear_reply(self) -> Bool {
 spec fn Checkout.has_unclear_answer(self, stories: [Story]) -> Bool {
   any story in stories {
     story.fate is :answered(_)
-      and story.click.doubted_by(doubt.first_signal(requests_in(stories), story.click.mark)).doubt
-        is some(signal)
-      and not @has_answer(story.click.canceled_by(signal))
+      and story.click.doubted_by(
+        doubt.first_cancellation(requests_in(stories), story.click.mark)
+      ).doubt is some(cancellation)
+      and not @has_answer(story.click.canceled_by(cancellation))
   }
 }
 
@@ -71,7 +72,8 @@ spec fn Checkout.ignores(self, click: Event, earlier: [Story]) -> Bool {
 }
 
 spec fn Checkout.is_already_canceled(self, click: Event) -> Bool {
-  click.canceled is some(signal) and not is_read_before(@clicks.place(click.at), signal)
+  click.cancellation is some(cancellation)
+    and not is_read_before(@clicks.place(click.at), cancellation)
 }
 
 spec fn is_paid(order: Char, stories: [Story]) -> Bool {
@@ -83,7 +85,7 @@ spec fn Checkout.is_over_by(self, fate: Fate, now: Place) -> Bool {
     :ignored => true
     :unsettled => false
     :answered(reply) => not is_read_before(now, @replies.place(reply.at))
-    :expired(stop) | :abandoned(stop) => not is_read_before(now, stop)
+    :expired(cancellation) | :abandoned(cancellation) => not is_read_before(now, cancellation)
   }
 }
 
@@ -91,26 +93,29 @@ spec fn Checkout.is_over_by(self, fate: Fate, now: Place) -> Bool {
 spec fn Checkout.is_first_outcome(self, click: Event, fate: Fate) -> Bool {
   match fate {
     :ignored => false
-    :unsettled => not @has_answer(click) and every stop: Place { not @stops_first(click, stop) }
+    :unsettled => not @has_answer(click)
+      and every cancellation: Place { not @cancels_first(click, cancellation) }
     :answered(reply) => any i in 0..@replies.stream.events.size {
       reply == @replies.stream.events[i]
         and @answers_in_time(click, i)
         and every j in 0..i { not @answers_in_time(click, j) }
     }
-    :expired(stop) =>
-      not @has_answer(click) and @stops_first(click, stop) and @is_deadline(click, stop)
-    :abandoned(stop) =>
-      not @has_answer(click) and @stops_first(click, stop) and not @is_deadline(click, stop)
+    :expired(cancellation) => not @has_answer(click)
+      and @cancels_first(click, cancellation)
+      and @is_deadline(click, cancellation)
+    :abandoned(cancellation) => not @has_answer(click)
+      and @cancels_first(click, cancellation)
+      and not @is_deadline(click, cancellation)
   }
 }
 
-// Whether some payment with this mark has expired or been abandoned by `signal`.
-pub spec fn Checkout.calls_off(self, mark: Char, signal: Place) -> Bool {
+// Whether some payment with this mark has expired or been abandoned by `cancellation`.
+pub spec fn Checkout.calls_off(self, mark: Char, cancellation: Place) -> Bool {
   any stories: List<Story> {
     @is_told_by(stories) and any story in stories {
       story.click.mark == mark
-        and story.fate is :expired(stop) | :abandoned(stop)
-        and not is_read_before(signal, stop)
+        and story.fate is :expired(own) | :abandoned(own)
+        and not is_read_before(cancellation, own)
     }
   }
 }
@@ -127,7 +132,7 @@ spec fn Checkout.has_answer(self, click: Event) -> Bool {
   any i in 0..@replies.stream.events.size { @answers_in_time(click, i) }
 }
 
-// Whether reply `i` has the click's mark, and comes after the click and before all that stops it.
+// Whether reply `i` has the click's mark, and comes after the click and before all that cancels it.
 spec fn Checkout.answers_in_time(self, click: Event, i: Int) -> Bool {
   reply = @replies.stream.events.get(i) else return false
   place = @replies.place(reply.at)
@@ -135,31 +140,31 @@ spec fn Checkout.answers_in_time(self, click: Event, i: Int) -> Bool {
   reply.mark == click.mark
     and not is_read_before(place, @clicks.place(click.at))
     and not @fails_before(place)
-    and every stop: Place {
-      if @stops(click, stop) {
-        is_read_before(place, stop) or (place == stop and not is_stacked)
+    and every cancellation: Place {
+      if @cancels(click, cancellation) {
+        is_read_before(place, cancellation) or (place == cancellation and not is_stacked)
       }
     }
 }
 
-spec fn Checkout.stops_first(self, click: Event, stop: Place) -> Bool {
-  @stops(click, stop) and not @fails_before(stop) and every other: Place {
-    if @stops(click, other) { not is_read_before(other, stop) }
+spec fn Checkout.cancels_first(self, click: Event, cancellation: Place) -> Bool {
+  @cancels(click, cancellation) and not @fails_before(cancellation) and every other: Place {
+    if @cancels(click, other) { not is_read_before(other, cancellation) }
   }
 }
 
 // Whether this is the click's deadline, its cancellation, or an event of the trigger after it.
-spec fn Checkout.stops(self, click: Event, stop: Place) -> Bool {
-  @is_deadline(click, stop)
-    or click.canceled == stop
+spec fn Checkout.cancels(self, click: Event, cancellation: Place) -> Bool {
+  @is_deadline(click, cancellation)
+    or click.cancellation == cancellation
     or (@trigger is some(trigger)
-      and stop.level == trigger.level
-      and not is_read_before(stop, @clicks.place(click.at))
-      and any event in trigger.stream.events { event.at == stop.at })
+      and cancellation.level == trigger.level
+      and not is_read_before(cancellation, @clicks.place(click.at))
+      and any event in trigger.stream.events { event.at == cancellation.at })
 }
 
-spec fn Checkout.is_deadline(self, click: Event, stop: Place) -> Bool {
-  @wait is some(wait) and stop.at == click.at + wait and stop.level == @level
+spec fn Checkout.is_deadline(self, click: Event, cancellation: Place) -> Bool {
+  @wait is some(wait) and cancellation.at == click.at + wait and cancellation.level == @level
 }
 
 spec fn Story.shown_at(self, stage: Stage) -> Event? {
@@ -171,13 +176,13 @@ spec fn Story.shown_at(self, stage: Stage) -> Event? {
       :answered => reply.answering(@click)
       else => none
     }
-    :expired(stop) | :abandoned(stop) => {
+    :expired(cancellation) | :abandoned(cancellation) => {
       outcome: Stage = if @fate is :expired(_) { :expired } else { :abandoned }
       if stage != :sent and stage != outcome { return none }
       Event {
-        at: if stage is :sent { @click.at } else { stop.at },
+        at: if stage is :sent { @click.at } else { cancellation.at },
         mark: @click.mark,
-        canceled: stop,
+        cancellation,
         doubt: @click.doubt,
       }
     }
@@ -205,7 +210,7 @@ spec fn Story.last_moment(self) -> Int {
   match @fate {
     :ignored | :unsettled => @click.at
     :answered(reply) => reply.at
-    :expired(stop) | :abandoned(stop) => stop.at
+    :expired(cancellation) | :abandoned(cancellation) => cancellation.at
   }
 }
 

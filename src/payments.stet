@@ -25,11 +25,11 @@ pub fn Checkout.show(self, stage: Stage) -> Stream {
   proof no_other_stories(self, stories)
 
   // The clicks of one `send` meet, whichever rows they go on to.
-  signals = doubt.first_signals(stories.map(story => story.request()))
-  @check_answers(stories, signals)
+  cancellations = doubt.first_cancellations(stories.map(story => story.request()))
+  @check_answers(stories, cancellations)
   events = stories
     .filter_map(story => story.event_at(stage))
-    .map(event => event.doubted_by(signals.get(event.mark)))
+    .map(event => event.doubted_by(cancellations.get(event.mark)))
 
   end = @end_after(stories)
   prove every story in stories { story.event_at(stage) == story.shown_at(stage) }
@@ -76,21 +76,21 @@ fn Checkout.follow_clicks(self) -> List<Story> {
 }
 
 fn Checkout.comes_canceled(self, click: Event) -> Bool {
-  click.canceled is some(signal) and signal <= @clicks.place(click.at)
+  click.cancellation is some(cancellation) and cancellation <= @clicks.place(click.at)
 }
 
 // Fails if a payment in doubt is answered too late for the request that it met.
-fn Checkout.check_answers(self, stories: [Story], signals: Map<Char, Place>) {
+fn Checkout.check_answers(self, stories: [Story], cancellations: Map<Char, Place>) {
   proved require every mark: Char {
-    signals.get(mark) == doubt.first_signal(requests_in(stories), mark)
+    cancellations.get(mark) == doubt.first_cancellation(requests_in(stories), mark)
   }
 
   claim fails == @has_unclear_answer(stories)
 
   for story in stories {
     :answered(reply) = story.fate else continue
-    signal = story.click.doubted_by(signals.get(story.click.mark)).doubt else continue
-    if @settle(story.click.canceled_by(signal)) is not :answered(_) {
+    cancellation = story.click.doubted_by(cancellations.get(story.click.mark)).doubt else continue
+    if @settle(story.click.canceled_by(cancellation)) is not :answered(_) {
       fail UnclearReply { mark: reply.mark, at: reply.at }
     }
   }
@@ -104,7 +104,7 @@ fn Checkout.outcome_place(self, fate: Fate) -> Place? {
   match fate {
     :ignored | :unsettled => none
     :answered(reply) => @replies.place(reply.at)
-    :expired(stop) | :abandoned(stop) => stop
+    :expired(cancellation) | :abandoned(cancellation) => cancellation
   }
 }
 
@@ -115,19 +115,19 @@ fn Checkout.settle(self, click: Event) -> Fate {
   sent = @clicks.place(click.at)
   failure = @first_failure()
   deadline = @wait.map(wait => Place { at: click.at + wait, level: @level })
-  stop = earliest(deadline, earliest(click.canceled, @trigger_after(sent)))
+  cancellation = earliest(deadline, earliest(click.cancellation, @trigger_after(sent)))
 
   // This stops where the payment does, so no reply is read again for each later payment.
   replies = @replies.stream.events
   for i in @replies.count_before(sent)..replies.size {
     if is_before(failure, @replies.place(replies[i].at)) { break }
-    if @replies.is_late(i, stop) { break }
+    if @replies.is_late(i, cancellation) { break }
     if replies[i].mark == click.mark { return :answered(replies[i]) }
   }
 
-  place = stop else return :unsettled
+  place = cancellation else return :unsettled
   if is_before(failure, place) { return :unsettled }
-  if stop == deadline { :expired(place) } else { :abandoned(place) }
+  if cancellation == deadline { :expired(place) } else { :abandoned(place) }
 }
 
 fn Checkout.trigger_after(self, sent: Place) -> Place? {
@@ -137,7 +137,11 @@ fn Checkout.trigger_after(self, sent: Place) -> Place? {
 
 // The click, canceled where its payment is.
 fn Story.request(self) -> Event {
-  if @fate is :expired(stop) | :abandoned(stop) { @click.canceled_by(stop) } else { @click }
+  if @fate is :expired(cancellation) | :abandoned(cancellation) {
+    @click.canceled_by(cancellation)
+  } else {
+    @click
+  }
 }
 
 fn Story.event_at(self, stage: Stage) -> Event? {
@@ -145,9 +149,9 @@ fn Story.event_at(self, stage: Stage) -> Event? {
     (:ignored, :ignored) | (:sent, :unsettled | :answered(_) | :expired(_) | :abandoned(_)) =>
       @request()
     (:answered, :answered(reply)) => reply.answering(@click)
-    (:expired, :expired(stop)) | (:abandoned, :abandoned(stop)) => Event {
+    (:expired, :expired(cancellation)) | (:abandoned, :abandoned(cancellation)) => Event {
       ..@request(),
-      at: stop.at,
+      at: cancellation.at,
     }
     else => none
   }

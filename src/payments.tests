@@ -90,8 +90,8 @@ test "every event of the trigger counts, unless nothing is pending" {
 expect checkout("a|", "---a", trigger: "--#").draws(:answered) == marbles("--#")
 expect checkout("a|", "---a", trigger: "--|").draws(:answered) == marbles("---a\n   |")
 
-fn Rows.with_clicks_canceled(self, signal: Place) -> Rows {
-  events = @clicks.events.map(click => click.canceled_by(signal))
+fn Rows.with_clicks_canceled(self, cancellation: Place) -> Rows {
+  events = @clicks.events.map(click => click.canceled_by(cancellation))
   Rows { ..self, clicks: Stream.of(events, @clicks.end) }
 }
 
@@ -101,8 +101,8 @@ test "a click's cancellation abandons its payment, and has it ignored if it's no
   expect paying.draws(:ignored) == marbles("--bc")
 }
 
-fn Rows.signals(self, stage: Stage) -> List<Place?> {
-  @show(stage).events.map(event => event.canceled)
+fn Rows.cancellations(self, stage: Stage) -> List<Place?> {
+  @show(stage).events.map(event => event.cancellation)
 }
 
 test "a payment is canceled where it expires or is abandoned, and otherwise with its click" {
@@ -112,9 +112,9 @@ test "a payment is canceled where it expires or is abandoned, and otherwise with
   paying =
     checkout("ab--c-d", "-------d", wait: 2, trigger: "-----x--x").with_clicks_canceled(later)
 
-  expect paying.signals(:sent) == [deadline, back, later]
-  expect paying.signals(:expired) == [deadline] and paying.signals(:abandoned) == [back]
-  expect paying.signals(:ignored) == [later] and paying.signals(:answered) == [later]
+  expect paying.cancellations(:sent) == [deadline, back, later]
+  expect paying.cancellations(:expired) == [deadline] and paying.cancellations(:abandoned) == [back]
+  expect paying.cancellations(:ignored) == [later] and paying.cancellations(:answered) == [later]
 }
 
 test "an answer keeps its reply's cancellation or its click's, whichever is first" {
@@ -122,11 +122,11 @@ test "an answer keeps its reply's cancellation or its click's, whichever is firs
   of_reply = Place { at: each(1, 5, 7), level: 0 }
   paying = Rows {
     ..checkout("a", "-").with_clicks_canceled(of_click),
-    replies: Stream.of([Event { at: 2, mark: 'a', canceled: of_reply }], none),
+    replies: Stream.of([Event { at: 2, mark: 'a', cancellation: of_reply }], none),
   }
 
-  expect paying.signals(:answered) == [Place { at: min(of_reply.at, 6), level: 0 }]
-  expect paying.signals(:sent) == [of_click]
+  expect paying.cancellations(:answered) == [Place { at: min(of_reply.at, 6), level: 0 }]
+  expect paying.cancellations(:sent) == [of_click]
 }
 
 test "a repeat is ignored while its payment is pending, and doesn't move the deadline" {

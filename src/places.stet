@@ -25,6 +25,11 @@ pub spec fn is_read_before(one: Place, other: Place) -> Bool {
   one.at < other.at or (one.at == other.at and one.level < other.level)
 }
 
+// Whether something happens, and is read at this place or earlier.
+pub spec fn is_by(one: Place?, other: Place) -> Bool {
+  one is some(place) and not is_read_before(other, place)
+}
+
 // What never happens is before nothing.
 pub fn is_before(one: Place?, other: Place) -> Bool { one is some(place) and place < other }
 
@@ -54,10 +59,11 @@ pub fn Input.count_before(self, place: Place) -> Size {
   @stream.events.partition_point(event => @place(event.at) < place)
 }
 
-// Whether reply `i` of this row comes after `stop`. A row of replies may itself have the signal,
-// and then only the top of that stack is in time.
-pub fn Input.is_late(self, i: Size, stop: Place?) -> Bool {
+// Whether reply `i` of this row comes after a cancellation. The row may itself be the trigger, and
+// then only the top of that stack is in time, since that's the event that cancels.
+pub fn Input.is_late(self, i: Size, cancellation: Place?) -> Bool {
   replies = @stream.events
   place = @place(replies[i].at)
-  is_before(stop, place) or (place == stop and i > 0 and replies[i - 1].at == place.at)
+  is_before(cancellation, place)
+    or (place == cancellation and i > 0 and replies[i - 1].at == place.at)
 }

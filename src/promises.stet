@@ -20,8 +20,8 @@ pub proof fn nothing_follows_a_cancel(source: Diagram, computed: [Stream], row: 
   require is_computed(computed, source.rows) and row < source.rows.size
   claim if source.rows[row].step?.operation is some(:cancel(replies, trigger)) {
     every reply in computed[row].events {
-      every signal in computed[trigger].events {
-        is_read_before(place_of(reply, replies), place_of(signal, trigger))
+      every other in computed[trigger].events {
+        is_read_before(place_of(reply, replies), place_of(other, trigger))
       }
     }
   }
@@ -51,23 +51,23 @@ pub proof fn no_late_reply_is_shown(
   row: Size,
   request: Event,
   reply: Event,
-  signal: Place,
+  cancellation: Place,
 ) {
   require is_computed(computed, source.rows) and row < source.rows.size
   require computed[row].events.has(reply) and reply.mark == request.mark
   claim if requests_and_replies(source.rows[row]) is some((requests, replies))
       and is_answered_at(source.rows[row], computed[..row], request, reply.at)
-      and has_met(source.rows, computed, requests, request.mark, request.at, signal) {
-    not is_read_before(signal, place_of(reply, replies))
+      and has_met(source.rows, computed, requests, request.mark, request.at, cancellation) {
+    not is_read_before(cancellation, place_of(reply, replies))
   }
 
   if requests_and_replies(source.rows[row]) is some((requests, replies))
       and is_answered_at(source.rows[row], computed[..row], request, reply.at)
-      and has_met(source.rows, computed, requests, request.mark, request.at, signal) {
-    stays_barred(source.rows, computed, requests, request.mark, request.at, signal)
+      and has_met(source.rows, computed, requests, request.mark, request.at, cancellation) {
+    stays_barred(source.rows, computed, requests, request.mark, request.at, cancellation)
     if source.rows[row].step?.operation is some(:send(send, _))
         and send.reads(computed[..row]) is some(checkout) {
-      payments.answers_in_time(checkout, computed[row], request, reply.at, signal)
+      payments.answers_in_time(checkout, computed[row], request, reply.at, cancellation)
     } else {
       latest.replies_in_time(
         Input { level: row_level(requests), stream: computed[requests] },
@@ -75,7 +75,7 @@ pub proof fn no_late_reply_is_shown(
         computed[row],
         request,
         reply,
-        signal,
+        cancellation,
       )
     }
   }
@@ -100,44 +100,46 @@ spec fn is_answered_at(row: Row, above: [Stream], request: Event, at: Int) -> Bo
   }
 }
 
-// Whether each event that a row has with this mark at this moment has been canceled by `signal`, or
-// has met a request that was. It's followed back through the operations, to a `cancel`, a `send`
-// that called off its order, or a row that it shared. A reply that `latest` or `answered` let
-// through stands for its request.
+// Whether each event that a row has with this mark at this moment has been canceled by
+// `cancellation`, or has met a request that was. It's followed back through the operations, to a
+// `cancel`, a `send` that called off its order, or a row that it shared. A reply that `latest` or
+// `answered` let through stands for its request.
 spec fn has_met(
   rows: [Row],
   computed: [Stream],
   row: Int,
   mark: Char,
   at: Int,
-  signal: Place,
+  cancellation: Place,
 ) -> Bool {
   decreases row
 
   own = computed.get(row) else return false
   if every event in own.events { event.mark != mark or event.at != at } { return true }
-  if own.has_canceled(mark, signal) { return true }
+  if own.has_canceled(mark, cancellation) { return true }
   step = rows.get(row)?.step else return false
   if not step.operation.fits_below(row) { return false }
   match step.operation {
-    :delay(input, wait) => has_met(rows, computed, input, mark, at - wait, signal)
+    :delay(input, wait) => has_met(rows, computed, input, mark, at - wait, cancellation)
     :debounce(input, wait) =>
-      has_met(rows, computed, input, mark, held_since(computed[input], wait, at), signal)
-    :timeout(input, _) => has_met(rows, computed, input, mark, at, signal)
-    :cancel(input, on) => (row_level(on) == signal.level
-        and computed[on].events.first()?.at == signal.at)
-      or has_met(rows, computed, input, mark, at, signal)
-    :latest(requests, replies) => has_met(rows, computed, replies, mark, at, signal)
+      has_met(rows, computed, input, mark, held_since(computed[input], wait, at), cancellation)
+    :timeout(input, _) => has_met(rows, computed, input, mark, at, cancellation)
+    :cancel(input, on) => (row_level(on) == cancellation.level
+        and computed[on].events.first()?.at == cancellation.at)
+      or has_met(rows, computed, input, mark, at, cancellation)
+    :latest(requests, replies) => has_met(rows, computed, replies, mark, at, cancellation)
       or every request in computed[requests].events {
-        has_met(rows, computed, requests, mark, request.at, signal)
+        has_met(rows, computed, requests, mark, request.at, cancellation)
       }
-    :merge(inputs) => every input in inputs { has_met(rows, computed, input, mark, at, signal) }
+    :merge(inputs) => every input in inputs {
+      has_met(rows, computed, input, mark, at, cancellation)
+    }
     :send(send, stage) => send.reads(computed[..row]) is some(checkout)
-      and (checkout.calls_off(mark, signal)
-        or (stage is :answered and has_met(rows, computed, send.replies, mark, at, signal))
+      and (checkout.calls_off(mark, cancellation)
+        or (stage is :answered and has_met(rows, computed, send.replies, mark, at, cancellation))
         or every click in computed[send.clicks].events {
           if click.mark == mark and checkout.leads_to(click, stage, at) {
-            has_met(rows, computed, send.clicks, mark, click.at, signal)
+            has_met(rows, computed, send.clicks, mark, click.at, cancellation)
           }
         })
   }

@@ -20,7 +20,7 @@ pub fn delay(source: Stream, wait: Wait) -> Stream {
 pub spec fn is_delay(output: Stream, source: Stream, wait: Int) -> Bool {
   has_moved_events = output.events.size == source.events.size and every i, event in source.events {
     output.events[i].mark == event.mark
-      and output.events[i].canceled == event.canceled
+      and output.events[i].cancellation == event.cancellation
       and output.events[i].doubt == event.doubt
       and output.events[i].at == event.at + wait
   }
@@ -71,7 +71,7 @@ spec fn is_debounced(output: [Event], source: Stream, count: Int, wait: Int) -> 
   output.size == kept.size and every k in 0..kept.size {
     original = source.events[kept[k]]
     output[k].mark == original.mark
-      and output[k].canceled == original.canceled
+      and output[k].cancellation == original.cancellation
       and output[k].doubt == original.doubt
       and output[k].at
         == if source.end is some(end) {
@@ -94,8 +94,8 @@ spec fn is_left_in_quiet(source: Stream, i: Int, wait: Int) -> Bool {
 pub fn cancel(source: Input, trigger: Input) -> Stream {
   // A late reply never appears.
   claim every event in result.events {
-    every signal in trigger.stream.events {
-      is_read_before(source.place(event.at), trigger.place(signal.at))
+    every other in trigger.stream.events {
+      is_read_before(source.place(event.at), trigger.place(other.at))
     }
   }
 
@@ -106,9 +106,9 @@ pub fn cancel(source: Input, trigger: Input) -> Stream {
     return cut(source, failure, :failed)
   }
 
-  signal = trigger.place(first.at)
-  passed = cut(source, signal, :completed)
-  Stream.of(passed.events.map(event => event.canceled_by(signal)), passed.end)
+  cancellation = trigger.place(first.at)
+  passed = cut(source, cancellation, :completed)
+  Stream.of(passed.events.map(event => event.canceled_by(cancellation)), passed.end)
 }
 
 pub spec fn is_cancel(output: Stream, source: Input, trigger: Input) -> Bool {

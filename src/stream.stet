@@ -1,7 +1,7 @@
 // A stream is what one row of a diagram means: some events in order, and perhaps an end.
 part proofs/stream
 
-import ./places { Place }
+import ./places { Place, is_by }
 
 // A column of the diagram, counted from 0.
 pub type Instant = Int where it >= 0
@@ -9,57 +9,55 @@ pub type Instant = Int where it >= 0
 // An event can't look like an end, so a drawing can only be read in one way.
 pub type Mark = Char where it != '|' and it != '#'
 
-// An event keeps the place of the signal that cancels it, so that a late reply to it can still be
-// stopped further down the diagram. That isn't drawn. A signal is always at the top of its stack.
-// `doubt` is the place of a signal that cancels another request with its mark, which it has met.
-pub data Event { at: Instant, mark: Mark, canceled: Place? = none, doubt: Place? = none }
+// `cancellation` is the place where it's canceled, and `doubt` is that of a request with its mark
+// that it has met. Neither is drawn.
+pub data Event { at: Instant, mark: Mark, cancellation: Place? = none, doubt: Place? = none }
 
-// Of two signals, the one that's read first counts.
-pub fn Event.canceled_by(self, signal: Place?) -> Event {
+// Of two cancellations, the one that's read first counts.
+pub fn Event.canceled_by(self, cancellation: Place?) -> Event {
   claim result.at == @at and result.mark == @mark and result.doubt == @doubt
-  claim result.canceled == @canceled or result.canceled == signal
-  claim if @canceled is some(own) { result.is_canceled_by(own) }
-  claim if signal is some(added) { result.is_canceled_by(added) }
+  claim result.cancellation == @cancellation or result.cancellation == cancellation
+  claim if @cancellation is some(own) { result.is_canceled_by(own) }
+  claim if cancellation is some(added) { result.is_canceled_by(added) }
 
-  added = signal else return self
-  if @canceled is some(own) and own < added { return self }
-  Event { ..self, canceled: added }
+  added = cancellation else return self
+  if @cancellation is some(own) and own < added { return self }
+  Event { ..self, cancellation: added }
 }
 
-// A signal adds no doubt if a reply after it would be late or in doubt anyway.
-pub fn Event.doubted_by(self, signal: Place?) -> Event {
-  claim result.at == @at and result.mark == @mark and result.canceled == @canceled
+// A cancellation adds no doubt if a reply after it would be late or in doubt anyway.
+pub fn Event.doubted_by(self, cancellation: Place?) -> Event {
+  claim result.at == @at and result.mark == @mark and result.cancellation == @cancellation
   claim result.doubt
-    == if signal is some(added) and not @is_barred_by(added) { signal } else { @doubt }
+    == if cancellation is some(added) and not @is_barred_by(added) { cancellation } else { @doubt }
 
-  added = signal else return self
-  if @canceled is some(own) and own <= added { return self }
+  added = cancellation else return self
+  if @cancellation is some(own) and own <= added { return self }
   if @doubt is some(known) and known <= added { return self }
   Event { ..self, doubt: added }
 }
 
-// A reply that's shown takes on its request's signals, as it may be the request of a further step.
+// A reply that's shown takes on its request's cancellation and doubt, as it may be the request of a
+// further step.
 pub fn Event.answering(self, request: Event) -> Event {
   claim result.at == @at and result.mark == @mark
-  claim result.canceled == @canceled_by(request.canceled).canceled
-  claim every signal: Place {
-    result.is_barred_by(signal) == (@is_barred_by(signal) or request.is_barred_by(signal))
+  claim result.cancellation == @canceled_by(request.cancellation).cancellation
+  claim every cancellation: Place {
+    result.is_barred_by(cancellation)
+      == (@is_barred_by(cancellation) or request.is_barred_by(cancellation))
   }
 
-  @canceled_by(request.canceled).doubted_by(request.doubt)
+  @canceled_by(request.cancellation).doubted_by(request.doubt)
 }
 
-// Whether this signal cancels it, or one that's read earlier does.
-pub spec fn Event.is_canceled_by(self, signal: Place) -> Bool { is_by(@canceled, signal) }
-
-// Whether it's canceled or in doubt by this signal, so that no later reply may answer it.
-pub spec fn Event.is_barred_by(self, signal: Place) -> Bool {
-  is_by(@canceled, signal) or is_by(@doubt, signal)
+// Whether it's canceled at this place or earlier.
+pub spec fn Event.is_canceled_by(self, cancellation: Place) -> Bool {
+  is_by(@cancellation, cancellation)
 }
 
-// Whether there's a signal, and it's read at this place or earlier.
-pub spec fn is_by(signal: Place?, place: Place) -> Bool {
-  signal is some(own) and (own.at < place.at or (own.at == place.at and own.level <= place.level))
+// Whether it's canceled or in doubt by this cancellation, so that no later reply may answer it.
+pub spec fn Event.is_barred_by(self, cancellation: Place) -> Bool {
+  is_by(@cancellation, cancellation) or is_by(@doubt, cancellation)
 }
 
 pub table Ending | symbol: Char {
@@ -99,11 +97,11 @@ pub spec fn events_at(events: [Event], at: Int) -> [Event] {
 }
 
 pub spec fn Stream.has_nothing_canceled(self) -> Bool {
-  every event in @events { event.canceled is none }
+  every event in @events { event.cancellation is none }
 }
 
-pub spec fn Stream.has_canceled(self, mark: Char, signal: Place) -> Bool {
-  any event in @events { event.mark == mark and event.is_canceled_by(signal) }
+pub spec fn Stream.has_canceled(self, mark: Char, cancellation: Place) -> Bool {
+  any event in @events { event.mark == mark and event.is_canceled_by(cancellation) }
 }
 
 // What a stream's column holds, from top to bottom.

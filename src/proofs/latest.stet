@@ -7,10 +7,10 @@ pub proof fn replies_in_time(
   output: Stream,
   request: Event,
   reply: Event,
-  signal: Place,
+  cancellation: Place,
 ) {
   require is_latest(output, requests, replies) and not is_refused(requests, replies)
-  require requests.stream.events.has(request) and request.is_barred_by(signal)
+  require requests.stream.events.has(request) and request.is_barred_by(cancellation)
   require output.events.has(reply) and reply.mark == request.mark
-  claim not is_read_before(signal, replies.place(reply.at))
+  claim not is_read_before(cancellation, replies.place(reply.at))
 }

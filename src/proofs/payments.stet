@@ -73,12 +73,12 @@ pub proof fn shows_only_clicks(checkout: Checkout, output: Stream, stage: Stage)
   }
 }
 
-// Whether the signal bars what this stage's row has with this mark at this moment.
-pub spec fn Checkout.bars(self, stage: Stage, mark: Char, at: Int, signal: Place) -> Bool {
-  @calls_off(mark, signal)
-    or (stage is :answered and @replies.stream.is_barred_at(mark, at, signal))
+// Whether the cancellation bars what this stage's row has with this mark at this moment.
+pub spec fn Checkout.bars(self, stage: Stage, mark: Char, at: Int, cancellation: Place) -> Bool {
+  @calls_off(mark, cancellation)
+    or (stage is :answered and @replies.stream.is_barred_at(mark, at, cancellation))
     or every click in @clicks.stream.events {
-      if click.mark == mark and @leads_to(click, stage, at) { click.is_barred_by(signal) }
+      if click.mark == mark and @leads_to(click, stage, at) { click.is_barred_by(cancellation) }
     }
 }
 
@@ -88,10 +88,10 @@ pub proof fn keeps_bar(
   stage: Stage,
   mark: Char,
   at: Int,
-  signal: Place,
+  cancellation: Place,
 ) {
-  require checkout.shows(output, stage) and checkout.bars(stage, mark, at, signal)
-  claim output.is_barred_at(mark, at, signal)
+  require checkout.shows(output, stage) and checkout.bars(stage, mark, at, cancellation)
+  claim output.is_barred_at(mark, at, cancellation)
 
   prove every stories: List<Story> {
     every i in 0..stories.size {
@@ -99,30 +99,31 @@ pub proof fn keeps_bar(
           and stories[i].shown_at(stage) is some(event)
           and event.mark == mark
           and event.at == at {
-        event.is_barred_by(signal) or is_met_by(stories, mark, signal)
+        event.is_barred_by(cancellation) or is_met_by(stories, mark, cancellation)
       }
     }
   } by {
     no_other_stories(checkout, stories)
-    payments_are_met(checkout, stories, mark, signal)
+    payments_are_met(checkout, stories, mark, cancellation)
   }
 }
 
-spec fn is_met_by(stories: [Story], mark: Char, signal: Place) -> Bool {
-  stream.is_by(doubt.first_signal(requests_in(stories), mark), signal)
+spec fn is_met_by(stories: [Story], mark: Char, cancellation: Place) -> Bool {
+  places.is_by(doubt.first_cancellation(requests_in(stories), mark), cancellation)
 }
 
-proof fn payments_are_met(checkout: Checkout, stories: [Story], mark: Char, signal: Place) {
+proof fn payments_are_met(checkout: Checkout, stories: [Story], mark: Char, cancellation: Place) {
   require checkout.begins_with(stories)
   claim every i, story in stories {
     if story.click.mark == mark
-        and (story.click.is_canceled_by(signal)
-          or (story.fate is :expired(stop) | :abandoned(stop)
-            and not is_read_before(signal, stop))) {
-      is_met_by(stories, mark, signal)
+        and (story.click.is_canceled_by(cancellation)
+          or (story.fate is :expired(own) | :abandoned(own)
+            and not is_read_before(cancellation, own))) {
+      is_met_by(stories, mark, cancellation)
     }
   } by {
-    prove requests_in(stories)[i].mark == mark and requests_in(stories)[i].is_canceled_by(signal)
+    prove requests_in(stories)[i].mark == mark
+      and requests_in(stories)[i].is_canceled_by(cancellation)
   }
 }
 
@@ -131,20 +132,20 @@ pub proof fn rows_share(
   output: Stream,
   stage: Stage,
   mark: Char,
-  signal: Place,
+  cancellation: Place,
 ) {
-  require checkout.shows(output, stage) and checkout.replies.stream.shares(mark, signal)
-  claim output.shares(mark, signal)
+  require checkout.shows(output, stage) and checkout.replies.stream.shares(mark, cancellation)
+  claim output.shares(mark, cancellation)
 
   prove every stories: List<Story> {
     if checkout.is_told_by(stories) and output.events == events_for(stories, stage) {
-      output.shares(mark, signal)
+      output.shares(mark, cancellation)
     }
   } by {
-    payments_are_met(checkout, stories, mark, signal)
-    prove if output.has_canceled(mark, signal) {
-      is_met_by(stories, mark, signal)
-        or (stage is :answered and checkout.replies.stream.has_canceled(mark, signal))
+    payments_are_met(checkout, stories, mark, cancellation)
+    prove if output.has_canceled(mark, cancellation) {
+      is_met_by(stories, mark, cancellation)
+        or (stage is :answered and checkout.replies.stream.has_canceled(mark, cancellation))
     }
   }
 }
@@ -154,34 +155,37 @@ pub proof fn answers_in_time(
   output: Stream,
   click: Event,
   at: Instant,
-  signal: Place,
+  cancellation: Place,
 ) {
   require checkout.shows(output, :answered) and checkout.leads_to(click, :answered, at)
-  require checkout.clicks.stream.is_barred_at(click.mark, click.at, signal)
-  claim not is_read_before(signal, checkout.replies.place(at))
+  require checkout.clicks.stream.is_barred_at(click.mark, click.at, cancellation)
+  claim not is_read_before(cancellation, checkout.replies.place(at))
 
   prove every stories: List<Story> {
     every i in 0..stories.size {
       if checkout.is_told_by(stories)
           and stories[i].click == click
           and stories[i].fate is :answered(reply) {
-        not is_read_before(signal, checkout.replies.place(reply.at))
+        not is_read_before(cancellation, checkout.replies.place(reply.at))
       }
     }
   } by {
     no_other_stories(checkout, stories)
     if stories[i].fate is :answered(reply) {
-      spec met = click.doubted_by(doubt.first_signal(requests_in(stories), click.mark))
+      spec met = click.doubted_by(doubt.first_cancellation(requests_in(stories), click.mark))
       answer_is_in_time(checkout, click, reply, met.doubt)
     }
   }
 }
 
-proof fn answer_is_in_time(checkout: Checkout, click: Event, reply: Event, signal: Place?) {
+proof fn answer_is_in_time(checkout: Checkout, click: Event, reply: Event, cancellation: Place?) {
   require checkout.is_first_outcome(click, :answered(reply))
-  require if signal is not none { checkout.has_answer(click.canceled_by(signal)) }
-  claim if click.canceled is some(own) { not is_read_before(own, checkout.replies.place(reply.at)) }
-  claim if signal is some(stop) { not is_read_before(stop, checkout.replies.place(reply.at)) }
+  require if cancellation is not none { checkout.has_answer(click.canceled_by(cancellation)) }
+  claim if click.cancellation is some(own) {
+    not is_read_before(own, checkout.replies.place(reply.at))
+  }
+
+  claim if cancellation is some(met) { not is_read_before(met, checkout.replies.place(reply.at)) }
 }
 
 spec fn Results.are_told_by(self, stories: [Story]) -> Bool {
@@ -229,14 +233,14 @@ proof fn count_stages(checkout: Checkout, stories: [Story], mark: Char, count: S
   }
 }
 
-proof fn count_tries(stories: [Story], stop: Place) {
-  claim times_canceled(shown(stories, :expired), stop)
-      + times_canceled(shown(stories, :abandoned), stop)
-    <= times_canceled(shown(stories, :sent), stop)
+proof fn count_tries(stories: [Story], cancellation: Place) {
+  claim times_canceled(shown(stories, :expired), cancellation)
+      + times_canceled(shown(stories, :abandoned), cancellation)
+    <= times_canceled(shown(stories, :sent), cancellation)
 
   decreases stories.size
 
-  if stories.size > 0 { count_tries(stories[..stories.size - 1], stop) }
+  if stories.size > 0 { count_tries(stories[..stories.size - 1], cancellation) }
 }
 
 proof fn count_clicks(checkout: Checkout, stories: [Story], mark: Char, at: Instant, count: Size) {
@@ -308,7 +312,7 @@ proof fn story_is_shown(stories: [Story], i: Size, stage: Stage) {
   require i < stories.size
   claim if stories[i].shown_at(stage) is some(plain) {
     any event in events_for(stories, stage) {
-      event.at == plain.at and event.mark == plain.mark and event.canceled == plain.canceled
+      event.at == plain.at and event.mark == plain.mark and event.cancellation == plain.cancellation
     }
   }
 }

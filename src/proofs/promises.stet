@@ -8,29 +8,29 @@ proof fn stays_barred(
   row: Size,
   mark: Char,
   at: Int,
-  signal: Place,
+  cancellation: Place,
 ) {
   require is_computed(computed, rows) and row < rows.size
   require every each_row in rows { each_row.drawn.has_nothing_canceled() }
-  require has_met(rows, computed, row, mark, at, signal)
-  claim computed[row].is_barred_at(mark, at, signal)
+  require has_met(rows, computed, row, mark, at, cancellation)
+  claim computed[row].is_barred_at(mark, at, cancellation)
   decreases row
 
-  every_row_shares(rows, computed, row, mark, signal)
+  every_row_shares(rows, computed, row, mark, cancellation)
   if rows[row].step is some(step)
       and (any event in computed[row].events { event.mark == mark and event.at == at })
-      and not computed[row].has_canceled(mark, signal) {
+      and not computed[row].has_canceled(mark, cancellation) {
     prove every input in step.operation.inputs() {
       every moment: Int {
-        if has_met(rows, computed, input, mark, moment, signal) {
-          computed[input].is_barred_at(mark, moment, signal)
+        if has_met(rows, computed, input, mark, moment, cancellation) {
+          computed[input].is_barred_at(mark, moment, cancellation)
         }
       }
     } by {
-      stays_barred(rows, computed, input, mark, moment, signal)
+      stays_barred(rows, computed, input, mark, moment, cancellation)
     }
 
-    passes_bar_on(step.operation, computed[row], computed[..row], mark, at, signal)
+    passes_bar_on(step.operation, computed[row], computed[..row], mark, at, cancellation)
   }
 }
 
@@ -40,36 +40,36 @@ proof fn passes_bar_on(
   above: [Stream],
   mark: Char,
   at: Int,
-  signal: Place,
+  cancellation: Place,
 ) {
   require asked.emits(output, above)
   require match asked {
-    :delay(input, wait) => above[input].is_barred_at(mark, at - wait, signal)
+    :delay(input, wait) => above[input].is_barred_at(mark, at - wait, cancellation)
     :debounce(input, wait) =>
-      above[input].is_barred_at(mark, held_since(above[input], wait, at), signal)
-    :timeout(input, _) => above[input].is_barred_at(mark, at, signal)
-    :cancel(input, on) => (row_level(on) == signal.level
-        and above[on].events.first()?.at == signal.at)
-      or above[input].is_barred_at(mark, at, signal)
-    :latest(requests, replies) => above[replies].is_barred_at(mark, at, signal)
+      above[input].is_barred_at(mark, held_since(above[input], wait, at), cancellation)
+    :timeout(input, _) => above[input].is_barred_at(mark, at, cancellation)
+    :cancel(input, on) => (row_level(on) == cancellation.level
+        and above[on].events.first()?.at == cancellation.at)
+      or above[input].is_barred_at(mark, at, cancellation)
+    :latest(requests, replies) => above[replies].is_barred_at(mark, at, cancellation)
       or every request in above[requests].events {
-        above[requests].is_barred_at(mark, request.at, signal)
+        above[requests].is_barred_at(mark, request.at, cancellation)
       }
-    :merge(inputs) => every input in inputs { above[input].is_barred_at(mark, at, signal) }
+    :merge(inputs) => every input in inputs { above[input].is_barred_at(mark, at, cancellation) }
     :send(send, stage) =>
-      send.reads(above) is some(checkout) and checkout.bars(stage, mark, at, signal)
+      send.reads(above) is some(checkout) and checkout.bars(stage, mark, at, cancellation)
   }
 
-  claim output.is_barred_at(mark, at, signal)
+  claim output.is_barred_at(mark, at, cancellation)
 
   match asked {
-    :delay(_, _) => prove output.is_barred_at(mark, at, signal)
-    :debounce(_, _) => prove output.is_barred_at(mark, at, signal)
-    :timeout(_, _) => prove output.is_barred_at(mark, at, signal)
-    :cancel(_, _) => prove output.is_barred_at(mark, at, signal)
-    :latest(_, _) => prove output.is_barred_at(mark, at, signal)
+    :delay(_, _) => prove output.is_barred_at(mark, at, cancellation)
+    :debounce(_, _) => prove output.is_barred_at(mark, at, cancellation)
+    :timeout(_, _) => prove output.is_barred_at(mark, at, cancellation)
+    :cancel(_, _) => prove output.is_barred_at(mark, at, cancellation)
+    :latest(_, _) => prove output.is_barred_at(mark, at, cancellation)
     :send(send, stage) => if send.reads(above) is some(checkout) {
-      payments.keeps_bar(checkout, output, stage, mark, at, signal)
+      payments.keeps_bar(checkout, output, stage, mark, at, cancellation)
     }
     :merge(sources) => merges_its_inputs(sources, output, above)
   }
@@ -96,18 +96,24 @@ proof fn merges_its_inputs(sources: List<RowIndex>, output: Stream, above: [Stre
 }
 
 // Only a merge and a `send` put requests in doubt, but no other operation brings new ones together.
-proof fn every_row_shares(rows: [Row], computed: [Stream], row: Size, mark: Char, signal: Place) {
+proof fn every_row_shares(
+  rows: [Row],
+  computed: [Stream],
+  row: Size,
+  mark: Char,
+  cancellation: Place,
+) {
   require is_computed(computed, rows) and row < rows.size
   require every each_row in rows { each_row.drawn.has_nothing_canceled() }
-  claim computed[row].shares(mark, signal)
+  claim computed[row].shares(mark, cancellation)
   decreases row
 
   if rows[row].step is some(step) {
-    prove every input in step.operation.inputs() { computed[input].shares(mark, signal) } by {
-      every_row_shares(rows, computed, input, mark, signal)
+    prove every input in step.operation.inputs() { computed[input].shares(mark, cancellation) } by {
+      every_row_shares(rows, computed, input, mark, cancellation)
     }
 
-    result_shares(step.operation, computed[row], computed[..row], mark, signal)
+    result_shares(step.operation, computed[row], computed[..row], mark, cancellation)
   }
 }
 
@@ -116,21 +122,21 @@ proof fn result_shares(
   output: Stream,
   above: [Stream],
   mark: Char,
-  signal: Place,
+  cancellation: Place,
 ) {
   require asked.emits(output, above)
-  require every input in asked.inputs() { above[input].shares(mark, signal) }
-  claim output.shares(mark, signal)
+  require every input in asked.inputs() { above[input].shares(mark, cancellation) }
+  claim output.shares(mark, cancellation)
 
   match asked {
-    :delay(_, _) => prove output.shares(mark, signal)
-    :debounce(_, _) => prove output.shares(mark, signal)
-    :timeout(_, _) => prove output.shares(mark, signal)
-    :cancel(_, _) => prove output.shares(mark, signal)
-    :latest(_, _) => prove output.shares(mark, signal)
-    :merge(_) => prove output.shares(mark, signal)
+    :delay(_, _) => prove output.shares(mark, cancellation)
+    :debounce(_, _) => prove output.shares(mark, cancellation)
+    :timeout(_, _) => prove output.shares(mark, cancellation)
+    :cancel(_, _) => prove output.shares(mark, cancellation)
+    :latest(_, _) => prove output.shares(mark, cancellation)
+    :merge(_) => prove output.shares(mark, cancellation)
     :send(send, stage) => if send.reads(above) is some(checkout) {
-      payments.rows_share(checkout, output, stage, mark, signal)
+      payments.rows_share(checkout, output, stage, mark, cancellation)
     }
   }
 }

@@ -66,15 +66,15 @@ pub proof fn same_events(one: [Event], other: [Event]) {
   }
 }
 
-pub spec fn Stream.is_barred_at(self, mark: Char, at: Int, signal: Place) -> Bool {
+pub spec fn Stream.is_barred_at(self, mark: Char, at: Int, cancellation: Place) -> Bool {
   every event in @events {
-    if event.mark == mark and event.at == at { event.is_barred_by(signal) }
+    if event.mark == mark and event.at == at { event.is_barred_by(cancellation) }
   }
 }
 
-// Whether the signal bars all the events with this mark, if it cancels any.
-pub spec fn Stream.shares(self, mark: Char, signal: Place) -> Bool {
-  not @has_canceled(mark, signal) or every event in @events {
-    if event.mark == mark { event.is_barred_by(signal) }
+// Whether the cancellation bars all the events with this mark, if it cancels any.
+pub spec fn Stream.shares(self, mark: Char, cancellation: Place) -> Bool {
+  not @has_canceled(mark, cancellation) or every event in @events {
+    if event.mark == mark { event.is_barred_by(cancellation) }
   }
 }

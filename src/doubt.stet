@@ -1,13 +1,31 @@
-// A reply has only its mark to go by. So when requests with one mark meet, and one of them is
-// canceled, a reply that's late for that one can't be taken for another's.
+// How cancellation and doubt travel down a diagram. README.md has the rules, under "Late replies".
+//
+// An event has two places that aren't drawn. `cancellation` is where it's canceled, and a reply
+// that's read after that is late. `doubt` is where a request that it has met is canceled. A reply
+// has only its mark to go by, so one that's read after that could be the other request's late
+// reply.
+//
+// 1. Cancellation begins in `rules.cancel`, at the trigger's first event, and in `Checkout.settle`,
+//    where a payment expires or is abandoned. An event keeps its earliest (`Event.canceled_by`).
+// 2. Doubt begins where requests with one mark meet, which is in the result of a merge (`meet_in`)
+//    or among the clicks of one `send` (`Checkout.show`). Each takes the first cancellation that
+//    any of them has, unless it's canceled or in doubt by then anyway (`Event.doubted_by`). Doubt
+//    is only taken from a cancellation, and never from another request's doubt.
+// 3. Every operation passes both places on with the event, and a delay doesn't move them. A reply
+//    that's shown takes on its request's (`Event.answering`).
+// 4. Only `latest` and `send` act on them. They keep out a reply that's late by its request's
+//    cancellation. If one that they'd show is late by its request's doubt, they fail with
+//    AnswerInDoubt, and the diagram is refused.
+//
+// `promises.no_late_reply_is_shown` claims that nothing is lost on the way.
 import ./places { Place, is_by }
 import ./stream { Event, Instant, Stream }
 
 // A reply that would answer a request in doubt, but is late for one that it has met.
-pub data UnclearReply { mark: Char, at: Instant }
+pub data AnswerInDoubt { mark: Char, at: Instant }
 
 // Puts each event in doubt if it shares the row with a canceled one that has its mark.
-pub fn within(row: Stream) -> Stream {
+pub fn meet_in(row: Stream) -> Stream {
   claim result.end == row.end and result.events == after_meeting(row.events, row.events)
 
   cancellations = first_cancellations(row.events)

@@ -1,7 +1,7 @@
 // What `latest` emits. The code comes first, and then the same rules as the claims state them.
 part proofs/latest
 
-import ./doubt { UnclearReply }
+import ./doubt { AnswerInDoubt }
 import ./places { Input, Place, is_before, is_read_before }
 import ./rules
 import ./stream { Event, Stream, has_distinct_marks }
@@ -32,10 +32,10 @@ pub fn answers(requests: Input, replies: Input) -> Stream {
   var events = List<Event>()
   for i, reply in replies.stream.events {
     invariant events == shown_replies(requests, replies, i)
-    invariant every k in 0..i { not is_unclear(requests, replies, k) }
+    invariant every k in 0..i { not is_answer_in_doubt(requests, replies, k) }
 
     request = request_answered_by(requests, replies, i) else continue
-    if replies.is_late(i, request.doubt) { fail UnclearReply { mark: reply.mark, at: reply.at } }
+    if replies.is_late(i, request.doubt) { fail AnswerInDoubt { mark: reply.mark, at: reply.at } }
     events.push(reply.answering(request))
   }
 
@@ -80,7 +80,7 @@ pub spec fn is_latest(output: Stream, requests: Input, replies: Input) -> Bool {
 
 pub spec fn is_refused(requests: Input, replies: Input) -> Bool {
   not has_distinct_marks(requests.stream.events)
-    or any i in 0..replies.stream.events.size { is_unclear(requests, replies, i) }
+    or any i in 0..replies.stream.events.size { is_answer_in_doubt(requests, replies, i) }
 }
 
 // What's shown of the first `count` replies.
@@ -104,7 +104,7 @@ spec fn shown_replies(requests: Input, replies: Input, count: Int) -> [Event] {
 }
 
 // Whether reply `i` would be shown, but is late for a request that its own has met.
-spec fn is_unclear(requests: Input, replies: Input, i: Int) -> Bool {
+spec fn is_answer_in_doubt(requests: Input, replies: Input, i: Int) -> Bool {
   answered_request(requests, replies, i) is some(request) and comes_after(replies, i, request.doubt)
 }
 

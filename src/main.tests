@@ -945,7 +945,7 @@ test "a reply that may be an expired payment's isn't shown as its retry's answer
   run_on("retried.txt", text, result => { expect result == refusal(message) })
 }
 
-fn expect_unclear_reply(text: Str, line: Int, at: Int) {
+fn expect_answer_in_doubt(text: Str, line: Int, at: Int) {
   run_on("late.txt", text, result => {
     expect result.exit_code == 2 and result.stdout == ""
     expect result.stderr.starts_with("late.txt:{line}: the reply 'a' at moment {at} could answer")
@@ -967,7 +967,7 @@ test "a retry stays in doubt after a debounce has dropped the first try" with sc
     page     ----------a
     """
 
-  expect_unclear_reply(text, line: 10, at: 10)
+  expect_answer_in_doubt(text, line: 10, at: 10)
 }
 
 test "a retry stays in doubt when a second send ignores the first try" with scenarios {
@@ -986,7 +986,7 @@ test "a retry stays in doubt when a second send ignores the first try" with scen
     page     --b----a
     """
 
-  expect_unclear_reply(text, line: 9, at: 7)
+  expect_answer_in_doubt(text, line: 9, at: 7)
 }
 
 test "the ignored half of a double click is in doubt once its payment expires" with scenarios {
@@ -1001,7 +1001,7 @@ test "the ignored half of a double click is in doubt once its payment expires" w
     page     -------a
     """
 
-  expect_unclear_reply(text, line: 7, at: 7)
+  expect_answer_in_doubt(text, line: 7, at: 7)
 }
 
 test "a reply is shown if it's in time for both requests, or if they never meet" with scenarios {

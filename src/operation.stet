@@ -1,5 +1,5 @@
 // The operations that a diagram can name between its rows.
-import ./doubt { UnclearReply }
+import ./doubt { AnswerInDoubt }
 import ./latest { RepeatedRequest }
 import ./payments { Checkout, Stage }
 import ./places { Input, row_level, timer_level }
@@ -254,7 +254,7 @@ pub spec fn Operation.is_refused(self, above: [Stream]) -> Bool {
       and input_at(replies, above) is some(answers)
       and latest.is_refused(asked, answers)
     :send(send, _) => send.reads(above) is some(checkout)
-      and (checkout.has_unclear_reply()
+      and (checkout.is_refused()
         or (send.wait is some(wait)
           and checkout.clicks.stream.last_moment() + wait > Int.max_value()))
     :cancel(_, _) | :merge(_) => false
@@ -314,18 +314,18 @@ pub fn Operation.apply(self, above: [Stream], line: Int) -> Stream {
           line,
           message: "two requests are marked '{request.mark}', so a reply could answer either",
         }
-        UnclearReply(reply) => fail unclear(reply, line)
+        AnswerInDoubt(reply) => fail in_doubt(reply, line)
       }
     }
-    :merge(sources) => doubt.within(rules.merge_all(sources.map(source => above[source])))
+    :merge(sources) => doubt.meet_in(rules.merge_all(sources.map(source => above[source])))
     :send(send, stage) => {
       if send.wait is some(wait) { check_wait(above[send.clicks], wait, line) }
-      send.checkout(above).show(stage) catch e { fail unclear(e, line) }
+      send.checkout(above).show(stage) catch e { fail in_doubt(e, line) }
     }
   }
 }
 
-fn unclear(reply: UnclearReply, line: Int) -> Problem {
+fn in_doubt(reply: AnswerInDoubt, line: Int) -> Problem {
   Problem {
     line,
     message: "the reply '{reply.mark}' at moment {reply.at} could answer a retry or be the late one "

@@ -124,11 +124,11 @@ pub proof fn no_late_reply_answers_a_retry(checkout: Checkout, rows: Results, ma
   }
 }
 
-// Clicks that each have a mark of their own never leave a reply unclear, unless one comes in doubt.
-pub proof fn only_a_repeat_is_unclear(checkout: Checkout) {
+// Clicks that each have a mark of their own are never refused, unless one comes in doubt.
+pub proof fn only_a_repeat_is_in_doubt(checkout: Checkout) {
   require stream.has_distinct_marks(checkout.clicks.stream.events)
   require every click in checkout.clicks.stream.events { click.doubt is none }
-  claim not checkout.has_unclear_reply()
+  claim not checkout.is_refused()
 }
 
 // Every earlier payment has had its outcome by the time that a click is sent.
@@ -170,21 +170,21 @@ spec fn Results.has_outcome_by(self, checkout: Checkout, payment: Event, now: Pl
     }
 }
 
-// What's shown as expired or abandoned is called off at that moment, even if it's sent again. So
+// What's shown as expired or abandoned is canceled at that moment, even if it's sent again. So
 // it's covered by `promises.no_late_reply_is_shown`, along with every other click that has its
 // mark.
-pub proof fn what_is_shown_is_called_off(checkout: Checkout, rows: Results, event: Event) {
+pub proof fn expired_or_abandoned_is_canceled(checkout: Checkout, rows: Results, event: Event) {
   require rows.come_from(checkout)
   require rows.expired.events.has(event) or rows.abandoned.events.has(event)
   claim event.cancellation is some(cancellation)
     and cancellation.at == event.at
-    and checkout.calls_off(event.mark, cancellation)
+    and checkout.cancels_order(event.mark, cancellation)
 
   prove every stories: List<Story> {
     if checkout.is_told_by(stories) {
       event.cancellation is some(cancellation)
         and cancellation.at == event.at
-        and checkout.calls_off(event.mark, cancellation)
+        and checkout.cancels_order(event.mark, cancellation)
     }
   } by {
     rows_are_told(checkout, rows, stories)

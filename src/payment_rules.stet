@@ -5,20 +5,20 @@ part of payments
 pub spec fn Checkout.shows(self, output: Stream, stage: Stage) -> Bool {
   any stories: List<Story> {
     @is_told_by(stories)
-      and not @has_unclear_answer(stories)
+      and not @has_answer_in_doubt(stories)
       and output.events == events_for(stories, stage)
       and @is_end(output.end, stories)
   }
 }
 
 // Whether there are no sure rows, as an answer might be the late reply to another click.
-pub spec fn Checkout.has_unclear_reply(self) -> Bool {
-  any stories: List<Story> { @is_told_by(stories) and @has_unclear_answer(stories) }
+pub spec fn Checkout.is_refused(self) -> Bool {
+  any stories: List<Story> { @is_told_by(stories) and @has_answer_in_doubt(stories) }
 }
 
 // Whether a payment is answered, but wouldn't be if it were canceled with a request that it has
 // met, in this `send` or above it.
-spec fn Checkout.has_unclear_answer(self, stories: [Story]) -> Bool {
+spec fn Checkout.has_answer_in_doubt(self, stories: [Story]) -> Bool {
   any story in stories {
     story.fate is :answered(_)
       and story.click.doubted_by(
@@ -110,7 +110,7 @@ spec fn Checkout.is_first_outcome(self, click: Event, fate: Fate) -> Bool {
 }
 
 // Whether some payment with this mark has expired or been abandoned by `cancellation`.
-pub spec fn Checkout.calls_off(self, mark: Char, cancellation: Place) -> Bool {
+pub spec fn Checkout.cancels_order(self, mark: Char, cancellation: Place) -> Bool {
   any stories: List<Story> {
     @is_told_by(stories) and any story in stories {
       story.click.mark == mark

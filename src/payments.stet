@@ -1,7 +1,7 @@
 // What `send` does with each click, and the five rows that show it.
 part payment_promises, payment_rules, proofs/payments
 
-import ./doubt { UnclearReply }
+import ./doubt { AnswerInDoubt }
 import ./places { Input, Level, Place, earliest, is_before, is_read_before }
 import ./rules { Wait }
 import ./stream { End, Event, Instant, Stream }
@@ -18,7 +18,7 @@ type Fate = ignored | unsettled | answered(reply: Event) | expired(Place) | aban
 data Story { click: Event, fate: Fate }
 
 pub fn Checkout.show(self, stage: Stage) -> Stream {
-  claim fails == @has_unclear_reply()
+  claim fails == @is_refused()
   claim if succeeds { @shows(result, stage) }
 
   stories = @follow_clicks()
@@ -79,21 +79,29 @@ fn Checkout.comes_canceled(self, click: Event) -> Bool {
   click.cancellation is some(cancellation) and cancellation <= @clicks.place(click.at)
 }
 
-// Fails if a payment in doubt is answered too late for the request that it met.
+// Fails if a payment in doubt is answered too late for the request that it met. This has to wait
+// until every click has been followed, since the canceled one may come after the answer.
 fn Checkout.check_answers(self, stories: [Story], cancellations: Map<Char, Place>) {
   proved require every mark: Char {
     cancellations.get(mark) == doubt.first_cancellation(requests_in(stories), mark)
   }
 
-  claim fails == @has_unclear_answer(stories)
+  claim fails == @has_answer_in_doubt(stories)
 
   for story in stories {
     :answered(reply) = story.fate else continue
     cancellation = story.click.doubted_by(cancellations.get(story.click.mark)).doubt else continue
-    if @settle(story.click.canceled_by(cancellation)) is not :answered(_) {
-      fail UnclearReply { mark: reply.mark, at: reply.at }
+    if not @is_answered_before(story.click, cancellation) {
+      fail AnswerInDoubt { mark: reply.mark, at: reply.at }
     }
   }
+}
+
+// Whether an answered payment's reply is also in time for another request's cancellation. That
+// depends on where the reply is in its stack, which a Fate doesn't keep. So this settles the
+// payment again as if the cancellation were its own, and sees whether it's still answered.
+fn Checkout.is_answered_before(self, click: Event, cancellation: Place) -> Bool {
+  @settle(click.canceled_by(cancellation)) is :answered(_)
 }
 
 fn Checkout.is_pending(self, fate: Fate, now: Place) -> Bool {

@@ -165,7 +165,7 @@ test "a reply that would answer a retry is refused, since it may be the late one
     checkout("a-b-a", "---b-a", wait: 1),
   )
 
-  expect paying.show(each(Stage.all)) fails UnclearReply { mark: 'a', at: 5 }
+  expect paying.show(each(Stage.all)) fails AnswerInDoubt { mark: 'a', at: 5 }
 }
 
 test "a reply isn't in doubt if it comes before the retry, or after a failure" {
@@ -182,7 +182,7 @@ fn Rows.with_second_click_canceled(self, at: Instant) -> Rows {
 
 test "canceling an ignored repeat doesn't cancel the payment, but puts it in doubt" {
   paying = checkout("a-a", "----a")
-  expect paying.with_second_click_canceled(each(1, 3, 4)).show(:answered) fails UnclearReply {
+  expect paying.with_second_click_canceled(each(1, 3, 4)).show(:answered) fails AnswerInDoubt {
     mark: 'a',
     at: 4,
   }
@@ -193,7 +193,7 @@ test "canceling an ignored repeat doesn't cancel the payment, but puts it in dou
 
 test "an ignored click puts a later one in doubt, whether it comes canceled or is canceled later" {
   paying = checkout("ba--a", "--b--a")
-  expect paying.with_second_click_canceled(each(1, 3)).show(:sent) fails UnclearReply {
+  expect paying.with_second_click_canceled(each(1, 3)).show(:sent) fails AnswerInDoubt {
     mark: 'a',
     at: 5,
   }

@@ -64,7 +64,9 @@ pub proof fn no_late_reply_is_shown(
   if requests_and_replies(source.rows[row]) is some((requests, replies))
       and is_answered_at(source.rows[row], computed[..row], request, reply.at)
       and has_met(source.rows, computed, requests, request.mark, request.at, cancellation) {
-    stays_barred(source.rows, computed, requests, request.mark, request.at, cancellation)
+    stays_canceled_or_in_doubt(
+      source.rows, computed, requests, request.mark, request.at, cancellation,
+    )
     if source.rows[row].step?.operation is some(:send(send, _))
         and send.reads(computed[..row]) is some(checkout) {
       payments.answers_in_time(checkout, computed[row], request, reply.at, cancellation)
@@ -102,7 +104,7 @@ spec fn is_answered_at(row: Row, above: [Stream], request: Event, at: Int) -> Bo
 
 // Whether each event that a row has with this mark at this moment has been canceled by
 // `cancellation`, or has met a request that was. It's followed back through the operations, to a
-// `cancel`, a `send` that called off its order, or a row that it shared. A reply that `latest` or
+// `cancel`, a `send` that canceled its order, or a row that it shared. A reply that `latest` or
 // `answered` let through stands for its request.
 spec fn has_met(
   rows: [Row],
@@ -135,7 +137,7 @@ spec fn has_met(
       has_met(rows, computed, input, mark, at, cancellation)
     }
     :send(send, stage) => send.reads(computed[..row]) is some(checkout)
-      and (checkout.calls_off(mark, cancellation)
+      and (checkout.cancels_order(mark, cancellation)
         or (stage is :answered and has_met(rows, computed, send.replies, mark, at, cancellation))
         or every click in computed[send.clicks].events {
           if click.mark == mark and checkout.leads_to(click, stage, at) {

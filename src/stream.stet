@@ -10,7 +10,7 @@ pub type Instant = Int where it >= 0
 pub type Mark = Char where it != '|' and it != '#'
 
 // `cancellation` is the place where it's canceled, and `doubt` is that of a request with its mark
-// that it has met. Neither is drawn.
+// that it has met. Neither is drawn, and src/doubt.stet explains how they travel.
 pub data Event { at: Instant, mark: Mark, cancellation: Place? = none, doubt: Place? = none }
 
 // Of two cancellations, the one that's read first counts.
@@ -29,7 +29,11 @@ pub fn Event.canceled_by(self, cancellation: Place?) -> Event {
 pub fn Event.doubted_by(self, cancellation: Place?) -> Event {
   claim result.at == @at and result.mark == @mark and result.cancellation == @cancellation
   claim result.doubt
-    == if cancellation is some(added) and not @is_barred_by(added) { cancellation } else { @doubt }
+    == if cancellation is some(added) and not @is_canceled_or_in_doubt_by(added) {
+      cancellation
+    } else {
+      @doubt
+    }
 
   added = cancellation else return self
   if @cancellation is some(own) and own <= added { return self }
@@ -43,8 +47,9 @@ pub fn Event.answering(self, request: Event) -> Event {
   claim result.at == @at and result.mark == @mark
   claim result.cancellation == @canceled_by(request.cancellation).cancellation
   claim every cancellation: Place {
-    result.is_barred_by(cancellation)
-      == (@is_barred_by(cancellation) or request.is_barred_by(cancellation))
+    result.is_canceled_or_in_doubt_by(cancellation)
+      == (@is_canceled_or_in_doubt_by(cancellation)
+        or request.is_canceled_or_in_doubt_by(cancellation))
   }
 
   @canceled_by(request.cancellation).doubted_by(request.doubt)
@@ -56,7 +61,7 @@ pub spec fn Event.is_canceled_by(self, cancellation: Place) -> Bool {
 }
 
 // Whether it's canceled or in doubt by this cancellation, so that no later reply may answer it.
-pub spec fn Event.is_barred_by(self, cancellation: Place) -> Bool {
+pub spec fn Event.is_canceled_or_in_doubt_by(self, cancellation: Place) -> Bool {
   is_by(@cancellation, cancellation) or is_by(@doubt, cancellation)
 }
 

@@ -10,7 +10,7 @@ pub proof fn replies_in_time(
   cancellation: Place,
 ) {
   require is_latest(output, requests, replies) and not is_refused(requests, replies)
-  require requests.stream.events.has(request) and request.is_barred_by(cancellation)
+  require requests.stream.events.has(request) and request.is_canceled_or_in_doubt_by(cancellation)
   require output.events.has(reply) and reply.mark == request.mark
   claim not is_read_before(cancellation, replies.place(reply.at))
 }

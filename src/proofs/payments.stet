@@ -73,16 +73,24 @@ pub proof fn shows_only_clicks(checkout: Checkout, output: Stream, stage: Stage)
   }
 }
 
-// Whether the cancellation bars what this stage's row has with this mark at this moment.
-pub spec fn Checkout.bars(self, stage: Stage, mark: Char, at: Int, cancellation: Place) -> Bool {
-  @calls_off(mark, cancellation)
-    or (stage is :answered and @replies.stream.is_barred_at(mark, at, cancellation))
+// Whether what this stage's row has with this mark at this moment has to be canceled or in doubt.
+pub spec fn Checkout.leaves_canceled_or_in_doubt(
+  self,
+  stage: Stage,
+  mark: Char,
+  at: Int,
+  cancellation: Place,
+) -> Bool {
+  @cancels_order(mark, cancellation)
+    or (stage is :answered and @replies.stream.is_canceled_or_in_doubt_at(mark, at, cancellation))
     or every click in @clicks.stream.events {
-      if click.mark == mark and @leads_to(click, stage, at) { click.is_barred_by(cancellation) }
+      if click.mark == mark and @leads_to(click, stage, at) {
+        click.is_canceled_or_in_doubt_by(cancellation)
+      }
     }
 }
 
-pub proof fn keeps_bar(
+pub proof fn keeps_cancellation(
   checkout: Checkout,
   output: Stream,
   stage: Stage,
@@ -90,8 +98,9 @@ pub proof fn keeps_bar(
   at: Int,
   cancellation: Place,
 ) {
-  require checkout.shows(output, stage) and checkout.bars(stage, mark, at, cancellation)
-  claim output.is_barred_at(mark, at, cancellation)
+  require checkout.shows(output, stage)
+    and checkout.leaves_canceled_or_in_doubt(stage, mark, at, cancellation)
+  claim output.is_canceled_or_in_doubt_at(mark, at, cancellation)
 
   prove every stories: List<Story> {
     every i in 0..stories.size {
@@ -99,7 +108,7 @@ pub proof fn keeps_bar(
           and stories[i].shown_at(stage) is some(event)
           and event.mark == mark
           and event.at == at {
-        event.is_barred_by(cancellation) or is_met_by(stories, mark, cancellation)
+        event.is_canceled_or_in_doubt_by(cancellation) or is_met_by(stories, mark, cancellation)
       }
     }
   } by {
@@ -158,7 +167,7 @@ pub proof fn answers_in_time(
   cancellation: Place,
 ) {
   require checkout.shows(output, :answered) and checkout.leads_to(click, :answered, at)
-  require checkout.clicks.stream.is_barred_at(click.mark, click.at, cancellation)
+  require checkout.clicks.stream.is_canceled_or_in_doubt_at(click.mark, click.at, cancellation)
   claim not is_read_before(cancellation, checkout.replies.place(at))
 
   prove every stories: List<Story> {
@@ -268,7 +277,7 @@ spec fn Story.answers_like(self, answer: Event) -> Bool {
 }
 
 proof fn paid_once(checkout: Checkout, rows: Results, stories: [Story], i: Size, answer: Event) {
-  require checkout.begins_with(stories) and not checkout.has_unclear_answer(stories)
+  require checkout.begins_with(stories) and not checkout.has_answer_in_doubt(stories)
   require rows.are_told_by(stories) and i < stories.size
   require stories[i].answers_like(answer)
   claim rows.is_sent_once_for(checkout, answer)

@@ -1,8 +1,8 @@
-// Why a request that has been canceled, or has met one that was, is still barred from a late reply
-// when it reaches `latest` or `send`.
+// Why a request that has been canceled, or has met one that was, is still canceled or in doubt when
+// it reaches `latest` or `send`.
 part of promises
 
-proof fn stays_barred(
+proof fn stays_canceled_or_in_doubt(
   rows: [Row],
   computed: [Stream],
   row: Size,
@@ -13,7 +13,7 @@ proof fn stays_barred(
   require is_computed(computed, rows) and row < rows.size
   require every each_row in rows { each_row.drawn.has_nothing_canceled() }
   require has_met(rows, computed, row, mark, at, cancellation)
-  claim computed[row].is_barred_at(mark, at, cancellation)
+  claim computed[row].is_canceled_or_in_doubt_at(mark, at, cancellation)
   decreases row
 
   every_row_shares(rows, computed, row, mark, cancellation)
@@ -23,18 +23,18 @@ proof fn stays_barred(
     prove every input in step.operation.inputs() {
       every moment: Int {
         if has_met(rows, computed, input, mark, moment, cancellation) {
-          computed[input].is_barred_at(mark, moment, cancellation)
+          computed[input].is_canceled_or_in_doubt_at(mark, moment, cancellation)
         }
       }
     } by {
-      stays_barred(rows, computed, input, mark, moment, cancellation)
+      stays_canceled_or_in_doubt(rows, computed, input, mark, moment, cancellation)
     }
 
-    passes_bar_on(step.operation, computed[row], computed[..row], mark, at, cancellation)
+    passes_cancellation_on(step.operation, computed[row], computed[..row], mark, at, cancellation)
   }
 }
 
-proof fn passes_bar_on(
+proof fn passes_cancellation_on(
   asked: Operation,
   output: Stream,
   above: [Stream],
@@ -44,32 +44,37 @@ proof fn passes_bar_on(
 ) {
   require asked.emits(output, above)
   require match asked {
-    :delay(input, wait) => above[input].is_barred_at(mark, at - wait, cancellation)
-    :debounce(input, wait) =>
-      above[input].is_barred_at(mark, held_since(above[input], wait, at), cancellation)
-    :timeout(input, _) => above[input].is_barred_at(mark, at, cancellation)
+    :delay(input, wait) => above[input].is_canceled_or_in_doubt_at(mark, at - wait, cancellation)
+    :debounce(input, wait) => above[input].is_canceled_or_in_doubt_at(
+      mark,
+      held_since(above[input], wait, at),
+      cancellation,
+    )
+    :timeout(input, _) => above[input].is_canceled_or_in_doubt_at(mark, at, cancellation)
     :cancel(input, on) => (row_level(on) == cancellation.level
         and above[on].events.first()?.at == cancellation.at)
-      or above[input].is_barred_at(mark, at, cancellation)
-    :latest(requests, replies) => above[replies].is_barred_at(mark, at, cancellation)
+      or above[input].is_canceled_or_in_doubt_at(mark, at, cancellation)
+    :latest(requests, replies) => above[replies].is_canceled_or_in_doubt_at(mark, at, cancellation)
       or every request in above[requests].events {
-        above[requests].is_barred_at(mark, request.at, cancellation)
+        above[requests].is_canceled_or_in_doubt_at(mark, request.at, cancellation)
       }
-    :merge(inputs) => every input in inputs { above[input].is_barred_at(mark, at, cancellation) }
-    :send(send, stage) =>
-      send.reads(above) is some(checkout) and checkout.bars(stage, mark, at, cancellation)
+    :merge(inputs) => every input in inputs {
+      above[input].is_canceled_or_in_doubt_at(mark, at, cancellation)
+    }
+    :send(send, stage) => send.reads(above) is some(checkout)
+      and checkout.leaves_canceled_or_in_doubt(stage, mark, at, cancellation)
   }
 
-  claim output.is_barred_at(mark, at, cancellation)
+  claim output.is_canceled_or_in_doubt_at(mark, at, cancellation)
 
   match asked {
-    :delay(_, _) => prove output.is_barred_at(mark, at, cancellation)
-    :debounce(_, _) => prove output.is_barred_at(mark, at, cancellation)
-    :timeout(_, _) => prove output.is_barred_at(mark, at, cancellation)
-    :cancel(_, _) => prove output.is_barred_at(mark, at, cancellation)
-    :latest(_, _) => prove output.is_barred_at(mark, at, cancellation)
+    :delay(_, _) => prove output.is_canceled_or_in_doubt_at(mark, at, cancellation)
+    :debounce(_, _) => prove output.is_canceled_or_in_doubt_at(mark, at, cancellation)
+    :timeout(_, _) => prove output.is_canceled_or_in_doubt_at(mark, at, cancellation)
+    :cancel(_, _) => prove output.is_canceled_or_in_doubt_at(mark, at, cancellation)
+    :latest(_, _) => prove output.is_canceled_or_in_doubt_at(mark, at, cancellation)
     :send(send, stage) => if send.reads(above) is some(checkout) {
-      payments.keeps_bar(checkout, output, stage, mark, at, cancellation)
+      payments.keeps_cancellation(checkout, output, stage, mark, at, cancellation)
     }
     :merge(sources) => merges_its_inputs(sources, output, above)
   }

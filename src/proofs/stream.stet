@@ -66,15 +66,20 @@ pub proof fn same_events(one: [Event], other: [Event]) {
   }
 }
 
-pub spec fn Stream.is_barred_at(self, mark: Char, at: Int, cancellation: Place) -> Bool {
+pub spec fn Stream.is_canceled_or_in_doubt_at(
+  self,
+  mark: Char,
+  at: Int,
+  cancellation: Place,
+) -> Bool {
   every event in @events {
-    if event.mark == mark and event.at == at { event.is_barred_by(cancellation) }
+    if event.mark == mark and event.at == at { event.is_canceled_or_in_doubt_by(cancellation) }
   }
 }
 
-// Whether the cancellation bars all the events with this mark, if it cancels any.
+// Whether all the events with this mark are canceled or in doubt by this place, if any is canceled.
 pub spec fn Stream.shares(self, mark: Char, cancellation: Place) -> Bool {
   not @has_canceled(mark, cancellation) or every event in @events {
-    if event.mark == mark { event.is_barred_by(cancellation) }
+    if event.mark == mark { event.is_canceled_or_in_doubt_by(cancellation) }
   }
 }

@@ -1,4 +1,4 @@
-import ./helpers { marbles }
+import ./helpers { marbles, refusal }
 
 test "an operation belongs to the row below it" {
   diagram = parse("""
@@ -37,56 +37,57 @@ test "a name may have letters that can't be marks" {
   expect parse("\u{1c0}\u{5d0}\u{ff70}  -Ж").rows[0].name == "\u{1c0}\u{5d0}\u{ff70}"
 }
 
-fn refusal(text: Str) -> Text {
-  _ = parse(text) catch e { return "{e.line}: {e.message}" }
-  "accepted"
-}
-
-expect refusal("a  -x\nb   -x")
+expect refusal(() => parse("a  -x\nb   -x"))
   == "2: the dashed line begins in column 5, but the first row's is in column 4"
 
-expect refusal(" a  -x\nb   -x")
+expect refusal(() => parse(" a  -x\nb   -x"))
   == "2: the name begins in column 1, but the first row's is in column 2"
 
-expect refusal("a  -x\na  -y") == "2: another row is already named 'a'"
-expect refusal("a\t-x") == "1: a tab has no fixed width, so line the rows up with spaces"
+expect refusal(() => parse("a  -x\na  -y")) == "2: another row is already named 'a'"
 
-expect refusal(each("a", "--x-|", "--x  -", "a:  -x", "a.b  -x", "_a  -x"))
+expect refusal(() => parse("a\t-x"))
+  == "1: a tab has no fixed width, so line the rows up with spaces"
+
+expect refusal(() => parse(each("a", "--x-|", "--x  -", "a:  -x", "a.b  -x", "_a  -x")))
   .starts_with("1: expected a name and a dashed")
 
-expect refusal("a  -x\n> delay a by 1\n   --x") == "3: a row needs a name before its dashes"
-expect refusal("a  -x\n> delay b by 1\nb  --x") == "2: no row above is named 'b'"
-expect refusal("\na  -|\n    x") == "3: at moment 1, 'x' comes after the stream has ended"
+expect refusal(() => parse("a  -x\n> delay a by 1\n   --x"))
+  == "3: a row needs a name before its dashes"
+
+expect refusal(() => parse("a  -x\n> delay b by 1\nb  --x")) == "2: no row above is named 'b'"
+
+expect refusal(() => parse("\na  -|\n    x"))
+  == "3: at moment 1, 'x' comes after the stream has ended"
 
 test "a row that only comes from a send has no outcomes of its own" {
   paying = "a  x\nb  -x\n> send a with b\nc  x\n"
   between = each("delay c by 0", "answered c", "ignored c")
-  expect refusal("{paying}> {between}\nd  -\n> expired d\ne  -")
+  expect refusal(() => parse("{paying}> {between}\nd  -\n> expired d\ne  -"))
     == "7: 'd' isn't the result of a send"
-  expect refusal("{paying}> {between}\nd  -\n> expired c\ne  -") == "accepted"
+  expect refusal(() => parse("{paying}> {between}\nd  -\n> expired c\ne  -")) == "accepted"
 }
 
 test "an operation without a row is refused, and not skipped" {
-  expect refusal("a  -x\n> delay a by 1\n" + each("", "> delay a by 2\nb  ---x"))
+  expect refusal(() => parse("a  -x\n> delay a by 1\n" + each("", "> delay a by 2\nb  ---x")))
     == "2: the operation needs its expected row below it"
 }
 
 test "a stack that slipped to the left isn't taken for a row" {
-  expect refusal("pay  a-b\n   c d")
+  expect refusal(() => parse("pay  a-b\n   c d"))
     == "2: the name begins in column 4, but the first row's is in column 1"
 }
 
 test "the stack of a row that's commented out doesn't join the row above" {
-  expect refusal("""
+  expect refusal(() => parse("""
     clicks   -a--|
     // taps  -b--|
               c
-    """)
+    """))
     == "3: stacked events go directly under their row, with no blank line or comment between"
 }
 
 test "a comment doesn't hide the operation after a lone carriage return" {
-  expect refusal("a  -x\n> delay a by 1\nb  --x // right\r> delay a by 2\rc  -x\n")
+  expect refusal(() => parse("a  -x\n> delay a by 1\nb  --x // right\r> delay a by 2\rc  -x\n"))
     == "3: U+000D may look like the end of a line, so end lines with LF or CR LF"
 }
 

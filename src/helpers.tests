@@ -1,3 +1,4 @@
+import ./problem { Problem }
 import ./stream { Stream }
 import ./timeline { Strip }
 
@@ -14,4 +15,10 @@ pub fn marbles(drawing: Str) -> Stream {
 // What a drawing shows of a stream, which leaves out what cancels its events.
 pub fn as_drawn(source: Stream) -> Stream {
   marbles(timeline.draw(source, source.last_moment() + 1).join("\n"))
+}
+
+// The line and the reason with which an attempt is refused, or else "accepted".
+pub fn refusal<T>(attempt: fn() -> T fails Problem) -> Text {
+  _ = attempt() catch e { return "{e.line}: {e.message}" }
+  "accepted"
 }

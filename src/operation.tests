@@ -1,36 +1,34 @@
-import ./helpers { as_drawn, marbles }
+import ./helpers { as_drawn, marbles, refusal }
 import ./stream { Event }
 
-// Runs an operation on rows that are named a, b and c, from the top.
-fn run(text: Str, drawings: [Str]) -> Stream {
+// Runs an operation on rows that are named a, b and c, from the top. It stands on line 7.
+fn run(text: Str, drawings: [Str] = []) -> Stream {
   names: Map<Text, RowIndex> = Map.of_pairs([("a", 0), ("b", 1), ("c", 2)])
   parse(text.words().map(word => copy word), names, [none, none, none], 7)
     .apply(drawings.map(drawing => marbles(drawing)), 7)
-}
-
-fn refusal(text: Str, drawings: [Str] = []) -> Text {
-  _ = run(text, drawings) catch e { return e.message }
-  "accepted"
 }
 
 expect run("delay b by 2", ["x", "y|"]) == marbles("--y|")
 expect run("debounce b for 2", ["x|", "yz"]) == marbles("---z")
 expect run("timeout b after 2", ["x|", "---y"]) == marbles("--#")
 
-expect refusal("delay a 2") == "expected '> delay ROW by N'"
-expect refusal("delay z by 2") == "no row above is named 'z'"
-expect refusal(each("", "pause a")).starts_with("expected an operation, which is one of: delay")
+expect refusal(() => run("delay a 2")) == "7: expected '> delay ROW by N'"
+expect refusal(() => run("delay z by 2")) == "7: no row above is named 'z'"
+
+expect refusal(() => run(each("", "pause a")))
+  .starts_with("7: expected an operation, which is one of: delay")
 
 test "a wait is a whole number that isn't negative" {
   wait = each("-1", "+1", "1.5", "2s", "9223372036854775808")
-  expect refusal("delay a by {wait}")
-    == "'{wait}' isn't a number of moments from 0 to 9223372036854775807"
+  expect refusal(() => run("delay a by {wait}"))
+    == "7: '{wait}' isn't a number of moments from 0 to 9223372036854775807"
 }
 
 test "a wait may reach the last moment that can be counted, and no further" {
   text = each("delay a by", "debounce a for", "timeout a after") + " 9223372036854775806"
-  expect refusal(text, ["-x"]) == "accepted"
-  expect refusal(text, [each("--x", "--|")]) == "the wait would go past moment 9223372036854775807"
+  expect refusal(() => run(text, ["-x"])) == "accepted"
+  expect refusal(() => run(text, [each("--x", "--|")]))
+    == "7: the wait would go past moment 9223372036854775807"
 }
 
 test "the rows' positions decide a tie with a cancellation" {
@@ -38,7 +36,7 @@ test "the rows' positions decide a tie with a cancellation" {
   expect run("cancel b on a", ["-x", "-r"]) == marbles("-|")
 }
 
-expect refusal("cancel a on a") == "the operation names 'a' twice"
+expect refusal(() => run("cancel a on a")) == "7: the operation names 'a' twice"
 
 test "a merge follows the order of the rows, and not of its names" {
   names = each("a b c", "c b a", "b c a")
@@ -46,18 +44,18 @@ test "a merge follows the order of the rows, and not of its names" {
   expect run("merge {names}", ["-x", "-#", "-z"]) == marbles("-x\n #")
 }
 
-expect refusal("merge a") == "expected '> merge ROW ROW ...'"
+expect refusal(() => run("merge a")) == "7: expected '> merge ROW ROW ...'"
 
-expect refusal(each("merge a b a", "merge a b c a", "merge b a a c"))
-  == "the operation names 'a' twice"
+expect refusal(() => run(each("merge a b a", "merge a b c a", "merge b a a c")))
+  == "7: the operation names 'a' twice"
 
 test "the rows' positions decide a tie between a reply and the next request" {
   expect run("latest a with b", ["x-y", "--x"]) == marbles("---")
   expect run("latest b with a", ["--x", "x-y"]) == marbles("--x")
 }
 
-expect refusal("latest a with b", ["x-x", "---x"])
-  == "two requests are marked 'x', so a reply could answer either"
+expect refusal(() => run("latest a with b", ["x-x", "---x"]))
+  == "7: two requests are marked 'x', so a reply could answer either"
 
 test "either clause of a send may be left out" {
   rows = ["p-q-r-s", "-----p", "-x"]
@@ -78,25 +76,28 @@ test "a send's clauses are whole, and in their order" {
     "send a with b within 1 unless c c",
   )
 
-  expect refusal(text) == "expected '> send CLICKS with REPLIES [within N] [unless TRIGGER]'"
+  expect refusal(() => run(text))
+    == "7: expected '> send CLICKS with REPLIES [within N] [unless TRIGGER]'"
 }
 
-expect refusal(each("send a with a", "send a with b unless a", "send b with a within 1 unless a"))
-  == "the operation names 'a' twice"
+expect refusal(
+  () => run(each("send a with a", "send a with b unless a", "send b with a within 1 unless a"))
+) == "7: the operation names 'a' twice"
 
-expect refusal("send a with b within -1").starts_with("'-1' isn't a number of moments")
+expect refusal(() => run("send a with b within -1"))
+  .starts_with("7: '-1' isn't a number of moments")
 
 test "a send refuses the waits that a delay of its clicks does" {
   text = "send a with b within 9223372036854775806"
-  expect refusal(text, ["-x", "-----|"]) == "accepted"
-  expect refusal(text, [each("--x", "x-|"), "x"])
-    == "the wait would go past moment 9223372036854775807"
+  expect refusal(() => run(text, ["-x", "-----|"])) == "accepted"
+  expect refusal(() => run(text, [each("--x", "x-|"), "x"]))
+    == "7: the wait would go past moment 9223372036854775807"
 }
 
 expect run("send a with b", ["xx", "---x"]) == marbles("x")
 
-expect refusal("send a with b within 1", ["x-x", "---x"])
-  == "the reply 'x' at moment 3 could answer a retry or be the late one to a canceled click, "
+expect refusal(() => run("send a with b within 1", ["x-x", "---x"]))
+  == "7: the reply 'x' at moment 3 could answer a retry or be the late one to a canceled click, "
     + "so give the retry a mark of its own, "
     + "and give the order's later clicks that mark too"
 
@@ -105,7 +106,7 @@ test "whoever follows the advice for a retry has the order paid, and never charg
   for number in 0..256 {
     clicks = List.filled_by(8, at => if ((number >> at) & 1) == 1 { 'x' } else { '-' })
     for reply_at in 0..8 {
-      advice = refusal(text, [Text.from_chars(clicks), "-".repeat(reply_at) + "x"])
+      advice = refusal(() => run(text, [Text.from_chars(clicks), "-".repeat(reply_at) + "x"]))
       if advice == "accepted" { continue }
 
       tries = run(text, [Text.from_chars(clicks), "-"]).events.map(event => event.at)
@@ -123,9 +124,9 @@ test "whoever follows the advice for a retry has the order paid, and never charg
 
 test "an outcome is asked of one row, which is the result of a send" {
   verb = each("ignored", "answered", "expired", "abandoned")
-  expect refusal("{verb} a") == "'a' isn't the result of a send"
-  expect refusal("{verb} z") == "no row above is named 'z'"
-  expect refusal(verb + each("", " a b")) == "expected '> {verb} ROW'"
+  expect refusal(() => run("{verb} a")) == "7: 'a' isn't the result of a send"
+  expect refusal(() => run("{verb} z")) == "7: no row above is named 'z'"
+  expect refusal(() => run(verb + each("", " a b"))) == "7: expected '> {verb} ROW'"
 }
 
-expect refusal("sent a").starts_with("expected an operation")
+expect refusal(() => run("sent a")).starts_with("7: expected an operation")

@@ -1,4 +1,4 @@
-import ./helpers { marbles }
+import ./helpers { marbles, refusal }
 import ./stream { End, Event }
 
 test "each character is one moment" {
@@ -15,26 +15,26 @@ test "a stack is read from top to bottom, and doesn't move what follows it" {
   expect row.end == End { at: 2, how: :failed }
 }
 
-fn refusal(drawing: Str) -> Text {
-  _ = marbles(drawing) catch e { return "{e.line}: {e.message}" }
-  "accepted"
-}
+expect refusal(() => marbles("-|-a")) == "1: at moment 3, 'a' comes after the stream has ended"
+expect refusal(() => marbles("-#\n a")) == "2: at moment 1, 'a' comes after the stream has ended"
+expect refusal(() => marbles("-a-b\n |")) == "1: at moment 3, 'b' comes after the stream has ended"
+expect refusal(() => marbles("-|#")) == "1: at moment 2, '#' comes after the stream has ended"
+expect refusal(() => marbles("-a-\n  b")) == "2: at moment 2, 'b' is stacked under nothing"
+expect refusal(() => marbles("-a\n    b")) == "2: at moment 4, 'b' is stacked under nothing"
+expect refusal(() => marbles("ab\nc\n d")) == "3: at moment 1, 'd' is stacked under nothing"
+expect refusal(() => marbles("-a -")) == "1: at moment 2, the dashed line has a gap"
 
-expect refusal("-|-a") == "1: at moment 3, 'a' comes after the stream has ended"
-expect refusal("-#\n a") == "2: at moment 1, 'a' comes after the stream has ended"
-expect refusal("-a-b\n |") == "1: at moment 3, 'b' comes after the stream has ended"
-expect refusal("-|#") == "1: at moment 2, '#' comes after the stream has ended"
-expect refusal("-a-\n  b") == "2: at moment 2, 'b' is stacked under nothing"
-expect refusal("-a\n    b") == "2: at moment 4, 'b' is stacked under nothing"
-expect refusal("ab\nc\n d") == "3: at moment 1, 'd' is stacked under nothing"
-expect refusal("-a -") == "1: at moment 2, the dashed line has a gap"
-expect refusal("-a\n-b").starts_with("2: at moment 0, a line of stacked events has spaces")
-expect refusal("-(ab)").starts_with("1: at moment 1, brackets would take up moments")
-expect refusal("-*").starts_with("1: at moment 1, '*' isn't a mark")
-expect refusal("-\t").starts_with("1: at moment 1, U+0009 isn't a mark")
-expect refusal("-買").starts_with("1: at moment 1, U+8CB7 isn't a mark")
-expect refusal("e\u{301}").starts_with("1: at moment 1, U+0301 isn't a mark")
-expect refusal("-\u{1161}").starts_with("1: at moment 1, U+1161 isn't a mark")  // it has no width
+expect refusal(() => marbles("-a\n-b"))
+  .starts_with("2: at moment 0, a line of stacked events has spaces")
+
+expect refusal(() => marbles("-(ab)")).starts_with("1: at moment 1, brackets would take up moments")
+expect refusal(() => marbles("-*")).starts_with("1: at moment 1, '*' isn't a mark")
+expect refusal(() => marbles("-\t")).starts_with("1: at moment 1, U+0009 isn't a mark")
+expect refusal(() => marbles("-買")).starts_with("1: at moment 1, U+8CB7 isn't a mark")
+expect refusal(() => marbles("e\u{301}")).starts_with("1: at moment 1, U+0301 isn't a mark")
+
+// it has no width
+expect refusal(() => marbles("-\u{1161}")).starts_with("1: at moment 1, U+1161 isn't a mark")
 
 // The characters in one of Unicode's general categories.
 fn chars_in(category: Str) -> List<Char> {
@@ -56,8 +56,8 @@ test "the marks are just 0 to 9 and the narrow uppercase and lowercase letters" 
       expect marbles("-{c}\n {c}").events == [Event { at: 1, mark: c }, Event { at: 1, mark: c }]
     } else if Int(c) > 127 {
       reason = "at moment 1, U+{Int(c).hex(4).upper_ascii()} isn't a mark"
-      expect refusal("-{c}").starts_with("1: {reason}")
-      expect refusal("-a\n {c}").starts_with("2: {reason}")
+      expect refusal(() => marbles("-{c}")).starts_with("1: {reason}")
+      expect refusal(() => marbles("-a\n {c}")).starts_with("2: {reason}")
     }
   }
 }

@@ -1,7 +1,9 @@
 // Reads a diagram: named rows that line up, with an operation above each row that's a result.
 part proofs/diagram
 
-import ./operation { Operation, RowIndex, Send, is_numbered }
+import ./grammar
+import ./operation { Operation, RowIndex, Send }
+import ./parser { is_numbered }
 import ./problem { Problem }
 import ./stream { Stream }
 import ./timeline { Strip }
@@ -37,7 +39,7 @@ spec fn has_steps_as_written(rows: [Row]) -> Bool {
 
 spec fn is_as_written(step: Step?, above: [Row]) -> Bool {
   if step is some(Step { words, operation, .. }) {
-    operation.is_written_as(words, names_of(above), sends_of(above))
+    grammar.is_written_as(operation, words, names_of(above), sends_of(above))
   } else {
     true
   }
@@ -144,7 +146,7 @@ fn Reader.read_step(edit self, text: Str, line: Int) {
 
   @finish_section()
   words = text.words().map(word => copy word)
-  asked = operation.parse(words, @positions, @sends, line)
+  asked = parser.parse(words, @positions, @sends, line)
   @waiting_step = Step { line, words, operation: asked }
 }
 

@@ -1,3 +1,5 @@
+import ./operation { Operation, RowIndex }
+import ./parser
 import ./problem { Problem }
 import ./stream { Stream }
 import ./timeline { Strip }
@@ -15,6 +17,12 @@ pub fn marbles(drawing: Str) -> Stream {
 // What a drawing shows of a stream, which leaves out what cancels its events.
 pub fn as_drawn(source: Stream) -> Stream {
   marbles(timeline.draw(source, source.last_moment() + 1).join("\n"))
+}
+
+// Reads an operation on line 7, below rows that are named a, b and c.
+pub fn operation_from(text: Str) -> Operation {
+  names: Map<Text, RowIndex> = Map.of_pairs([("a", 0), ("b", 1), ("c", 2)])
+  parser.parse(text.words().map(word => copy word), names, [none, none, none], 7)
 }
 
 // The line and the reason with which an attempt is refused, or else "accepted".

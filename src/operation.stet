@@ -35,176 +35,13 @@ pub fn Operation.as_send(self) -> Send? {
   if self is :send(send, :sent) { send } else { none }
 }
 
-table Verb  | usage: Str {
-  delay     | "delay ROW by N"
-  debounce  | "debounce ROW for N"
-  timeout   | "timeout ROW after N"
-  cancel    | "cancel ROW on ROW"
-  latest    | "latest REQUESTS with REPLIES"
-  merge     | "merge ROW ROW ..."
-  send      | "send CLICKS with REPLIES [within N] [unless TRIGGER]"
-  ignored   | "ignored ROW"
-  answered  | "answered ROW"
-  expired   | "expired ROW"
-  abandoned | "abandoned ROW"
-}
-
-// Whether these words ask for this operation. `names` has the rows above it, from the top, and
-// `sends` has the `send` that each is the result of, if any.
-pub spec fn Operation.is_written_as(self, words: [Text], names: [Text], sends: [Send?]) -> Bool {
-  match (self, words) {
-    (:delay(source, wait), ["delay", name, "by", number])
-      | (:debounce(source, wait), ["debounce", name, "for", number])
-      | (:timeout(source, wait), ["timeout", name, "after", number]) =>
-        names.get(source) == name and number.parse_digits(10) == wait
-    (:cancel(first, second), ["cancel", first_name, "on", second_name])
-      | (:latest(first, second), ["latest", first_name, "with", second_name]) =>
-        names.get(first) == first_name and names.get(second) == second_name and first != second
-    (:merge(sources), ["merge", _, _, ..]) => is_from_the_top(sources)
-      and sources.size == words.size - 1
-      and (every source in sources {
-        any name in words[1..] { names.get(source) == name }
-      })
-      and (every name in words[1..] {
-        any source in sources { names.get(source) == name }
-      })
-    (:send(send, :sent), ["send", clicks, "with", replies, ..]) => names.get(send.clicks) == clicks
-      and names.get(send.replies) == replies
-      and send.has_clauses(words[4..], names)
-      and send.row == names.size
-      and send.names_different_rows()
-    (:send(send, :ignored), ["ignored", name])
-      | (:send(send, :answered), ["answered", name])
-      | (:send(send, :expired), ["expired", name])
-      | (:send(send, :abandoned), ["abandoned", name]) => any row in 0..sends.size {
-        names.get(row) == name and sends[row] == send
-      }
-    else => false
-  }
-}
-
-spec fn Send.has_clauses(self, clauses: [Text], names: [Text]) -> Bool {
-  match (@wait, @trigger, clauses) {
-    (none, none, []) => true
-    (some(wait), none, ["within", number]) => number.parse_digits(10) == wait
-    (none, some(trigger), ["unless", name]) => names.get(trigger) == name
-    (some(wait), some(trigger), ["within", number, "unless", name]) =>
-      number.parse_digits(10) == wait and names.get(trigger) == name
-    else => false
-  }
-}
-
-spec fn Send.names_different_rows(self) -> Bool {
+pub spec fn Send.names_different_rows(self) -> Bool {
   @clicks != @replies and @trigger != @clicks and @trigger != @replies
 }
 
 pub spec fn is_from_the_top(rows: [RowIndex]) -> Bool {
   every j in 0..rows.size {
     every i in 0..j { rows[i] < rows[j] }
-  }
-}
-
-// Whether each name leads to its own position in the Map.
-pub spec fn is_numbered(rows: Map<Text, RowIndex>) -> Bool {
-  every i, entry in rows.entry_list() { entry.value == i }
-}
-
-// Reads the words after a ">". `above` has the rows that they may name, and `sends` has an
-// item for each.
-pub fn parse(words: [Text], above: Map<Text, RowIndex>, sends: [Send?], line: Int) -> Operation {
-  proved require is_numbered(above)
-  claim if succeeds { result.is_written_as(words, above.keys(), sends) }
-
-  match words {
-    ["delay", source, "by", wait] => :delay(find_row(source, above, line), parse_wait(wait, line))
-    ["debounce", source, "for", wait] =>
-      :debounce(find_row(source, above, line), parse_wait(wait, line))
-    ["timeout", source, "after", wait] =>
-      :timeout(find_row(source, above, line), parse_wait(wait, line))
-    ["cancel", source, "on", trigger] => {
-      rows = find_rows([source, trigger], above, line)
-      :cancel(rows[0], rows[1])
-    }
-    ["latest", requests, "with", replies] => {
-      rows = find_rows([requests, replies], above, line)
-      :latest(rows[0], rows[1])
-    }
-    ["merge", _, _, ..] => :merge(find_rows(words[1..], above, line).sorted())
-    ["send", clicks, "with", replies] => parse_send([clicks, replies], none, above, line)
-    ["send", clicks, "with", replies, "within", wait] =>
-      parse_send([clicks, replies], parse_wait(wait, line), above, line)
-    ["send", clicks, "with", replies, "unless", trigger] =>
-      parse_send([clicks, replies, trigger], none, above, line)
-    ["send", clicks, "with", replies, "within", wait, "unless", trigger] =>
-      parse_send([clicks, replies, trigger], parse_wait(wait, line), above, line)
-    ["ignored", name] => :send(find_send(name, above, sends, line), :ignored)
-    ["answered", name] => :send(find_send(name, above, sends, line), :answered)
-    ["expired", name] => :send(find_send(name, above, sends, line), :expired)
-    ["abandoned", name] => :send(find_send(name, above, sends, line), :abandoned)
-    else => fail Problem { line, message: usage(words.first() else "") }
-  }
-}
-
-fn parse_send(names: [Text], wait: Wait?, above: Map<Text, RowIndex>, line: Int) -> Operation {
-  proved require is_numbered(above)
-
-  rows = find_rows(names, above, line)
-  send = Send { clicks: rows[0], replies: rows[1], wait, trigger: rows.get(2), row: above.size }
-  :send(send, :sent)
-}
-
-fn find_send(name: Str, above: Map<Text, RowIndex>, sends: [Send?], line: Int) -> Send {
-  proved require is_numbered(above)
-
-  sends[find_row(name, above, line)]
-    else fail Problem { line, message: "'{name}' isn't the result of a send" }
-}
-
-fn usage(word: Str) -> Text {
-  if Verb.from_name(word) is some(verb) { return "expected '> {verb.usage}'" }
-  "expected an operation, which is one of: {Verb.all.map(verb => verb.name).join(", ")}"
-}
-
-fn find_row(name: Str, above: Map<Text, RowIndex>, line: Int) -> RowIndex {
-  proved require is_numbered(above)
-  claim succeeds == above.has(name)
-  claim if succeeds { above.keys().get(result) == name }
-
-  above.get(name) else fail Problem { line, message: "no row above is named '{name}'" }
-}
-
-// A row is neither above nor below itself, so its events would have no order if it came twice.
-fn find_rows(names: [Text], above: Map<Text, RowIndex>, line: Int) -> List<RowIndex> {
-  proved require is_numbered(above)
-  claim if succeeds {
-    result.size == names.size and every i, row in result { above.keys().get(row) == names[i] }
-  }
-
-  claim if succeeds {
-    every j in 0..result.size {
-      every i in 0..j { result[i] != result[j] }
-    }
-  }
-
-  var rows = Set<RowIndex>()
-  for i, name in names {
-    invariant rows.size == i and every k, row in rows.keys() { above.keys().get(row) == names[k] }
-
-    row = find_row(name, above, line)
-    if rows.has(row) {
-      fail Problem { line, message: "the operation names '{name}' twice" }
-    }
-
-    rows.add(row)
-  }
-
-  rows.keys()
-}
-
-fn parse_wait(word: Str, line: Int) -> Wait {
-  word.parse_digits(10) else fail Problem {
-    line,
-    message: "'{word}' isn't a number of moments from 0 to {Int.max_value()}",
   }
 }
 

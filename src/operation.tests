@@ -1,28 +1,14 @@
-import ./helpers { as_drawn, marbles, refusal }
+import ./helpers { as_drawn, marbles, operation_from, refusal }
 import ./stream { Event }
 
 // Runs an operation on rows that are named a, b and c, from the top. It stands on line 7.
-fn run(text: Str, drawings: [Str] = []) -> Stream {
-  names: Map<Text, RowIndex> = Map.of_pairs([("a", 0), ("b", 1), ("c", 2)])
-  parse(text.words().map(word => copy word), names, [none, none, none], 7)
-    .apply(drawings.map(drawing => marbles(drawing)), 7)
+fn run(text: Str, drawings: [Str]) -> Stream {
+  operation_from(text).apply(drawings.map(drawing => marbles(drawing)), 7)
 }
 
 expect run("delay b by 2", ["x", "y|"]) == marbles("--y|")
 expect run("debounce b for 2", ["x|", "yz"]) == marbles("---z")
 expect run("timeout b after 2", ["x|", "---y"]) == marbles("--#")
-
-expect refusal(() => run("delay a 2")) == "7: expected '> delay ROW by N'"
-expect refusal(() => run("delay z by 2")) == "7: no row above is named 'z'"
-
-expect refusal(() => run(each("", "pause a")))
-  .starts_with("7: expected an operation, which is one of: delay")
-
-test "a wait is a whole number that isn't negative" {
-  wait = each("-1", "+1", "1.5", "2s", "9223372036854775808")
-  expect refusal(() => run("delay a by {wait}"))
-    == "7: '{wait}' isn't a number of moments from 0 to 9223372036854775807"
-}
 
 test "a wait may reach the last moment that can be counted, and no further" {
   text = each("delay a by", "debounce a for", "timeout a after") + " 9223372036854775806"
@@ -36,18 +22,11 @@ test "the rows' positions decide a tie with a cancellation" {
   expect run("cancel b on a", ["-x", "-r"]) == marbles("-|")
 }
 
-expect refusal(() => run("cancel a on a")) == "7: the operation names 'a' twice"
-
 test "a merge follows the order of the rows, and not of its names" {
   names = each("a b c", "c b a", "b c a")
   expect run("merge {names}", ["x|", "y--|", "z-|"]) == marbles("x--|\ny\nz")
   expect run("merge {names}", ["-x", "-#", "-z"]) == marbles("-x\n #")
 }
-
-expect refusal(() => run("merge a")) == "7: expected '> merge ROW ROW ...'"
-
-expect refusal(() => run(each("merge a b a", "merge a b c a", "merge b a a c")))
-  == "7: the operation names 'a' twice"
 
 test "the rows' positions decide a tie between a reply and the next request" {
   expect run("latest a with b", ["x-y", "--x"]) == marbles("---")
@@ -64,28 +43,6 @@ test "either clause of a send may be left out" {
   expect as_drawn(run("send a with b unless c", rows)) == marbles("p-q")
   expect as_drawn(run("send a with b within 2 unless c", rows)) == marbles("p-q---s")
 }
-
-test "a send's clauses are whole, and in their order" {
-  text = each(
-    "send a",
-    "send a on b",
-    "send a with b within",
-    "send a with b unless",
-    "send a with b unless c within 2",
-    "send a with b within 1 within 2",
-    "send a with b within 1 unless c c",
-  )
-
-  expect refusal(() => run(text))
-    == "7: expected '> send CLICKS with REPLIES [within N] [unless TRIGGER]'"
-}
-
-expect refusal(
-  () => run(each("send a with a", "send a with b unless a", "send b with a within 1 unless a"))
-) == "7: the operation names 'a' twice"
-
-expect refusal(() => run("send a with b within -1"))
-  .starts_with("7: '-1' isn't a number of moments")
 
 test "a send refuses the waits that a delay of its clicks does" {
   text = "send a with b within 9223372036854775806"
@@ -121,12 +78,3 @@ test "whoever follows the advice for a retry has the order paid, and never charg
     }
   }
 }
-
-test "an outcome is asked of one row, which is the result of a send" {
-  verb = each("ignored", "answered", "expired", "abandoned")
-  expect refusal(() => run("{verb} a")) == "7: 'a' isn't the result of a send"
-  expect refusal(() => run("{verb} z")) == "7: no row above is named 'z'"
-  expect refusal(() => run(verb + each("", " a b"))) == "7: expected '> {verb} ROW'"
-}
-
-expect refusal(() => run("sent a")).starts_with("7: expected an operation")

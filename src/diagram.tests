@@ -155,7 +155,7 @@ fn as_parsed(row: Row) -> Seen {
 fn expect_no_guess(cells: [Char]) {
   text = Text.from_chars(cells)
   source = parse(text) catch e {
-    expect 1 <= e.line <= text.lines().size
+    expect e.line is some(line) and 1 <= line <= text.lines().size
     return
   }
 

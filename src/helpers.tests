@@ -27,6 +27,6 @@ pub fn operation_from(text: Str) -> Operation {
 
 // The line and the reason with which an attempt is refused, or else "accepted".
 pub fn refusal<T>(attempt: fn() -> T fails Problem) -> Text {
-  _ = attempt() catch e { return "{e.line}: {e.message}" }
+  _ = attempt() catch e { return "{e.line else panic("it has no line")}: {e.message}" }
   "accepted"
 }

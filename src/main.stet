@@ -4,6 +4,7 @@ import printf
 import ./check
 import ./diagram { Diagram }
 import ./problem { Problem }
+import ./refusals
 import ./report
 
 // Checks marble diagrams. It draws each operation's computed row beneath the expected one, and
@@ -101,18 +102,13 @@ fn check_diagram(name: Str, source: Diagram) -> Verdict {
 
   proof check.refused_is_not_right(source.rows)
   steps = source.rows.count(row => row.step is not none)
-  if steps == 0 {
-    return refuse("{name}: there's no operation to check, such as '> delay ROW by 2'")
-  }
+  if steps == 0 { fail refusals.no_operation() }
 
+  // The rows are computed before an unread one is looked for, so that any other refusal goes first.
   computed = check.compute(source)
   proof check.computed_rows_decide(computed, source.rows)
   if check.find_unread_row(source) is some(i) {
-    row = source.rows[i]
-    fail Problem {
-      line: row.line,
-      message: "no operation names the row '{row.name}', so a '>' line may be missing",
-    }
+    fail refusals.unread_row(source.rows[i].name, source.rows[i].line)
   }
 
   wrong = check.count_wrong_rows(source, computed)

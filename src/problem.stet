@@ -1,13 +1,13 @@
 import unicode
 
-// Why a diagram can't be checked. Lines are counted from 1. The message quotes the diagram as it
-// is, so print it by `in_file`.
-pub data Problem { line: Int, message: Text }
+// Why a diagram can't be checked. Lines are counted from 1, and there's none if no one line is at
+// fault. The message quotes the diagram as it is, so print it by `in_file`.
+pub data Problem { line: Int?, message: Text }
 
 // The refusal, with a code point in place of each control or invisible character. The brackets keep
 // that apart from a digit that follows it.
 pub fn Problem.in_file(self, name: Str) -> Text {
-  var text = "{name}:{@line}: "
+  var text = if @line is some(line) { "{name}:{line}: " } else { "{name}: " }
   for c in @message.chars {
     if is_visible(c) { text.push_char(c) } else { text.add("<{code_point(c)}>") }
   }

@@ -3,6 +3,14 @@ import ./doubt { AnswerInDoubt }
 import ./latest { RepeatedRequest }
 import ./problem { Problem }
 
+pub fn no_operation() -> Problem {
+  Problem { line: none, message: "there's no operation to check, such as '> delay ROW by 2'" }
+}
+
+pub fn unread_row(name: Str, line: Int) -> Problem {
+  Problem { line, message: "no operation names the row '{name}', so a '>' line may be missing" }
+}
+
 pub fn wait_too_long(line: Int) -> Problem {
   Problem { line, message: "the wait would go past moment {Int.max_value()}" }
 }

@@ -76,7 +76,7 @@ test "a damaged diagram is drawn or is refused with one of its lines" (edits: [(
 
   text = Text.from_chars(cells)
   _ = report_on(text) catch e {
-    expect 1 <= e.line <= text.lines().size
+    expect e.line is some(line) and 1 <= line <= text.lines().size
     return
   }
 }

@@ -30,6 +30,21 @@ proof fn until_failure_at(source: Input, other: Input, at: Int) {
     } else {
       events_at(source.stream.events, at)
     }
+
+  if other.stream.end is some(end) { cut_at(source.stream.events, source, other.place(end.at), at) }
+}
+
+proof fn cut_at(events: [Event], source: Input, place: Place, at: Int) {
+  claim events_at(events.filter(event => is_read_before(source.place(event.at), place)), at)
+    == if at < place.at or (at == place.at and source.level < place.level) {
+      events_at(events, at)
+    } else {
+      []
+    }
+
+  decreases events.size
+
+  if events.size > 0 { cut_at(events[..events.size - 1], source, place, at) }
 }
 
 proof fn halves_at(rows: [Stream], half: Size, at: Int) {

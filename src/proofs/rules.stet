@@ -31,7 +31,9 @@ proof fn until_failure_at(source: Input, other: Input, at: Int) {
       events_at(source.stream.events, at)
     }
 
-  if other.stream.end is some(end) { cut_at(source.stream.events, source, other.place(end.at), at) }
+  if other.stream.end is some(end) {
+    cut_at(source.stream.events, source, other.place(end.at), at)
+  }
 }
 
 proof fn cut_at(events: [Event], source: Input, place: Place, at: Int) {

@@ -3,8 +3,8 @@ import random
 import ./check { compute, count_wrong_rows }
 import ./diagram
 import ./generators {
-  Plan, crowded_row, lone_event, next_actions, planned_actions, repeats_a_mark, row_of_orders,
-  small_rows, with_outcomes,
+  Plan, actions_of, crowded_row, lone_event, next_actions, planned_actions, repeats_a_mark,
+  row_of_orders, sent_with_outcomes, small_rows,
 }
 import ./helpers { as_drawn }
 import ./model { Action, Columns, Run, Short, Sketch, columns_of }
@@ -35,58 +35,82 @@ fn expect_agreement(inputs: [Columns], actions: [Action]) {
   expect count_wrong_rows(source, computed) == 0
 }
 
-test "every operation agrees with the model on every pair of small rows" {
+fn expect_agreement_on_pairs(actions: [Action]) {
   rows = small_rows(6)
   for upper in rows {
-    for wait in 0..=3 {
-      expect_agreement([upper], [:delay(0, wait), :debounce(0, wait), :timeout(0, wait)])
-    }
-
-    for lower in rows {
-      expect_agreement(
-        [upper, lower],
-        [:merge([1, 0]), :cancel(0, 1), :cancel(1, 0), :latest(0, 1), :latest(1, 0)],
-      )
-    }
+    for lower in rows { expect_agreement([upper, lower], actions) }
   }
+}
+
+test "every operation agrees with the model on every pair of small rows" {
+  rows = small_rows(6)
+  for wait in 0..=3 {
+    timed = actions_of("row", [
+      "late = delay row by {wait}",
+      "calm = debounce row for {wait}",
+      "prompt = timeout row after {wait}",
+    ])
+
+    for row in rows { expect_agreement([row], timed) }
+  }
+
+  expect_agreement_on_pairs(actions_of("upper lower", [
+    "result = merge lower upper",
+    "result = cancel upper on lower",
+    "result = cancel lower on upper",
+    "result = latest upper with lower",
+    "result = latest lower with upper",
+  ]))
 }
 
 test "a row of replies can cancel its own requests, and only its first is in time" {
-  rows = small_rows(6)
-  for upper in rows {
-    for lower in rows {
-      expect_agreement([upper, lower], [:cancel(0, 1), :latest(2, 1), :cancel(1, 0), :latest(4, 0)])
-    }
-  }
+  expect_agreement_on_pairs(actions_of("upper lower", [
+    "live = cancel upper on lower",
+    "page = latest live with lower",
+    "live = cancel lower on upper",
+    "page = latest live with upper",
+  ]))
 }
 
-test "a request stays canceled on any way from cancel to latest, and no other is canceled" {
-  (pay, back, reply) = each((0, 1, 2), (0, 2, 1), (1, 0, 2), (1, 2, 0), (2, 0, 1), (2, 1, 0))
+// Each order of these three inputs, from the top.
+const orders = [
+  "pay back reply",
+  "pay reply back",
+  "back pay reply",
+  "back reply pay",
+  "reply pay back",
+  "reply back pay",
+]
 
-  // Row 3 has another event, and row 4 is the canceled row.
-  ways: [List<Action>] = [
+test "a request stays canceled on any way from cancel to latest, and no other is canceled" {
+  names = "{orders[each(0..orders.size)]} other"
+  ways: [List<Text>] = [
     [],
-    [:delay(4, 1)],
-    [:debounce(4, 1)],
-    [:timeout(4, 3)],
-    [:merge([3, 4])],
-    [:cancel(4, 3)],
-    [:latest(4, 3)],
-    [:latest(3, 4)],
-    [:cancel(3, 4)],
-    [:merge([3, 4]), :debounce(5, 1)],
+    ["live = delay live by 1"],
+    ["live = debounce live for 1"],
+    ["live = timeout live after 3"],
+    ["live = merge other live"],
+    ["live = cancel live on other"],
+    ["live = latest live with other"],
+    ["live = latest other with live"],
+    ["live = cancel other on live"],
+    ["live = merge other live", "live = debounce live for 1"],
   ]
 
   for way in ways {
-    actions = [Action.cancel(pay, back)] + way + [Action.latest(4 + way.size, reply)]
+    actions =
+      actions_of(names, ["live = cancel pay on back"] + way + ["page = latest live with reply"])
     for back_at in 0..4 {
       for reply_at in 0..5 {
         for other_at in 0..4 {
           for (other_mark, reply_mark) in [("a", "a"), ("b", "a"), ("b", "b")] {
-            var inputs = List.filled(4, lone_event(other_at, other_mark))
-            inputs[pay] = lone_event(1, "a")
-            inputs[back] = lone_event(back_at, "x")
-            inputs[reply] = lone_event(reply_at, reply_mark)
+            inputs = names.words().map(name => match name {
+              "pay" => lone_event(1, "a")
+              "back" => lone_event(back_at, "x")
+              "reply" => lone_event(reply_at, reply_mark)
+              else => lone_event(other_at, other_mark)
+            })
+
             expect_agreement(inputs, actions)
           }
         }
@@ -96,27 +120,26 @@ test "a request stays canceled on any way from cancel to latest, and no other is
 }
 
 test "a send agrees with the model on every pair of small rows" {
-  wait: Short? = each(none, 0, 1, 2)
-  (clicks, replies) = each((0, 1), (1, 0))
-  rows = small_rows(6)
-  for upper in rows {
-    for lower in rows {
-      expect_agreement([upper, lower], with_outcomes(:send(clicks, replies, wait, none), 2))
-    }
-  }
+  deadline = each("", "within 0", "within 1", "within 2")
+  names = each("clicks replies", "replies clicks")
+  expect_agreement_on_pairs(
+    actions_of(names, sent_with_outcomes("send clicks with replies {deadline}"))
+  )
 }
 
 test "a send agrees with the model on every short row of repeated clicks" {
-  wait: Short? = each(none, 0, 1)
-  (clicks, replies) = each((0, 1), (1, 0))
+  deadline = each("", "within 0", "within 1")
+  names = each("clicks replies", "replies clicks")
+  actions = actions_of(names, sent_with_outcomes("send clicks with replies {deadline}"))
   for number in 0..256 {
+    clicks = row_of_orders(number)
     for first_at in 0..5 {
       for second_at in first_at..5 {
-        var inputs = List.filled(2, row_of_orders(number))
-        inputs[replies] = row_of_orders(0)
-        inputs[replies][first_at].add("a")
-        inputs[replies][second_at].add(if (first_at + second_at) % 2 == 0 { "b" } else { "a" })
-        expect_agreement(inputs, with_outcomes(:send(clicks, replies, wait, none), 2))
+        var replies = row_of_orders(0)
+        replies[first_at].add("a")
+        replies[second_at].add(if (first_at + second_at) % 2 == 0 { "b" } else { "a" })
+        inputs = names.words().map(name => if name == "clicks" { clicks } else { replies })
+        expect_agreement(inputs, actions)
       }
     }
   }
@@ -139,35 +162,43 @@ test "sends agree with the model among other operations, on crowded rows" {
 }
 
 test "a payment stays canceled on any way to a latest or a send, and an answered one isn't" {
-  (pay, back, reply) = each((0, 1, 2), (0, 2, 1), (1, 0, 2), (1, 2, 0), (2, 0, 1), (2, 1, 0))
+  names = orders[each(0..orders.size)]
 
-  // Row 3 has the payments, and row 4 is the replies again, below the deadline.
-  ways: [List<Action>] = [
-    [:timeout(3, 3)],
-    [:delay(3, 1)],
-    [:debounce(3, 1)],
-    [:cancel(3, back)],
-    [:latest(pay, 3)],
-    [:send(3, back, none, none)],
-    [:follow(:answered, 3)],
-    [:follow(:expired, 3)],
-    [:follow(:abandoned, 3)],
+  // The echo is the replies again, below the deadline.
+  paying: List<Text> = [
+    "charges = send pay with reply within 2 unless back",
+    "echo = delay reply by 0",
+  ]
+  ways = [
+    "timeout charges after 3",
+    "delay charges by 1",
+    "debounce charges for 1",
+    "cancel charges on back",
+    "latest pay with charges",
+    "send charges with back",
+    "answered charges",
+    "expired charges",
+    "abandoned charges",
   ]
 
   for way in ways {
-    for replies in [reply, back, 4] {
-      actions = [Action.send(pay, reply, 2, back), Action.delay(reply, 0)]
-        + way
-        + [Action.latest(5, replies)]
-        + with_outcomes(:send(5, replies, none, none), 7)
+    for replies in ["reply", "back", "echo"] {
+      lines = paying
+        + ["requests = {way}", "page = latest requests with {replies}"]
+        + sent_with_outcomes("send requests with {replies}")
 
+      actions = actions_of(names, lines)
       for back_at in 0..5 {
         for reply_at in 0..5 {
-          var inputs = List.filled(3, lone_event(1, "a"))
-          inputs[back] = lone_event(back_at, "aa")
-          inputs[back][0].add("x")
-          inputs[reply] = lone_event(reply_at, "a")
-          inputs[reply][6].add("a")
+          var back = lone_event(back_at, "aa"), reply = lone_event(reply_at, "a")
+          back[0].add("x")
+          reply[6].add("a")
+          inputs = names.words().map(name => match name {
+            "back" => back
+            "reply" => reply
+            else => lone_event(1, "a")
+          })
+
           expect_agreement(inputs, actions)
         }
       }
@@ -176,11 +207,13 @@ test "a payment stays canceled on any way to a latest or a send, and an answered
 }
 
 test "a canceled click and a fresh one with its mark agree with the model when they're merged" {
-  // Row 4 has the first click, which is canceled by Back or is a payment that expires.
-  first: Action = each(:cancel(0, 1), :send(0, 3, 1, none))
-  actions =
-    [first, :delay(4, each(0, 2)), :merge([2, 5])] + with_outcomes(:send(6, 3, none, none), 7)
+  lines: List<Text> = [
+    "canceled = {each("cancel click on back", "send click with reply within 1")}",
+    "slow = delay canceled by {each(0, 2)}",
+    "both = merge fresh slow",
+  ]
 
+  actions = actions_of("click back fresh reply", lines + sent_with_outcomes("send both with reply"))
   for back_at in 0..5 {
     for fresh_at in 0..6 {
       for reply_at in 0..7 {
@@ -197,42 +230,65 @@ test "a canceled click and a fresh one with its mark agree with the model when t
   }
 }
 
-// The ways in which two requests marked a can meet, or stay apart. Rows 0 and 1 have one each, row
-// 2 has Back and row 3 is silent. The last result of each has the requests that go on.
-const meetings: [List<Action>] = [
-  [:cancel(0, 2), :merge([1, 5])],
-  [:send(0, 3, 1, none), :merge([1, 5])],
-  [:merge([0, 1]), :send(5, 3, 1, none)],
-  [:merge([0, 1]), :send(5, 3, none, 2)],
-  [:merge([0, 1]), :send(5, 3, 3, 2), :follow(:ignored, 6)],
-  [:merge([0, 1]), :send(5, 3, 1, none), :delay(1, 0)],
-  // Doubt isn't catching: the second request only meets one that's in doubt.
-  [:delay(0, 1), :merge([0, 5]), :send(6, 3, 1, none), :follow(:ignored, 7), :merge([1, 8])],
+// The ways in which two requests marked a, `first` and `second`, can meet or stay apart. Those in
+// `requests` go on.
+const meetings: [List<Text>] = [
+  // Back cancels the first, and the second is merged in.
+  ["live = cancel first on back", "requests = merge second live"],
+  // The first is a payment that expires, and the second is merged in.
+  ["charges = send first with silent within 1", "requests = merge second charges"],
+  // They're clicks of one send, whose payments expire.
+  ["clicks = merge first second", "requests = send clicks with silent within 1"],
+  // They're clicks of one send, and Back abandons the payment.
+  ["clicks = merge first second", "requests = send clicks with silent unless back"],
+  // They're a double click, and its ignored half goes on.
+  [
+    "clicks = merge first second",
+    "charges = send clicks with silent within 3 unless back",
+    "requests = ignored charges",
+  ],
+  // They meet in a send, but the second goes on from its own row, where they haven't met.
+  [
+    "clicks = merge first second",
+    "charges = send clicks with silent within 1",
+    "requests = delay second by 0",
+  ],
+  // Doubt isn't catching: the second only meets the ignored half of the first's double click.
+  [
+    "repeat = delay first by 1",
+    "clicks = merge first repeat",
+    "charges = send clicks with silent within 1",
+    "spare = ignored charges",
+    "requests = merge second spare",
+  ],
 ]
 
-// What may happen to the requests in `row`, which is the last so far.
-fn ways_on(row: Int) -> List<List<Action>> {
-  calm = Action.debounce(row, 3)
-  [
-    [:delay(row, 1)],
-    [calm],
-    [calm, :delay(row + 1, 1), :timeout(row + 2, 3)],
-    [calm, :cancel(row + 1, 4)],
-    [calm, :latest(row + 1, 4)],
-    [:latest(0, row), :debounce(row + 1, 3)],
-    [:send(0, row, none, none), :follow(:answered, row + 1)],
-    [:send(row, 3, 0, none), :debounce(row + 1, 3)],
-    [:send(row, 3, none, none), :follow(:ignored, row + 1)],
-    [calm, :send(row + 1, 4, none, none), :follow(:answered, row + 2)],
-  ]
-}
+// What may happen to the requests after that. Those in `onward` get to the last operation.
+const ways_on: [List<Text>] = [
+  // They're held up.
+  ["onward = delay requests by 1"],
+  // A debounce drops the earlier one. The other may then be held up, canceled or answered.
+  ["onward = debounce requests for 3"],
+  ["calm = debounce requests for 3", "held = delay calm by 1", "onward = timeout held after 3"],
+  ["calm = debounce requests for 3", "onward = cancel calm on reply"],
+  ["calm = debounce requests for 3", "onward = latest calm with reply"],
+  ["calm = debounce requests for 3", "wire = send calm with reply", "onward = answered wire"],
+  // They're the replies to an earlier step.
+  ["shown = latest first with requests", "onward = debounce shown for 3"],
+  ["wire = send first with requests", "onward = answered wire"],
+  // They're the clicks of another send, which lets them expire or ignores one.
+  ["wire = send requests with silent within 0", "onward = debounce wire for 3"],
+  ["wire = send requests with silent", "onward = ignored wire"],
+]
 
 test "a request stays in doubt on any way to a latest or a send, and no other is in doubt" {
   meeting = meetings[each(0..meetings.size)]
-  is_sent = each(false, true)
-  for way in ways_on(4 + meeting.size) {
-    row = 4 + meeting.size + way.size
-    last: Action = if is_sent { :send(row, row + 1, none, none) } else { :latest(row, row + 1) }
+  ending: List<Text> = [
+    "slow = delay reply by 1",
+    "page = {each("latest", "send")} onward with slow",
+  ]
+  for way in ways_on {
+    actions = actions_of("first second back silent reply", meeting + way + ending)
     for (first_at, second_at) in [(0, 0), (0, 1), (0, 3), (1, 0), (3, 0)] {
       for back_at in [1, 4, 7] {
         for reply_at in 2..8 {
@@ -244,7 +300,7 @@ test "a request stays in doubt on any way to a latest or a send, and no other is
             (reply_at, "a"),
           ].map(((at, mark)) => lone_event(at, mark) + List.filled(6, ""))
 
-          expect_agreement(inputs, meeting + way + [Action.delay(4, 1), last])
+          expect_agreement(inputs, actions)
         }
       }
     }
@@ -252,30 +308,38 @@ test "a request stays in doubt on any way to a latest or a send, and no other is
 }
 
 test "a reply in the column of a met request's cancellation follows the usual order" {
-  (back, reply) = each((2, 3), (3, 2), (2, 2))
-  last: Action = each(:latest(6, reply), :send(6, reply, none, none))
+  (back, reply) = each(("upper", "lower"), ("lower", "upper"), ("upper", "upper"))
+  actions = actions_of("first second upper lower", [
+    "live = cancel first on {back}",
+    "both = merge second live",
+    "calm = debounce both for 1",
+    "page = {each("latest", "send")} calm with {reply}",
+  ])
+
   for stack in ["a", "aa", "xa", "ax"] {
-    var inputs = [lone_event(0, "a"), lone_event(1, "a"), lone_event(3, "x"), lone_event(3, "x")]
-    inputs[reply] = lone_event(3, stack)
-    expect_agreement(inputs, [:cancel(0, back), :merge([1, 4]), :debounce(5, 1), last])
+    tied = ["upper", "lower"].map(name => lone_event(3, if name == reply { stack } else { "x" }))
+    expect_agreement([lone_event(0, "a"), lone_event(1, "a")] + tied, actions)
   }
 }
 
 test "a send's own rows agree with the model as replies and as triggers" {
-  // Row 3 has the payments. A request from row 1 meets one of them, or is canceled by it.
-  first = Action.send(0, 2, each(0, 1), none)
-  ways: [List<Action>] = [
-    [:merge([1, 3]), :timeout(4, 3)],
-    [:delay(1, 0), :cancel(4, 3)],
-    [:cancel(1, 3), :merge([1, 4])],
+  paying = "charges = send clicks with silent within {each(0, 1)}"
+
+  // The other request meets one of the payments, or is canceled by it.
+  ways: [List<Text>] = [
+    ["both = merge other charges", "requests = timeout both after 3"],
+    ["same = delay other by 0", "requests = cancel same on charges"],
+    ["live = cancel other on charges", "requests = merge other live"],
   ]
 
   for way in ways {
-    for last in [Action.latest(5, 3), Action.send(5, 3, none, none)] {
+    for verb in ["latest", "send"] {
+      actions =
+        actions_of("clicks other silent", [paying] + way + ["page = {verb} requests with charges"])
       for number in 0..256 {
         for other_at in 0..3 {
           inputs = [row_of_orders(number) + [""], lone_event(other_at, "a"), lone_event(0, "")]
-          expect_agreement(inputs, [first] + way + [last])
+          expect_agreement(inputs, actions)
         }
       }
     }

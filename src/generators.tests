@@ -57,8 +57,51 @@ pub fn repeats_a_mark(row: Columns) -> Bool {
   Set.of(symbols).size < symbols.size
 }
 
+// Reads actions that name their rows, as in "live = cancel pay on back". `inputs` has the inputs'
+// names from the top. A name that's given again stands for the newer row from there on.
+pub fn actions_of(inputs: Str, lines: [Text]) -> List<Action> {
+  var rows = Map<Text, Int>(), actions = List<Action>()
+  for name in inputs.words() { rows[name] = rows.size }
+  for line in lines {
+    words = line.words().list()
+    [name, "=", ..] = words else panic("a line begins with its result's name")
+    actions.push(action_of(words[2..], rows))
+    rows[name] = inputs.words().count() + actions.size - 1
+  }
+
+  actions
+}
+
+fn action_of(words: [Str], rows: Map<Text, Int>) -> Action {
+  match words {
+    ["delay", source, "by", wait] => :delay(row_of(source, rows), wait_of(wait))
+    ["debounce", source, "for", wait] => :debounce(row_of(source, rows), wait_of(wait))
+    ["timeout", source, "after", wait] => :timeout(row_of(source, rows), wait_of(wait))
+    ["cancel", source, "on", trigger] => :cancel(row_of(source, rows), row_of(trigger, rows))
+    ["latest", requests, "with", replies] => :latest(row_of(requests, rows), row_of(replies, rows))
+    ["merge", ..] => :merge(words[1..].map(name => row_of(name, rows)))
+    ["send", clicks, "with", replies, ..] => :send(
+      row_of(clicks, rows),
+      row_of(replies, rows),
+      words.find("within").map(at => wait_of(words[at + 1])),
+      words.find("unless").map(at => row_of(words[at + 1], rows)),
+    )
+    [verb, send] if News.from_name(verb) is some(news) => :follow(news, row_of(send, rows))
+    else => panic("it's an operation")
+  }
+}
+
+fn row_of(name: Str, rows: Map<Text, Int>) -> Int { rows.get(name) else panic("it's a row above") }
+
+fn wait_of(word: Str) -> Short { word.to_int() else panic("it's a number") }
+
+// The lines for a `send` and for the four operations on it.
+pub fn sent_with_outcomes(send: Str) -> List<Text> {
+  ["sent = {send}"] + News.all.map(news => "{news.name} = {news.name} sent")
+}
+
 // A `send` whose result is at this position, and the four operations on it.
-pub fn with_outcomes(send: Action, row: Int) -> List<Action> {
+fn with_outcomes(send: Action, row: Int) -> List<Action> {
   [send] + News.all.map(news => Action.follow(news, row))
 }
 

@@ -28,8 +28,7 @@ Reading a diagram:
 
 Requests and replies:
 - `latest` drops a reply whose mark belongs to no request that has been sent by then.
-- A newer request in `latest` only keeps the older one's replies out of that result. It doesn't cancel
-  the older one's next step, or put anything in doubt.
+- A newer request in `latest` doesn't put the older one in doubt.
 - A `#` in a row of replies belongs to no one request, so it ends the result even after Back or a
   newer request.
 - A reply answers its payment even if the reply itself is already canceled.

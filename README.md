@@ -1,18 +1,26 @@
 # marbles
 
-Checks a checkout team's marble diagrams. It reads the aligned rows, works out what each operation
-emits, draws that beneath the expected row, and marks the differences.
+`marbles` is a command that checks a checkout team's marble diagrams. In such a diagram, each row is a
+stream of events, such as clicks or a bank's replies, and each column is a moment. You name an operation
+and draw the result that you expect from it. The command works out the real result, draws it beneath yours
+and marks the differences. So you can find out on paper whether a double click is charged twice, or a late
+reply reaches the page.
 
-    stet release -o out/marbles      # builds it
-    out/marbles examples/double-click.txt
+## Checking a diagram
 
-That file has:
+From this folder, build the command and give it a diagram:
 
+    stet build -o tmp/marbles
+    tmp/marbles examples/double-click.txt
+
+That file has a mistake in it, since the `debounce` only lets the second of two quick clicks through:
+
+    // An impatient shopper clicks Pay twice, and we expect two charges. We're wrong.
     clicks   -a-b------c----|
     > debounce clicks for 3
     charges  ----a-b------c-|
 
-And the command prints:
+So the command prints:
 
     (moment)    0    5    10   15
     clicks      -a-b------c----|
@@ -26,7 +34,10 @@ And the command prints:
     examples/double-click.txt: FAILED, 0 of 1 operation as expected
 
 Give it one or more files with a diagram in each, or `-` for standard input. It exits with 0 if every
-row is as expected, 1 if any differs, and 2 if a file can't be checked. examples/ has more diagrams.
+row is as expected, 1 if any differs, and 2 if a file can't be checked. The other diagrams in examples/
+all pass.
+
+To build a copy to ship, run `stet release -o out/marbles`, which proves the claims and runs the tests first.
 
 ## Drawing a diagram
 
@@ -180,6 +191,49 @@ Doubt does nothing else. A reply that's in time for both is shown, and one that'
 a reply that's late for one's payment can still answer the other's. A cancellation only counts where they
 meet, so the same goes for a request that's canceled after they've parted.
 
+## Three traps
+
+**A newer request in `latest` doesn't cancel an older one's next step.** It only keeps the older one's
+replies out of that one result. Here card `b` replaces `a`, but `a` has had its token by then, so its
+second reply still reaches the page:
+
+    cards    -a--b-----
+    token    --a-------
+    reply    -------a--
+    > latest cards with token
+    ready    --a-------
+    > latest ready with reply
+    page     -------a--
+
+**`unless` doesn't stop a click that's still on its way to the `send`.** It only abandons a payment that's
+pending, so stopping the click takes a `cancel` as well. Here a `debounce` is holding the click when Back
+is pressed. The first `send` charges it anyway, and the second doesn't:
+
+    clicks   -a-------
+    back     --x------
+    reply    --------a
+    > debounce clicks for 3
+    calm     ----a----
+    > send calm with reply unless back
+    charges  ----a----
+    > cancel calm on back
+    live     --|
+    > send live with reply unless back
+    safe     --|
+
+**A `send` on an `expired` or `abandoned` row sends nothing,** since those events are already canceled.
+Here the second bank is never tried:
+
+    clicks   -a------
+    first    --------
+    second   -----a--
+    > send clicks with first within 2
+    charges  -a------
+    > expired charges
+    sorry    ---a----
+    > send sorry with second
+    backup   --------
+
 ## The order within a moment
 
 **Read the column from top to bottom.** That's the only rule, and it means that:
@@ -196,11 +250,17 @@ meet, so the same goes for a request that's canceled after they've parted.
 
 ## What's proved, and what's tested
 
-The proofs are about runs that finish. That the command doesn't crash, or run out of memory on a
-large diagram, is only tested.
+In short, it's proved that once a diagram has been read, each row is computed as this page says, every
+difference is found and the exit code is right. It's also proved that a `send` never has two payments
+pending or sends a paid order again. A canceled request's late reply is never shown as its answer: it's
+either kept out or the diagram is refused. Much of reading the file, the printed picture and the wording
+of messages are only tested.
 
-**Reading a diagram** (src/timeline.stet, src/diagram.stet and src/operation.stet). Proved, of one
-that's accepted:
+The rest of this section has the details and the limits. The proofs are about runs that finish. That the
+command doesn't crash, or run out of memory on a large diagram, is only tested.
+
+**Reading a diagram** is in src/timeline.stet, src/diagram.stet and src/parser.stet. This much is proved
+of one that's accepted:
 
 - Each moment of a row has just the symbols in its column, from top to bottom, so a stack takes no
   extra time. A stream, drawn or computed, is in order of time and has no event after its end.
@@ -211,8 +271,9 @@ that's accepted:
 The rest of reading is only tested: which lines make up a row, where its moment 0 is, that the rows
 keep the file's order and each operation gets the row below it, and which texts are refused.
 
-**Computing its rows** (src/rules.stet, src/doubt.stet, src/payment_rules.stet, src/check.stet,
-src/promises.stet and src/payment_promises.stet). Proved, of any diagram that has been read:
+**Computing its rows** has its claims in src/rules.stet, src/latest.stet, src/doubt.stet,
+src/payment_rules.stet, src/operation_rules.stet, src/check.stet, src/promises.stet and
+src/payment_promises.stet. This much is proved of any diagram that has been read:
 
 - Each result has just the events and the end that the table and [Payments](#payments) give, at those
   moments and in the order above. That covers a merge of any number of rows, which of two rows is the
@@ -229,7 +290,7 @@ src/promises.stet and src/payment_promises.stet). Proved, of any diagram that ha
   for a retry, unless one was in doubt already.
 
 A canceled request's [late reply](#late-replies) is never shown as the answer to it, or to a request it
-has met. Proved:
+has met. These are the parts of that proof:
 
 - The result of `cancel` has no event that comes after one of its trigger's.
 - The result of `latest` has no reply that comes after a newer request.
@@ -243,7 +304,7 @@ The proof about doubt follows a request back by its mark and its moment. Where o
 and only one of the two is in doubt, just this much is proved: each operation keeps each event's doubt,
 and `latest` and `send` refuse a reply that's late by it.
 
-**The verdict** (src/check.stet, src/report.stet and src/main.stet). Proved:
+**The verdict** is in src/check.stet, src/report.stet and src/main.stet. This much is proved:
 
 - Every moment at which an expected row isn't what was computed is found, once and in order, and no
   other moment is. The report has a line for each.
@@ -252,8 +313,8 @@ and `latest` and `send` refuse a reply that's late by it.
   it's 0 if every expected row is exactly as computed, and 1 if any differs.
 - In a diagram that passes, every row is either checked or read by an operation.
 
-Only tested: the picture and its pointers, the wording of each line and which row it's under, the
-closing `ok` or `FAILED` with its count, and that the report is printed. So are a refusal's line and
+The picture and its pointers are only tested. So are the wording of each line and which row it's under,
+the closing `ok` or `FAILED` with its count, and that the report is printed. So are a refusal's line and
 wording, and that it shows the diagram's control and invisible characters by their code points. Outside
 that proof, `--help` exits with 0, a wrong option with 2, and a report that can't be written with 101, or
 141 if a pipe was closed.

@@ -158,6 +158,29 @@ test "what's far past the drawing is a difference, and is only listed" with scen
   expect_report("far.txt", text, 1, drawing)
 }
 
+test "any letter takes one column, a short row is padded, and a comment isn't printed"
+    with scenarios {
+  text = """
+    clicks  -é-é
+    // The network is slow.
+    > delay clicks by 1
+    slow    --é-é-
+    """
+
+  drawing = """
+    (moment)    0    5
+    clicks      -é-é--
+
+    > delay clicks by 1
+    slow        --é-é-
+    (computed)  --é-é-
+
+    short.txt: ok, 1 of 1 operation as expected
+    """
+
+  expect_report("short.txt", text, 0, drawing)
+}
+
 test "an indented diagram with Windows line ends is drawn plainly" with scenarios {
   lines = [
     "// The upper row goes first.",
